@@ -1,0 +1,155 @@
+// One character of the board, which is a drum of hinged flaps.
+//
+// A flap has the top half of one character on its front, and the bottom half of the next on its
+// back. One flap stands upright, held by a spring. When the drum pushes it past the spring it comes
+// loose, and falls to hang face down under the next.
+import ./flaps { Flap }
+import ./leaf { Leaf }
+
+// Time goes by in steps of this many seconds, whatever the screen's frame rate.
+pub const tick_seconds = 0.004
+
+// Speeds are in flaps a second.
+pub const top_speed = 55.0
+const motor_speed = 17.0
+const pushing_speed = 28.0
+const slow_speed = 5.0
+
+// A coasting drum loses speed to its bearings, to the air, and to each flap's spring.
+const friction = 3.0
+const drag = 0.9
+const spring = 9.0
+
+// How far a flap has leaned, in radians, when it slips off the spring.
+pub const slip_angle = 0.42
+
+// A lifted flap stops short of the spring, so it can't be hooked back on.
+pub const highest_lift = 0.55
+
+pub type Grip = free | pressing | lifting
+
+pub type Drum {
+  // The count of every flip that the drum has made since it was blank.
+  pub readonly flips: Int,
+  // How far the upright flap has bent the spring. It slips off at 1.
+  pub readonly strain: F64 = 0.0,
+  pub readonly speed: F64 = 0.0,
+  // The flaps that have left the spring and aren't hanging still, the latest first.
+  pub readonly loose: List<Leaf> = [],
+  pub readonly grip: Grip = :free,
+  // Flips that a finger has asked for, and that are still to come.
+  pushes: Int = 0,
+  // No two motors run quite alike. This one's speed is scaled by this much.
+  pace: F64,
+}
+  // Whatever is done to a drum, it never turns back and never skips a flap.
+  claim every method { @flips == old @flips or @flips == old @flips + 1 }
+
+pub fn Drum.new(flap: Flap, pace: F64 = 1.0) -> Drum { Drum { flips: flap, pace } }
+
+// The character whose top half stands at the spring.
+pub fn Drum.top(self) -> Flap { @flips.floor_mod(flaps.count) }
+
+// The character whose bottom half hangs behind all the loose flaps.
+pub fn Drum.bottom(self) -> Flap {
+  claim if @is_still() { result == @top() }
+
+  flaps.after(@top(), -@loose.size)
+}
+
+// The characters that have halves on the front and the back of a loose flap.
+pub fn Drum.faces_of_loose(self, index: Size) -> (Flap, Flap) {
+  back = flaps.after(@top(), -index)
+  (flaps.after(back, -1), back)
+}
+
+pub fn Drum.is_still(self) -> Bool {
+  @loose.is_empty() and @speed == 0.0 and @strain == 0.0 and @pushes == 0 and @grip == :free
+}
+
+// Whether it has been let go, and is running down.
+pub fn Drum.is_slow(self) -> Bool { @grip == :free and @pushes == 0 and @speed < slow_speed }
+
+// Asks for exactly one more flip.
+pub fn Drum.push(edit self) { @pushes += 1 }
+
+// A swipe can add speed, but can't take any away.
+pub fn Drum.spin(edit self, speed: F64) {
+  if @grip == :free and speed > @speed { @speed = min(speed, top_speed) }
+}
+
+// Stops the drum, and leans the upright flap on its spring.
+pub fn Drum.press(edit self, strain: F64) {
+  @grip = :pressing
+  @speed = 0.0
+  if @pushes == 0 { @strain = strain.clamp(0.0, 0.99) }
+}
+
+// Stops the drum, and holds its latest flap up at an angle.
+pub fn Drum.lift(edit self, angle: F64) {
+  @grip = :lifting
+  @speed = 0.0
+  held = Leaf { angle: angle.clamp(highest_lift, leaf.hanging) }
+  if @loose.is_empty() { @loose.push(held) } else { @loose[0] = held }
+}
+
+pub fn Drum.let_go(edit self) { @grip = :free }
+
+// Sets the hanging flap swinging, as a draft would.
+pub fn Drum.flutter(edit self, speed: F64) {
+  if @is_still() { @loose.push(Leaf { angle: leaf.hanging, speed: -speed }) }
+}
+
+// Lets one tick go by. With a target the motor is on, and without one the drum coasts. Returns the
+// speed of the hardest landing, or 0 if no flap landed.
+pub fn Drum.tick(edit self, target: Flap?) -> F64 {
+  // The motor never takes a drum past its target.
+  claim if target == some(old @top()) { @flips == old @flips }
+
+  if @is_still() and (target else @top()) == @top() { return 0.0 }
+
+  if target is some(flap) { @drive(flaps.flips_between(@top(), flap)) } else { @coast() }
+  if target != some(@top()) { @turn() } else { @relax() }
+  swing(edit @loose, is_first_held: @grip == :lifting)
+}
+
+// The motor eases off for the last few flaps.
+fn Drum.drive(edit self, flips_to_go: Int) {
+  wanted = min(motor_speed * @pace, 4.0 + 3.5 * F64(flips_to_go))
+  @speed = if flips_to_go == 0 { 0.0 } else { @speed + (wanted - @speed) * 9.0 * tick_seconds }
+}
+
+fn Drum.coast(edit self) {
+  @speed = max(0.0, @speed - (friction + drag * @speed + spring * @strain) * tick_seconds)
+}
+
+fn Drum.turn(edit self) {
+  speed = if @pushes > 0 { max(@speed, pushing_speed) } else { @speed }
+  if speed == 0.0 { return @relax() }
+
+  @strain += speed * tick_seconds
+  if @strain < 1.0 { return }
+
+  @flips += 1
+  @strain = 0.0
+  @pushes = max(0, @pushes - 1)
+  @loose.insert(0, Leaf { angle: slip_angle, speed: 5.0 + speed * slip_angle * 0.6 })
+}
+
+// A flap that didn't get past the spring is pushed upright again.
+fn Drum.relax(edit self) {
+  if @grip != :pressing { @strain = max(0.0, @strain - 9.0 * tick_seconds) }
+}
+
+// Moves the loose flaps, and returns the speed of the hardest landing.
+fn swing(edit loose: List<Leaf>, is_first_held: Bool = false) -> F64 {
+  first_free = if is_first_held { 1 } else { 0 }
+  var hardest = 0.0
+  for i in first_free..loose.size {
+    hardest = max(hardest, loose[i].fall(tick_seconds))
+    if i > 0 { loose[i].keep_ahead_of(copy loose[i - 1]) }
+  }
+
+  while loose.size > first_free and loose[loose.size - 1].has_settled() { _ = loose.pop() }
+  hardest
+}
