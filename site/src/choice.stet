@@ -29,6 +29,7 @@ pub fn nearest(start: Start, destinations: Destinations) -> Size {
     invariant best < i and fewest == start.flips_to(destinations[best])
     invariant every other in 0..i { start.flips_to(destinations[other]) >= fewest }
     invariant every earlier in 0..best { start.flips_to(destinations[earlier]) > fewest }
+
     flips = start.flips_to(destinations[i])
     if flips < fewest {
       best = i

@@ -1,0 +1,134 @@
+// A row of drums. Once it's disturbed it coasts, chooses a destination, and hunts until it spells
+// it.
+import ./choice { Start, is_nearest }
+import ./departure { Column, Departure, Destinations }
+import ./drum { Drum }
+import ./flaps { Flap }
+
+// A row waits for 0.6 seconds after it's touched, so that there's time to tap another of its drums.
+const patience_ticks = 150
+
+pub type Phase = disturbed | hunting | arrived
+
+// What a hand can do to a drum.
+pub type Touch = push | spin(speed: F64) | press(strain: F64) | lift(angle: F64) | let_go
+
+// The sound of a flap landing.
+pub data Clack { column: Int, speed: F64 }
+
+pub type Row {
+  pub readonly drums: List<Drum>,
+  // What the row spells or is hunting for. A disturbed row is about to replace the destination.
+  pub readonly departure: Departure,
+  pub readonly phase: Phase,
+  // Where the drums were when the row chose its destination. It's none if that was posted.
+  pub readonly chosen_from: Start? = none,
+  ticks_to_wait: Int = 0,
+}
+  claim @drums.size == departure.width
+  claim if @phase == :arrived { spells(@drums, @departure.line()) }
+  // Nothing that's done to a row turns a drum back, or makes it skip a flap.
+  claim every method { has_only_advanced(old @drums, @drums) }
+  // A disturbed row gets its destination from `tick`, and in no other way.
+  claim every method except [tick] {
+    if old @phase == :disturbed { @phase == :disturbed }
+  }
+
+spec fn has_only_advanced(before: [Drum], now: [Drum]) -> Bool {
+  every i in 0..departure.width {
+    now[i].flips == before[i].flips or now[i].flips == before[i].flips + 1
+  }
+}
+
+fn spells(drums: [Drum], line: [Flap]) -> Bool {
+  drums.size == line.size and every i in 0..line.size { drums[i].top() == line[i] }
+}
+
+// The row sets off for the departure from wherever its drums are.
+pub fn Row.new(take drums: List<Drum>, take first: Departure) -> Row {
+  require drums.size == departure.width
+
+  Row { drums, departure: first, phase: :hunting }
+}
+
+pub fn Row.start(self) -> Start {
+  Start { shown: @drums.map(each => each.top()), service: @departure.service }
+}
+
+pub fn Row.flips_to_go(self) -> Int { @start().flips_to(@departure.destination) }
+
+pub fn Row.is_held(self) -> Bool { @drums.any(each => each.grip != :free) }
+
+pub fn Row.is_at_rest(self) -> Bool {
+  // At rest, the two halves of every character match, and they spell the row's departure.
+  claim if result {
+    every i, flap in @departure.line() { @drums[i].top() == flap and @drums[i].bottom() == flap }
+  }
+
+  @phase == :arrived and @drums.all(each => each.is_still())
+}
+
+pub fn Row.touch(edit self, column: Column, touch: Touch) {
+  claim @phase == :disturbed
+
+  @phase = :disturbed
+  @ticks_to_wait = patience_ticks
+  edit touched = @drums[column]
+  match touch {
+    :push => touched.push()
+    :spin(speed) => touched.spin(speed)
+    :press(strain) => touched.press(strain)
+    :lift(angle) => touched.lift(angle)
+    :let_go => touched.let_go()
+  }
+}
+
+// A draft stirs a flap, but doesn't disturb the row.
+pub fn Row.flutter(edit self, column: Column, speed: F64) { @drums[column].flutter(speed) }
+
+// The station gives the row a departure. A disturbed row takes the time and the platform, but still
+// makes its own choice of destination.
+pub fn Row.post(edit self, take posted: Departure) {
+  @departure = posted
+  @chosen_from = none
+  if @phase == :arrived { @phase = :hunting }
+}
+
+// Lets one tick go by, and adds the flaps that landed to `clacks`.
+pub fn Row.tick(edit self, destinations: Destinations, edit clacks: List<Clack>) {
+  // A disturbed row chooses the nearest destination to where its drums are at that moment.
+  claim if old @phase == :disturbed and @phase != :disturbed {
+    any i, chosen in destinations {
+      @departure.destination == chosen and is_nearest(@start(), destinations, i)
+    }
+  }
+
+  // It keeps to its choice, and a drum that has reached its letter stays there.
+  claim if old @phase != :disturbed {
+    @departure == old @departure and every i, flap in @departure.line() {
+      if (old @drums)[i].top() == flap { @drums[i].flips == (old @drums)[i].flips }
+    }
+  }
+
+  if @phase == :disturbed and @ticks_to_wait == 0 and @drums.all(each => each.is_slow()) {
+    start = @start()
+    @departure.destination = destinations[choice.nearest(start, destinations)]
+    @chosen_from = start
+    @phase = :hunting
+    return
+  }
+
+  @ticks_to_wait = max(0, @ticks_to_wait - 1)
+  line = @departure.line()
+  turn(edit @drums, line, @phase != :disturbed, edit clacks)
+  if @phase == :hunting and spells(@drums, line) { @phase = :arrived }
+}
+
+fn turn(edit drums: List<Drum>, line: [Flap], is_motor_on: Bool, edit clacks: List<Clack>) {
+  require drums.size == line.size
+
+  for column in 0..line.size {
+    speed = drums[column].tick(if is_motor_on { line[column] } else { none })
+    if speed > 0.0 { clacks.push(Clack { column, speed }) }
+  }
+}
