@@ -1,0 +1,62 @@
+// The whole board: its rows, and the list that they choose from.
+import ./departure { Column, Departure, Destinations }
+import ./drum { Drum }
+import ./flaps
+import ./row { Clack, Row, Touch }
+import ./timetable
+
+pub const row_count = 5
+
+pub type RowNumber = Int where 0 <= it < row_count
+
+// Where a drum is on the board.
+pub data Cell { row: RowNumber, column: Column }
+
+pub type Board {
+  pub readonly rows: List<Row>,
+  pub readonly destinations: Destinations,
+  // The time that was too short to make another tick.
+  spare_seconds: F64 = 0.0,
+}
+  claim @rows.size == row_count
+
+// A blank board, which sets off to show the start of the list. `now` is a time in the timetable.
+pub fn Board.new(take destinations: Destinations, now: Int) -> Board {
+  first_service = timetable.next_service(now)
+  rows = List.filled_by(row_count, number => {
+    service = timetable.service(first_service + number)
+    destination = destinations[number % destinations.size]
+    Row(blank_drums(number), Departure { service, destination })
+  })
+
+  Board { rows, destinations }
+}
+
+fn blank_drums(row_number: Int) -> List<Drum> {
+  List.filled_by(departure.width, column => {
+    Drum(flaps.blank, pace: 0.88 + 0.24 * scatter(row_number * departure.width + column))
+  })
+}
+
+// A number from 0 to 1 that looks random, but is always the same for the same seed.
+fn scatter(seed: Int) -> F64 { ((F64(seed) * 12.9898).sin() * 43758.5453).floor_mod(1.0) }
+
+pub fn Board.drum(self, cell: Cell) -> read Drum { @rows[cell.row].drums[cell.column] }
+
+pub fn Board.is_at_rest(self) -> Bool { @rows.all(each => each.is_at_rest()) }
+
+pub fn Board.touch(edit self, cell: Cell, touch: Touch) {
+  @rows[cell.row].touch(cell.column, touch)
+}
+
+// Lets time go by, and returns the flaps that landed.
+pub fn Board.advance(edit self, seconds: F64) -> List<Clack> {
+  var clacks = List<Clack>()
+  @spare_seconds += seconds
+  while @spare_seconds >= drum.tick_seconds {
+    @spare_seconds -= drum.tick_seconds
+    for edit each in @rows { each.tick(@destinations, edit clacks) }
+  }
+
+  clacks
+}
