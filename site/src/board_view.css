@@ -1,0 +1,32 @@
+.cabinet {
+  border: 7px solid #23262b;
+  border-radius: 14px;
+  background: linear-gradient(#16181b, #0d0e10);
+  box-shadow: 0 0 0 1px #3d4149, inset 0 2px 14px #000, 0 26px 50px -14px #000;
+}
+
+svg {
+  display: block;
+  width: 100%;
+  user-select: none;
+  -webkit-user-select: none;
+}
+
+.heading { fill: #a7adb7; font-size: 16px; font-weight: 700; letter-spacing: 0.16em }
+.letter { --ink: var(--cream) }
+.figure { --ink: var(--amber) }
+.colon { stroke: var(--amber); stroke-width: 7; stroke-linecap: round }
+
+.remark { color: #62c98b }
+.remark.disturbed { color: #ff8a66 }
+.remark.hunting { color: var(--amber) }
+.lamp { fill: currentColor }
+.glow { fill: currentColor; fill-opacity: 0.16 }
+
+.remark text {
+  fill: currentColor;
+  font-size: 17px;
+  font-weight: 700;
+  font-variant-numeric: tabular-nums;
+  letter-spacing: 0.06em;
+}

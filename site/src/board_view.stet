@@ -1,0 +1,65 @@
+// The board's picture.
+import ./board { Cell, RowNumber }
+import ./departure
+import ./drum_view { DrumFace }
+import ./layout
+import ./outline { Point }
+import ./row { Row }
+import ./station
+
+pub view BoardPicture() {
+  <div class="cabinet">
+    <svg
+      id="board"
+      viewBox="0 0 {layout.width} {layout.height}"
+      role="img"
+      aria-label="Departure board"
+    >
+      for heading in layout.headings() key heading.words {
+        <text class="heading" x={heading.at.x} y={heading.at.y}>{heading.words}</text>
+      }
+      for number in 0..board.row_count {
+        <RowOfDrums number={number} shown={station.board.rows[number]}/>
+      }
+    </svg>
+  </div>
+  <ol class="sr-only" aria-label="Departures">
+    for number, each in station.board.rows key number { <li>{spoken(each)}</li> }
+  </ol>
+}
+
+view RowOfDrums(number: RowNumber, shown: Row) {
+  <g id="row-{number}">
+    for column in 0..departure.width {
+      <g
+        id="drum-{number}-{column}"
+        class={if layout.is_in_name(column) { "letter" } else { "figure" }}
+        transform={moved_to(layout.center(Cell { row: number, column }))}
+      >
+        <DrumFace shown={shown.drums[column]}/>
+      </g>
+    }
+    <path class="colon" d="M0 -11v0M0 11v0" transform={moved_to(layout.colon(number))}/>
+    <g class="remark {shown.phase.name}" transform={moved_to(layout.remark(number))}>
+      <circle class="glow" r="13"/>
+      <circle class="lamp" r="7"/>
+      <text x="22" y="6">{remark(shown)}</text>
+    </g>
+  </g>
+}
+
+fn moved_to(point: Point) -> Text { "translate({point.x} {point.y})" }
+
+fn remark(shown: Row) -> Text {
+  match shown.phase {
+    :disturbed => if shown.is_held() { "HELD" } else { "COASTING" }
+    :hunting => "{shown.flips_to_go()} TO GO"
+    :arrived => "ON TIME"
+  }
+}
+
+fn spoken(shown: Row) -> Text {
+  if shown.phase != :arrived { return "Turning" }
+  service = shown.departure.service
+  "{service.clock()} to {shown.departure.destination.name()}, platform {service.platform}"
+}
