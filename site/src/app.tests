@@ -7,10 +7,10 @@ test "the board clatters from blank to the next five departures" {
   tab = open_tab("/")
   expect drawn(tab, 0).is_blank()
   wait(1s)
-  expect tab.count(css(".loose")) > 0
+  expect tab.count(css(".loose .plate")) > 0
 
   wait(3s)
-  expect tab.count(css(".loose")) == 0
+  expect tab.count(css(".loose .plate")) == 0
   expect [0, 1, 2, 3, 4].map(row => drawn(tab, row)) == [
     "0900AMSTERDAM    1",
     "0906VENEZIA      6",

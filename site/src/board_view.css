@@ -13,8 +13,8 @@ svg {
 }
 
 .heading { fill: #a7adb7; font-size: 16px; font-weight: 700; letter-spacing: 0.16em }
-.letter { --ink: var(--cream) }
-.figure { --ink: var(--amber) }
+.letter { color: var(--cream) }
+.figure { color: var(--amber) }
 .colon { stroke: var(--amber); stroke-width: 7; stroke-linecap: round }
 
 .remark { color: #62c98b }

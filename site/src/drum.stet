@@ -101,7 +101,7 @@ pub fn Drum.flutter(edit self, speed: F64) {
 }
 
 // Lets one tick go by. With a target the motor is on, and without one the drum coasts. Returns the
-// speed of the hardest landing, or 0 if no flap landed.
+// speed of a flap that landed, or 0 if none did.
 pub fn Drum.tick(edit self, target: Flap?) -> F64 {
   // The motor never takes a drum past its target.
   claim if target == some(old @top()) { @flips == old @flips }
@@ -141,15 +141,18 @@ fn Drum.relax(edit self) {
   if @grip != :pressing { @strain = max(0.0, @strain - 9.0 * tick_seconds) }
 }
 
-// Moves the loose flaps, and returns the speed of the hardest landing.
+// Moves the loose flaps, and returns the speed of a landing, or 0 if there wasn't one.
 fn swing(edit loose: List<Leaf>, is_first_held: Bool = false) -> F64 {
   first_free = if is_first_held { 1 } else { 0 }
-  var hardest = 0.0
   for i in first_free..loose.size {
-    hardest = max(hardest, loose[i].fall(tick_seconds))
+    impact = loose[i].fall(tick_seconds)
     if i > 0 { loose[i].keep_ahead_of(copy loose[i - 1]) }
+    if impact > 0.0 {
+      // A flap that lands pins down any that were still bouncing under it.
+      loose.truncate(if loose[i].has_settled() { i } else { i + 1 })
+      return impact
+    }
   }
 
-  while loose.size > first_free and loose[loose.size - 1].has_settled() { _ = loose.pop() }
-  hardest
+  0.0
 }
