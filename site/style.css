@@ -19,6 +19,7 @@ body {
   display: grid;
   grid-template-columns: minmax(0, 1fr);
   gap: 1rem;
+  background: none;
   max-width: 84rem;
   margin-inline: auto;
   padding: 1rem clamp(0.5rem, 3vw, 2.5rem) 2.5rem;
@@ -40,3 +41,4 @@ h1 {
 }
 
 h1 span { color: var(--cream); font-weight: 400 }
+hgroup b { color: var(--cream); font-weight: 600 }

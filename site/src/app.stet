@@ -5,6 +5,10 @@ view Page() {
     <header>
       <hgroup>
         <h1>"Riffle " <span>"the departure board"</span></h1>
+        <p>
+          <b>"Sweep"</b> " across a row. " <b>"Tap"</b> " a letter, " <b>"swipe down"</b> " to spin it, or "
+          <b>"drag up"</b> " to lift its flap."
+        </p>
       </hgroup>
     </header>
     <BoardPicture/>

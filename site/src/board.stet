@@ -49,6 +49,14 @@ pub fn Board.touch(edit self, cell: Cell, touch: Touch) {
   @rows[cell.row].touch(cell.column, touch)
 }
 
+// A passing hand catches some drums better than others, and so scrambles a row.
+pub fn Board.brush(edit self, cell: Cell, speed: F64) {
+  luck = scatter(@drum(cell).flips * 97 + cell.row * departure.width + cell.column)
+  @touch(cell, :spin(speed * (0.55 + 0.9 * luck)))
+}
+
+pub fn Board.flutter(edit self, cell: Cell, speed: F64) { @rows[cell.row].flutter(cell.column, speed) }
+
 // Lets time go by, and returns the flaps that landed.
 pub fn Board.advance(edit self, seconds: F64) -> List<Clack> {
   var clacks = List<Clack>()

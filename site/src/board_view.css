@@ -8,9 +8,14 @@
 svg {
   display: block;
   width: 100%;
+  cursor: grab;
+  touch-action: none;
+  -webkit-tap-highlight-color: transparent;
   user-select: none;
   -webkit-user-select: none;
 }
+
+svg:active { cursor: grabbing }
 
 .heading { fill: #a7adb7; font-size: 16px; font-weight: 700; letter-spacing: 0.16em }
 .letter { color: var(--cream) }

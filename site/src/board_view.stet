@@ -14,6 +14,12 @@ pub view BoardPicture() {
       viewBox="0 0 {layout.width} {layout.height}"
       role="img"
       aria-label="Departure board"
+      on.pointerdown={
+        if event.button == 0 { station.put_hand_down(event.id, point_of(event), event.time_stamp) }
+      }
+      on.pointermove={station.move_hand(event.id, point_of(event), event.time_stamp)}
+      on.pointerup={station.lift_hand(event.id, event.time_stamp)}
+      on.pointercancel={station.withdraw_hand(event.id)}
     >
       for heading in layout.headings() key heading.words {
         <text class="heading" x={heading.at.x} y={heading.at.y}>{heading.words}</text>
@@ -26,6 +32,12 @@ pub view BoardPicture() {
   <ol class="sr-only" aria-label="Departures">
     for number, each in station.board.rows key number { <li>{spoken(each)}</li> }
   </ol>
+}
+
+// The event gives pixels on the screen, and the picture may be drawn at any size.
+fn point_of(event: PointerEvent) -> Point {
+  scale = layout.width / event.width
+  Point { x: event.x * scale, y: event.y * scale }
 }
 
 view RowOfDrums(number: RowNumber, shown: Row) {

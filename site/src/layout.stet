@@ -62,3 +62,16 @@ pub fn headings() -> List<Heading> {
 fn heading(words: Str, column: Column) -> Heading {
   Heading { words, at: Point { x: center(Cell { row: 0, column }).x - flap_width / 2.0, y: 38.0 } }
 }
+
+// The drum under a point. The small gaps between neighbors count as part of them.
+pub fn cell_at(point: Point) -> Cell? {
+  for row in 0..board.row_count {
+    for column in 0..departure.width {
+      middle = center(Cell { row, column })
+      if (point.y - middle.y).abs() > drum_height / 2.0 { continue }
+      if (point.x - middle.x).abs() <= drum_width / 2.0 { return Cell { row, column } }
+    }
+  }
+
+  none
+}

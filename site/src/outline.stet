@@ -11,9 +11,11 @@ pub fn Point.moved(self, direction: Point, distance: F64) -> Point {
   Point { x: @x + direction.x * distance, y: @y + direction.y * distance }
 }
 
+pub fn Point.distance_to(self, other: Point) -> F64 { (other.x - @x).hypot(other.y - @y) }
+
 // The direction to another point, with a length of 1.
 pub fn Point.toward(self, other: Point) -> Point {
-  length = (other.x - @x).hypot(other.y - @y)
+  length = @distance_to(other)
   Point { x: (other.x - @x) / length, y: (other.y - @y) / length }
 }
 

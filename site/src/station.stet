@@ -1,8 +1,15 @@
-// The board that's on the page, and the clock that drives it.
-import ./board { Board }
+// The board that's on the page, the clock that drives it, and the hands that are on it.
+import ./board { Board, Cell }
+import ./hand { Hand }
+import ./layout
+import ./outline { Point }
 import ./routes
 
 pub var board = Board(routes.trains, local_minute())
+
+// There's a hand for each pointer that's down, by the pointer's id.
+var hands = Map<Int, Hand>()
+var hovered: Cell? = none
 
 live is_at_rest = @board.is_at_rest()
 
@@ -22,5 +29,39 @@ task animate {
     // A hidden tab gets no frames, so a long gap counts as a short one.
     _ = @board.advance(min(now - last_frame, 100.0) / 1000.0)
     last_frame = now
+  }
+}
+
+pub fn put_hand_down(id: Int, at: Point, time: F64) {
+  withdraw_hand(id)
+  @hands[id] = Hand.put_down(edit @board, at, time)
+}
+
+pub fn move_hand(id: Int, to: Point, time: F64) {
+  if edit @hands.get(id) is some(hand) { hand.move(edit @board, to, time) } else { hover(to) }
+}
+
+pub fn lift_hand(id: Int, time: F64) {
+  var hand = @hands.swap_remove(id) else return
+  hand.lift(edit @board, time)
+}
+
+pub fn withdraw_hand(id: Int) {
+  var hand = @hands.swap_remove(id) else return
+  hand.withdraw(edit @board)
+}
+
+// A mouse that passes over the board stirs its flaps, which shows that they're loose.
+fn hover(at: Point) {
+  under = layout.cell_at(at)
+  if under != @hovered and under is some(cell) { @board.flutter(cell, 13.0) }
+  @hovered = under
+}
+
+// A button that's let go in another window may never be reported.
+task let_go_on_leaving {
+  loop {
+    await Window.wait_for(["blur"])
+    for id in @hands.keys() { withdraw_hand(id) }
   }
 }

@@ -1,0 +1,77 @@
+import test_tabs { BrowserTab, css, wait }
+import ./flaps
+import ./helpers { drawn, halves, open_board, remarks }
+import ./lettering
+import ./routes
+
+with test_tabs
+
+const picture = css("#board")
+
+fn point_at(tab: BrowserTab, row: RowNumber, column: departure.Column, below: F64 = 0.0) {
+  middle = layout.center(Cell { row, column })
+  tab.point_at(picture, middle.x, middle.y + below)
+}
+
+test "a tapped letter moves on one flap, and then goes round to where it was" {
+  tab = open_board()
+  tab.click(css("#drum-1-4"))
+  wait(550ms)
+  expect tab.attribute(css("#drum-1-4 .top .ink"), "d") == lettering.top_halves[23]  // W
+  expect remarks(tab) == ["ON TIME", "COASTING", "ON TIME", "ON TIME", "ON TIME"]
+  wait(100ms)
+  expect remarks(tab)[1] == "39 TO GO"
+  wait(4s)
+  expect drawn(tab, 1) == "0906VENEZIA      6"
+}
+
+test "a lifted flap shows the letter before, and drops back when it's let go" {
+  tab = open_board()
+  point_at(tab, 1, 4, below: 35.0)
+  tab.pointer_down()
+  point_at(tab, 1, 4, below: -40.0)
+  wait(2s)
+  expect tab.attribute(css("#drum-1-4 .loose .ink"), "d") == lettering.top_halves[21]  // U
+  expect tab.attribute(css("#drum-1-4 .bottom .ink"), "d") == lettering.bottom_halves[21]
+  expect remarks(tab)[1] == "HELD"
+
+  tab.pointer_up()
+  wait(1s)
+  expect halves(tab, 1, 4) == "V" and remarks(tab)[1] == "ON TIME"
+}
+
+test "a sweep disturbs just its own row, which hunts its way back to a destination" {
+  tab = open_board()
+  point_at(tab, 2, 0)
+  tab.pointer_down()
+  point_at(tab, 2, 17)
+  tab.pointer_up()
+  wait(300ms)
+  expect remarks(tab) == ["ON TIME", "ON TIME", "COASTING", "ON TIME", "ON TIME"]
+  wait(6s)
+  expect routes.trains.map(train => "0910{flaps.text(train.letters)}11").has(drawn(tab, 2))
+}
+
+test "two fingers hold two rows, and an interruption lets go of both without a flip" {
+  tab = open_board()
+  for row in [0, 3] {
+    middle = layout.center(Cell { row, column: 5 })
+    tab.finger_down(picture, middle.x, middle.y, finger: row + 1)
+  }
+
+  wait(1s)
+  expect remarks(tab) == ["HELD", "ON TIME", "ON TIME", "HELD", "ON TIME"]
+  tab.cancel_touch()
+  wait(800ms)
+  expect remarks(tab).all(remark => remark == "ON TIME")
+}
+
+test "a passing mouse stirs a flap without turning it, and a right click does nothing" {
+  tab = open_board()
+  point_at(tab, 0, 4)
+  wait(100ms)
+  expect tab.count(css("#drum-0-4 .loose .plate")) == 1
+  tab.right_click(picture)
+  wait(100ms)
+  expect remarks(tab).all(remark => remark == "ON TIME")
+}

@@ -1,0 +1,113 @@
+// What a finger or a mouse does to the board, from the moment it's put down until it's lifted.
+//
+// A tap is one flip. Dragging down winds a drum on, and letting go on the move spins it. Dragging
+// up lifts a flap. Moving sideways turns any of those into a sweep, which spins each drum that it
+// passes.
+import ./board { Board, Cell }
+import ./layout
+import ./outline { Point }
+
+// Distances are in the picture's units, and times are in milliseconds.
+const tap_wobble = 7.0
+const drag_per_flip = 26.0
+const sweep_step = 12.0
+
+// A hand that has been still for this long is no longer moving when it lets go.
+const pause = 90.0
+
+// How hard a finger leans on the spring just by resting on the flap.
+const resting_strain = 0.35
+
+// `anchor` is the height at which the hand would be neither pulling nor lifting.
+data Hold { cell: Cell, from: Point, anchor: F64, is_tap: Bool = true }
+
+pub type Hand {
+  at: Point,
+  time: F64,
+  // In units a second.
+  velocity: Point = Point { x: 0.0, y: 0.0 },
+  // A hand that isn't holding a drum is sweeping.
+  hold: Hold? = none,
+}
+
+// A drum has room for one hand, so a second can only sweep.
+pub fn Hand.put_down(edit board: Board, at: Point, time: F64) -> Hand {
+  cell = layout.cell_at(at) else return Hand { at, time }
+  if board.drum(cell).grip != :free { return Hand { at, time } }
+
+  board.touch(cell, :press(resting_strain))
+  Hand { at, time, hold: Hold { cell, from: at, anchor: at.y } }
+}
+
+pub fn Hand.move(edit self, edit board: Board, to: Point, time: F64) {
+  from = @at
+  @track(to, time)
+  if @hold is some(hold) and is_sideways(hold.from, to) {
+    cell = hold.cell
+    @withdraw(edit board)
+    board.brush(cell, @sweep_speed())
+  }
+
+  if edit @hold is some(hold) { hold.drag(edit board, to) } else { @sweep(edit board, from) }
+}
+
+pub fn Hand.lift(edit self, edit board: Board, time: F64) {
+  hold = copy @hold else return
+  @withdraw(edit board)
+  if hold.is_tap {
+    board.touch(hold.cell, :push)
+  } else if time - @time < pause and @at.y > hold.from.y {
+    board.touch(hold.cell, :spin(@velocity.y / drag_per_flip))
+  }
+}
+
+// Lets go without a tap or a spin, as when the browser interrupts a touch.
+pub fn Hand.withdraw(edit self, edit board: Board) {
+  if @hold.take() is some(hold) { board.touch(hold.cell, :let_go) }
+}
+
+// Pointers report unevenly, so the velocity is smoothed over the last few moves.
+fn Hand.track(edit self, to: Point, time: F64) {
+  elapsed = max(time - @time, 4.0)
+  weight = 1.0 - (-elapsed / 25.0).exp()
+  @velocity.x += ((to.x - @at.x) * 1000.0 / elapsed - @velocity.x) * weight
+  @velocity.y += ((to.y - @at.y) * 1000.0 / elapsed - @velocity.y) * weight
+  @at = to
+  @time = time
+}
+
+// A long drag up or down is allowed to wander more than a short one.
+fn is_sideways(from: Point, to: Point) -> Bool {
+  (to.x - from.x).abs() > 18.0 + 0.5 * (to.y - from.y).abs()
+}
+
+fn Hold.drag(edit self, edit board: Board, to: Point) {
+  if @is_tap and @from.distance_to(to) < tap_wobble { return }
+  @is_tap = false
+
+  while to.y - @anchor >= drag_per_flip {
+    @anchor += drag_per_flip
+    board.touch(@cell, :push)
+  }
+
+  pull = to.y - @anchor
+  board.touch(@cell, if pull >= 0.0 { :press(pull / drag_per_flip) } else { :lift(raised(-pull)) })
+}
+
+// The angle of a hanging flap whose edge has been raised by this much.
+fn raised(distance: F64) -> F64 { min(1.0, distance / layout.flap_height - 1.0).acos() }
+
+// A fast hand crosses several drums between two reports, so this follows the line between them.
+fn Hand.sweep(self, edit board: Board, from: Point) {
+  distance = from.distance_to(@at)
+  steps = (distance / sweep_step).ceil().to_int_clamped(0, 1000)
+  var last = layout.cell_at(from)
+  for step in 1..=steps {
+    under = layout.cell_at(from.moved(from.toward(@at), distance * F64(step) / F64(steps)))
+    if under != last and under is some(cell) { board.brush(cell, @sweep_speed()) }
+    last = under
+  }
+}
+
+// In flaps a second. Even the slowest sweep turns a flap or two.
+fn Hand.sweep_speed(self) -> F64 { min(9.0 + 0.017 * @velocity.x.hypot(@velocity.y), 38.0) }

@@ -1,0 +1,99 @@
+import ./departure { Destination }
+
+const letter = Cell { row: 1, column: 6 }
+
+fn resting_board() -> Board {
+  var board = Board(["AMSTERDAM", "VENEZIA"].map(Destination.named), 0)
+  _ = board.advance(5.0)
+  board
+}
+
+fn beside(x: F64, y: F64) -> Point {
+  middle = layout.center(letter)
+  Point { x: middle.x + x, y: middle.y + y }
+}
+
+// Puts a hand on the letter, moves it through some offsets, and lets go after a wait. Returns the
+// flips that the letter has made half a second later.
+fn flips_from(offsets: [(F64, F64)], wait: F64) -> Int {
+  var board = resting_board()
+  before = board.drum(letter).flips
+  var hand = Hand.put_down(edit board, beside(0.0, 0.0), 0.0), time = 0.0
+  for (x, y) in offsets {
+    time += 16.0
+    hand.move(edit board, beside(x, y), time)
+    _ = board.advance(0.016)
+  }
+
+  _ = board.advance(wait / 1000.0)
+  hand.lift(edit board, time + wait)
+  _ = board.advance(0.5)
+  board.drum(letter).flips - before
+}
+
+test "a tap is one flip, even if the finger wobbles" {
+  expect flips_from([], 50.0) == 1
+  expect flips_from([(2.0, -3.0), (-1.0, 4.0)], 50.0) == 1
+}
+
+test "a short pull is caught by the spring" { expect flips_from([(0.0, 20.0)], 300.0) == 0 }
+
+test "a drag winds the drum on by its length, and going back up doesn't unwind it" {
+  expect flips_from([(0.0, 40.0), (0.0, 85.0)], 300.0) == 3
+  expect flips_from([(0.0, 85.0), (0.0, -60.0)], 300.0) == 3
+}
+
+test "a drum that's let go on the way down spins on, and one let go on the way up doesn't" {
+  expect flips_from([(0.0, 20.0), (0.0, 50.0), (0.0, 85.0)], 10.0) > 15
+  expect flips_from([(0.0, -20.0), (0.0, -50.0), (0.0, -85.0)], 10.0) == 0
+}
+
+test "a lifted flap's edge follows the hand" {
+  var board = resting_board()
+  var hand = Hand.put_down(edit board, beside(0.0, 35.0), 0.0)
+  hand.move(edit board, beside(0.0, -5.0), 100.0)
+  expect board.drum(letter).loose[0].angle.to_degrees().is_near(90.0, 0.001)
+}
+
+test "a sweep spins every drum that it crosses, however few moves are reported, and no others" {
+  var board = resting_board()
+  var hand = Hand.put_down(edit board, beside(0.0, 0.0), 0.0)
+  hand.move(edit board, beside(300.0, 0.0), 100.0)
+  spinning = List.filled_by(18, i => i).filter(column => board.rows[1].drums[column].speed > 0.0)
+  expect spinning == [6, 7, 8, 9, 10, 11]
+  expect board.rows.map(row => row.is_at_rest()) == [true, false, true, true, true]
+  expect not board.rows[1].is_held()
+}
+
+type Finger = thumb | index | middle
+type Move = down(u8, u8) | to(u8, u8) | up | interrupted | wait(u8)
+
+test "whatever several hands do at once, the board comes to rest when they've gone" (
+  moves: List<(Finger, Move)>,
+) {
+  set_time_limit(120s)
+  var board = resting_board(), hands = Map<Finger, Hand>(), time = 0.0
+  for (finger, move) in moves {
+    time += 10.0
+    match move {
+      :down(x, y) => if not hands.has(finger) {
+        hands[finger] = Hand.put_down(edit board, beside(F64(x), F64(y)), time)
+      }
+      :to(x, y) => if edit hands.get(finger) is some(hand) {
+        hand.move(edit board, beside(F64(x), F64(y)), time)
+      }
+      :up | :interrupted => {
+        var hand = hands.swap_remove(finger) else continue
+        if move == :up { hand.lift(edit board, time) } else { hand.withdraw(edit board) }
+      }
+      :wait(ms) => _ = board.advance(F64(ms) / 200.0)
+    }
+
+    held = board.rows.sum(row => row.drums.count(drum => drum.grip != :free))
+    expect held == hands.count((_, hand) => hand.hold is not none)
+  }
+
+  for _, edit hand in hands { hand.lift(edit board, time) }
+  _ = board.advance(12.0)
+  expect board.is_at_rest()
+}
