@@ -1,4 +1,6 @@
+import icons { Icon }
 import ./board_view { BoardPicture }
+import ./station
 
 view Page() {
   <main class="hall dark">
@@ -6,10 +8,21 @@ view Page() {
       <hgroup>
         <h1>"Riffle " <span>"the departure board"</span></h1>
         <p>
-          <b>"Sweep"</b> " across a row. " <b>"Tap"</b> " a letter, " <b>"swipe down"</b> " to spin it, or "
+          <b>"Sweep"</b>
+          " across a row. "
+          <b>"Tap"</b>
+          " a letter, "
+          <b>"swipe down"</b>
+          " to spin it, or "
           <b>"drag up"</b> " to lift its flap."
         </p>
       </hgroup>
+      <div class="row">
+        <button class="primary" on.click={station.riffle_board()}>
+          <Icon name={icons.hand}/>
+          "Riffle them all"
+        </button>
+      </div>
     </header>
     <BoardPicture/>
   </main>

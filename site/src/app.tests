@@ -1,5 +1,6 @@
 import test_tabs { css, open_blank_tab, open_tab, wait }
-import ./helpers { drawn, remarks }
+import ./helpers { drawn, open_board, remarks }
+import ./routes
 
 with test_tabs
 
@@ -20,6 +21,24 @@ test "the board clatters from blank to the next five departures" {
   ]
   expect remarks(tab).all(remark => remark == "ON TIME")
   expect tab.texts(css("[aria-label=Departures] li"))[2] == "09:10 to KOBENHAVN, platform 11"
+}
+
+test "the button riffles every row, even if it's pressed twice, and they all come back to words" {
+  tab = open_board()
+  before = [0, 1, 2, 3, 4].map(row => drawn(tab, row))
+  tab.click("Riffle them all")
+  wait(300ms)
+  tab.click("Riffle them all")
+  wait(700ms)
+  expect remarks(tab).all(remark => remark == "COASTING")
+
+  wait(7s)
+  after = [0, 1, 2, 3, 4].map(row => drawn(tab, row))
+  expect after != before
+  for row, line in after {
+    expect routes.trains.any(train => train.name() == line[4..16].trim())
+    expect (line[..4], line[16..]) == (before[row][..4], before[row][16..])
+  }
 }
 
 test "the times are on the visitor's own clock" {

@@ -15,6 +15,8 @@ pub data Cell { row: RowNumber, column: Column }
 pub type Board {
   pub readonly rows: List<Row>,
   pub readonly destinations: Destinations,
+  // The drum that a hand was last on, or that was picked with the keys.
+  pub focus: Cell = Cell { row: 0, column: departure.time_width },
   // The time that was too short to make another tick.
   spare_seconds: F64 = 0.0,
 }
@@ -55,7 +57,9 @@ pub fn Board.brush(edit self, cell: Cell, speed: F64) {
   @touch(cell, :spin(speed * (0.55 + 0.9 * luck)))
 }
 
-pub fn Board.flutter(edit self, cell: Cell, speed: F64) { @rows[cell.row].flutter(cell.column, speed) }
+pub fn Board.flutter(edit self, cell: Cell, speed: F64) {
+  @rows[cell.row].flutter(cell.column, speed)
+}
 
 // Lets time go by, and returns the flaps that landed.
 pub fn Board.advance(edit self, seconds: F64) -> List<Clack> {

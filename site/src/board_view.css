@@ -1,4 +1,5 @@
 .cabinet {
+  position: relative;
   border: 7px solid #23262b;
   border-radius: 14px;
   background: linear-gradient(#16181b, #0d0e10);
@@ -16,6 +17,10 @@ svg {
 }
 
 svg:active { cursor: grabbing }
+
+svg:focus { outline: none }
+.cursor { fill: none; stroke: var(--amber); stroke-width: 3; visibility: hidden }
+svg:focus-visible .cursor { visibility: visible }
 
 .heading { fill: #a7adb7; font-size: 16px; font-weight: 700; letter-spacing: 0.16em }
 .letter { color: var(--cream) }

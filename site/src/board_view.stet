@@ -2,6 +2,7 @@
 import ./board { Cell, RowNumber }
 import ./departure
 import ./drum_view { DrumFace }
+import ./keys
 import ./layout
 import ./outline { Point }
 import ./row { Row }
@@ -12,14 +13,21 @@ pub view BoardPicture() {
     <svg
       id="board"
       viewBox="0 0 {layout.width} {layout.height}"
-      role="img"
+      tabindex="0"
+      role="application"
+      aria-describedby="keys"
       aria-label="Departure board"
       on.pointerdown={
-        if event.button == 0 { station.put_hand_down(event.id, point_of(event), event.time_stamp) }
+        if event.button == 0 {
+          station.put_hand_down(event.id, point_of(event), event.time_stamp)
+        }
       }
       on.pointermove={station.move_hand(event.id, point_of(event), event.time_stamp)}
       on.pointerup={station.lift_hand(event.id, event.time_stamp)}
       on.pointercancel={station.withdraw_hand(event.id)}
+      on.keydown={keys.press(event)}
+      on.keyup={keys.release(event)}
+      on.blur={keys.drop_flap()}
     >
       for heading in layout.headings() key heading.words {
         <text class="heading" x={heading.at.x} y={heading.at.y}>{heading.words}</text>
@@ -27,7 +35,11 @@ pub view BoardPicture() {
       for number in 0..board.row_count {
         <RowOfDrums number={number} shown={station.board.rows[number]}/>
       }
+      <g class="cursor" transform={moved_to(layout.center(station.board.focus))}>
+        <rect x="-30" y="-46" width="60" height="93" rx="6"/>
+      </g>
     </svg>
+    <keys.Help/>
   </div>
   <ol class="sr-only" aria-label="Departures">
     for number, each in station.board.rows key number { <li>{spoken(each)}</li> }

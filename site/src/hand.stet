@@ -35,6 +35,7 @@ pub fn Hand.put_down(edit board: Board, at: Point, time: F64) -> Hand {
   cell = layout.cell_at(at) else return Hand { at, time }
   if board.drum(cell).grip != :free { return Hand { at, time } }
 
+  board.focus = cell
   board.touch(cell, :press(resting_strain))
   Hand { at, time, hold: Hold { cell, from: at, anchor: at.y } }
 }
@@ -104,7 +105,11 @@ fn Hand.sweep(self, edit board: Board, from: Point) {
   var last = layout.cell_at(from)
   for step in 1..=steps {
     under = layout.cell_at(from.moved(from.toward(@at), distance * F64(step) / F64(steps)))
-    if under != last and under is some(cell) { board.brush(cell, @sweep_speed()) }
+    if under != last and under is some(cell) {
+      board.focus = cell
+      board.brush(cell, @sweep_speed())
+    }
+
     last = under
   }
 }

@@ -1,9 +1,15 @@
 // The board that's on the page, the clock that drives it, and the hands that are on it.
-import ./board { Board, Cell }
+import ./board { Board, Cell, RowNumber }
+import ./departure
 import ./hand { Hand }
 import ./layout
 import ./outline { Point }
 import ./routes
+import ./row { Touch }
+
+// A sweep at this speed scrambles a row best. A faster one carries drums right round to where they
+// were.
+const riffle_speed = 30.0
 
 pub var board = Board(routes.trains, local_minute())
 
@@ -30,6 +36,25 @@ task animate {
     _ = @board.advance(min(now - last_frame, 100.0) / 1000.0)
     last_frame = now
   }
+}
+
+pub fn focus_on(cell: Cell) { @board.focus = cell }
+
+pub fn touch(cell: Cell, touch: Touch) { @board.touch(cell, touch) }
+
+// Sweeps along a row as a hand would.
+pub action riffle_row(row: RowNumber, delay: Duration = 0s) {
+  overlap if running
+
+  await sleep(delay)
+  for column in 0..departure.width {
+    @board.brush(Cell { row, column }, riffle_speed)
+    await sleep(30ms)
+  }
+}
+
+pub fn riffle_board() {
+  for row in 0..board.row_count { riffle_row(row, delay: 160ms * row) }
 }
 
 pub fn put_hand_down(id: Int, at: Point, time: F64) {

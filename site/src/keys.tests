@@ -1,0 +1,50 @@
+import test_tabs { css, wait }
+import ./helpers { halves, open_board, remarks }
+
+with test_tabs
+
+const picture = css("#board")
+
+test "the arrows pick a drum and stop at the edges, and Space flips it" {
+  tab = open_board()
+  tab.focus(picture)
+  for key in ["up", "down", "down", "right", "left", "right"] { tab.press(key) }
+  tab.press("space")
+  tab.press("space")
+  wait(600ms)
+  expect halves(tab, 2, 5) == "?"
+  expect remarks(tab) == ["ON TIME", "ON TIME", "COASTING", "ON TIME", "ON TIME"]
+  wait(50ms)
+  expect remarks(tab)[2] == "38 TO GO"
+}
+
+test "L holds a flap up until the key is let go, or the focus leaves" {
+  tab = open_board()
+  tab.focus(picture)
+  tab.key_down("l")
+  wait(2s)
+  tab.key_repeat("l")
+  expect remarks(tab)[0] == "HELD" and halves(tab, 0, 4) == "?"
+  tab.key_up("l")
+  wait(1s)
+  expect remarks(tab)[0] == "ON TIME" and halves(tab, 0, 4) == "A"
+
+  tab.key_down("l")
+  wait(50ms)
+  tab.focus("Riffle them all")
+  wait(1s)
+  expect remarks(tab)[0] == "ON TIME" and halves(tab, 0, 4) == "A"
+}
+
+test "S spins one drum and Enter the whole row, but the browser keeps its own shortcuts" {
+  tab = open_board()
+  tab.press_in(picture, "ctrl+s")
+  wait(100ms)
+  expect remarks(tab)[0] == "ON TIME"
+  tab.press("s")
+  wait(700ms)
+  expect tab.count(css(".loose:has(.plate)")) == 1
+  tab.press("enter")
+  wait(700ms)
+  expect tab.count(css("#row-0 .loose:has(.plate)")) == 18
+}
