@@ -42,3 +42,23 @@ h1 {
 
 h1 span { color: var(--cream); font-weight: 400 }
 hgroup b { color: var(--cream); font-weight: 600 }
+
+.panels {
+  display: grid;
+  grid-template-columns: repeat(auto-fit, minmax(min(21rem, 100%), 1fr));
+  gap: 1rem;
+}
+
+.panel {
+  display: flex;
+  flex-direction: column;
+  gap: 0.55rem;
+  margin: 0;
+  padding: 0.85rem 1.1rem 1rem;
+  border: 1px solid #2c3037;
+  border-radius: 12px;
+  background: #191c21;
+}
+
+.panel h2 { color: #a7adb7; font-size: 0.78rem; letter-spacing: 0.14em; text-transform: uppercase }
+.panel p { font-size: 0.9rem }

@@ -1,5 +1,6 @@
 import icons { Icon }
 import ./board_view { BoardPicture }
+import ./choice_view { Choice }
 import ./station
 
 view Page() {
@@ -25,5 +26,8 @@ view Page() {
       </div>
     </header>
     <BoardPicture/>
+    <div class="panels">
+      <Choice/>
+    </div>
   </main>
 }

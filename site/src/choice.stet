@@ -39,3 +39,16 @@ pub fn nearest(start: Start, destinations: Destinations) -> Size {
 
   best
 }
+
+pub data Quote { destination: Destination, flips: Int }
+
+// Every destination with its count, the nearest first. The sort keeps ties in the list's order.
+pub fn ranking(start: Start, destinations: [Destination]) -> List<Quote> {
+  claim result.size == destinations.size
+  claim every quote in result { quote.flips == start.flips_to(quote.destination) }
+  claim every i in 1..result.size { result[i - 1].flips <= result[i].flips }
+
+  quotes =
+    destinations.map(destination => Quote { destination, flips: start.flips_to(destination) })
+  quotes.sorted_by(quote => quote.flips)
+}

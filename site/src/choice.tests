@@ -31,3 +31,15 @@ test "a wrong time or platform adds its flips to every destination" {
   expect late.flips_to(Destination.named("AA")) == 4
   expect late.flips_to(Destination.named("AC")) == 6
 }
+
+type Letter = a | b | c
+
+// With so few letters, there are many ties.
+test "the ranking begins with the destination that a row would choose" (
+  first: (Letter, Letter),
+  others: List<(Letter, Letter)>,
+) {
+  names = ([first] + others).map(((x, y)) => Destination.named((x.name + y.name).upper_ascii()))
+  start = showing("BB")
+  expect ranking(start, names)[0].destination == names[nearest(start, names)]
+}

@@ -1,0 +1,48 @@
+// Shows how the row that's in focus makes its choice.
+import ./choice { Start }
+import ./row { Row }
+import ./station
+
+const places_shown = 5
+
+pub view Choice() {
+  live number = station.board.focus.row
+  live shown = station.board.rows[@number]
+  live start = judged_from(@shown)
+  live destinations = station.board.destinations
+  live leaders = nearest_few(choice.ranking(@start, @destinations))
+  live longest = @leaders.map(quote => quote.flips).max() else 0
+
+  <section class="panel choice">
+    <h2>"How row {@number + 1} chooses"</h2>
+    <p role="status">{summary(@shown)}</p>
+    <ol aria-label="Nearest destinations">
+      for place, quote in @leaders key place {
+        <li class.chosen={place == 0 and @shown.phase != :disturbed}>
+          <span class="name">"{quote.destination.name()} "</span>
+          <span class="track">
+            <span style.width="{100 * quote.flips / max(@longest, 1)}%"></span>
+          </span>
+          <span class="flips">{quote.flips.with_noun("flip", "flips")}</span>
+        </li>
+      }
+    </ol>
+  </section>
+}
+
+fn nearest_few(ranking: [choice.Quote]) -> List<choice.Quote> {
+  ranking[..min(ranking.size, places_shown)]
+}
+
+// The counts follow the drums while they coast, and stop at the moment of the choice.
+fn judged_from(shown: Row) -> Start {
+  if shown.phase == :disturbed { return shown.start() }
+  shown.chosen_from else Start { shown: shown.departure.line(), service: shown.departure.service }
+}
+
+fn summary(shown: Row) -> Text {
+  name = shown.departure.destination.name()
+  if shown.phase == :disturbed { return "When it slows, it will take whichever is nearest." }
+  start = shown.chosen_from else return "It was given {name}. Disturb it, and it picks its own."
+  "It chose {name}, {start.flips_to(shown.departure.destination).with_noun("flip", "flips")} away."
+}

@@ -1,0 +1,46 @@
+import test_tabs { BrowserTab, css, wait }
+import ./helpers { drawn, open_board }
+
+with test_tabs
+
+fn said(tab: BrowserTab) -> List<Text> { tab.texts(css(".choice h2, .choice p")) }
+
+fn listed(tab: BrowserTab) -> List<Text> { tab.texts(css(".choice li")) }
+
+test "the counts follow the drums, and then stay as they were at the choice" {
+  tab = open_board()
+  tab.press_in(css("#board"), "down")
+  expect said(tab)
+    == ["How row 2 chooses", "It was given VENEZIA. Disturb it, and it picks its own."]
+  expect listed(tab) == [
+    "VENEZIA 0 flips",
+    "PENZANCE 82 flips",
+    "AMSTERDAM 92 flips",
+    "WARSZAWA 110 flips",
+    "BERLIN HBF 114 flips",
+  ]
+  expect tab.count(css(".chosen")) == 1
+
+  // One flip on each of the seven letters turns VENEZIA into WFOF0JB.
+  for _ in 0..7 {
+    tab.press("space")
+    tab.press("right")
+  }
+
+  wait(300ms)
+  expect said(tab)[1] == "When it slows, it will take whichever is nearest."
+  expect tab.count(css(".chosen")) == 0
+  counts: List<Text> = [
+    "AMSTERDAM 85 flips",
+    "BRUXELLES 109 flips",
+    "WIEN 122 flips",
+    "BARCELONA 142 flips",
+    "WARSZAWA 143 flips",
+  ]
+  expect listed(tab) == counts
+
+  wait(5s)
+  expect said(tab)[1] == "It chose AMSTERDAM, 85 flips away."
+  expect listed(tab) == counts
+  expect drawn(tab, 1) == "0906AMSTERDAM    6"
+}
