@@ -50,6 +50,7 @@ hgroup b { color: var(--cream); font-weight: 600 }
 }
 
 .panel {
+  position: relative;
   display: flex;
   flex-direction: column;
   gap: 0.55rem;
@@ -61,4 +62,5 @@ hgroup b { color: var(--cream); font-weight: 600 }
 }
 
 .panel h2 { color: #a7adb7; font-size: 0.78rem; letter-spacing: 0.14em; text-transform: uppercase }
+.panel > * { margin: 0 }
 .panel p { font-size: 0.9rem }

@@ -1,6 +1,7 @@
 import icons { Icon }
 import ./board_view { BoardPicture }
 import ./choice_view { Choice }
+import ./cutaway { Cutaway }
 import ./station
 
 view Page() {
@@ -27,6 +28,7 @@ view Page() {
     </header>
     <BoardPicture/>
     <div class="panels">
+      <Cutaway/>
       <Choice/>
     </div>
   </main>

@@ -23,8 +23,8 @@ const spring = 9.0
 // How far a flap has leaned, in radians, when it slips off the spring.
 pub const slip_angle = 0.42
 
-// A lifted flap stops short of the spring, so it can't be hooked back on.
-pub const highest_lift = 0.55
+// A lifted flap stops well short of the spring, so it can't be hooked back on.
+pub const highest_lift = 0.9
 
 pub type Grip = free | pressing | lifting
 

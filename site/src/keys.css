@@ -1,6 +1,7 @@
 /* The help hangs from the foot of the cabinet, and shows while the keyboard is on the board. */
 .keys {
   position: absolute;
+  z-index: 1;
   inset: auto 0 -1.3rem;
   display: flex;
   flex-wrap: wrap;

@@ -43,7 +43,7 @@ action raise_flap(cell: Cell) {
 
   middle = layout.center(cell)
   station.put_hand_down(hand_id, middle, 0.0)
-  for height in 8..=72 by 8 {
+  for height in 8..=64 by 8 {
     station.move_hand(hand_id, Point { x: middle.x, y: middle.y - F64(height) }, 0.0)
     await sleep(16ms)
   }

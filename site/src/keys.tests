@@ -43,7 +43,7 @@ test "S spins one drum and Enter the whole row, but the browser keeps its own sh
   expect remarks(tab)[0] == "ON TIME"
   tab.press("s")
   wait(700ms)
-  expect tab.count(css(".loose:has(.plate)")) == 1
+  expect tab.count(css("#board .loose:has(.plate)")) == 1
   tab.press("enter")
   wait(700ms)
   expect tab.count(css("#row-0 .loose:has(.plate)")) == 18
