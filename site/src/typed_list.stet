@@ -1,0 +1,80 @@
+// Turns a list that someone has typed into names that the flaps can spell.
+import unicode
+import ./departure { Destination, name_width }
+import ./flaps { Flap }
+
+// What couldn't be kept as it was typed. Each holds the line.
+pub type Note =
+  | shortened(line: Text, to: Text)
+  | respelled(line: Text, to: Text)
+  | left_out(line: Text)
+
+pub data Reading { destinations: List<Destination>, notes: List<Note> }
+
+// There's one name on each line. They keep their order, since that settles ties, and a name that's
+// repeated keeps its first place.
+pub fn read_list(typed: Str) -> Reading {
+  var destinations = Set<Destination>(), notes = List<Note>()
+  for raw_line in typed.lines() {
+    line = unicode.trim(raw_line)
+    if line.is_empty() { continue }
+
+    plain = plain_capitals(line)
+    letters = spelled(plain)
+    if letters.is_empty() {
+      notes.push(:left_out(line))
+      continue
+    }
+
+    destination = Destination.padded(letters)
+    destinations.add(destination)
+    if letters.size > name_width {
+      notes.push(:shortened(line, destination.name()))
+    } else if flaps.text(letters) != plain {
+      notes.push(:respelled(line, destination.name()))
+    }
+  }
+
+  var in_order = List<Destination>()
+  for destination in destinations { in_order.push(destination) }
+  Reading { destinations: in_order, notes }
+}
+
+// Upper case, with no accents, and with one space between words.
+fn plain_capitals(line: Str) -> Text {
+  var plain = ""
+  for character in unicode.upper(unicode.nfkd(line)).chars {
+    if unicode.mark_category(character) is none { plain += stand_in(character) else "{character}" }
+  }
+
+  unicode.words(plain).join(" ")
+}
+
+// These have no accent that can be taken off, but have a usual spelling in plain letters.
+table stand_in(character: Char) -> Str? {
+  'Æ'               => "AE"
+  'Œ'               => "OE"
+  'Ø'               => "O"
+  'Ł'               => "L"
+  'Đ' or 'Ð'        => "D"
+  'Þ'               => "TH"
+  'Ħ'               => "H"
+  'ẞ'               => "SS"
+  '’' or '‘' or 'ʻ' => "'"
+  '–' or '—' or '‐' => "-"
+  else              => none
+}
+
+// A character that's on no flap becomes a gap between words.
+fn spelled(plain: Str) -> List<Flap> {
+  gapped = flaps.text(plain.chars.list().map(character => flaps.of(character) else flaps.blank))
+  gapped.words().list().join(" ").chars.list().filter_map(flaps.of)
+}
+
+pub fn Note.sentence(self) -> Text {
+  match self {
+    :shortened(line, to) => "“{line}” is cut to {to}, since a row has {name_width} letters."
+    :respelled(line, to) => "“{line}” becomes {to}, since some of it isn't on the flaps."
+    :left_out(line) => "“{line}” is left out, since none of it is on the flaps."
+  }
+}

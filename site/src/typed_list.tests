@@ -1,0 +1,30 @@
+fn names(typed: Str) -> List<Text> { read_list(typed).destinations.map(each => each.name()) }
+
+test "case, accents and spacing are tidied without a note" {
+  typed = "  Zürich \r\n\nŁódź\nGroße   Straße\nTromsø\nL’Aquila\nİzmir"
+  expect names(typed) == ["ZURICH", "LODZ", "GROSSE STRAS", "TROMSO", "L'AQUILA", "IZMIR"]
+  expect read_list(typed).notes == [:shortened("Große   Straße", "GROSSE STRAS")]
+}
+
+test "a name of twelve letters fits, and one of thirteen doesn't" {
+  expect read_list("Thessaloniki").notes.is_empty()
+  expect read_list("San Francisco").notes == [:shortened("San Francisco", "SAN FRANCISC")]
+}
+
+test "what isn't on the flaps is noted" {
+  reading = read_list("東京\nBed & bath!\n🎉")
+  expect reading.destinations.map(each => each.name()) == ["BED BATH"]
+  expect reading.notes
+    == [:left_out("東京"), :respelled("Bed & bath!", "BED BATH"), :left_out("🎉")]
+}
+
+test "a repeated name keeps its first place" {
+  expect names("Oslo\nRome\nOSLO\nBern") == ["OSLO", "ROME", "BERN"]
+}
+
+test "no name is blank, and the names read back as themselves" (lines: List<Text>) {
+  read = read_list(lines.join("\n")).destinations
+  expect read.all(each => each.letters[0] != flaps.blank)
+  expect read_list(read.map(each => each.name()).join("\n"))
+    == Reading { destinations: read, notes: [] }
+}
