@@ -2,6 +2,7 @@ import icons { Icon }
 import ./board_view { BoardPicture }
 import ./choice_view { Choice }
 import ./cutaway { Cutaway }
+import ./lists_view { Lists }
 import ./station
 
 view Page() {
@@ -30,6 +31,7 @@ view Page() {
     <div class="panels">
       <Cutaway/>
       <Choice/>
+      <Lists/>
     </div>
   </main>
 }

@@ -51,6 +51,15 @@ pub fn Board.touch(edit self, cell: Cell, touch: Touch) {
   @rows[cell.row].touch(cell.column, touch)
 }
 
+// Changes the list, and posts the start of it.
+pub fn Board.post_list(edit self, take destinations: Destinations) {
+  @destinations = destinations
+  for number, edit each in @rows {
+    destination = @destinations[number % @destinations.size]
+    each.post(Departure { service: each.departure.service, destination })
+  }
+}
+
 // A passing hand catches some drums better than others, and so scrambles a row.
 pub fn Board.brush(edit self, cell: Cell, speed: F64) {
   luck = scatter(@drum(cell).flips * 97 + cell.row * departure.width + cell.column)

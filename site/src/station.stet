@@ -1,17 +1,17 @@
 // The board that's on the page, the clock that drives it, and the hands that are on it.
 import ./board { Board, Cell, RowNumber }
-import ./departure
+import ./departure { Destinations }
 import ./hand { Hand }
 import ./layout
+import ./lists
 import ./outline { Point }
-import ./routes
 import ./row { Touch }
 
 // A sweep at this speed scrambles a row best. A faster one carries drums right round to where they
 // were.
 const riffle_speed = 30.0
 
-pub var board = Board(routes.trains, local_minute())
+pub var board = Board(lists.at_opening(), local_minute())
 
 // There's a hand for each pointer that's down, by the pointer's id.
 var hands = Map<Int, Hand>()
@@ -36,6 +36,10 @@ task animate {
     _ = @board.advance(min(now - last_frame, 100.0) / 1000.0)
     last_frame = now
   }
+}
+
+pub fn post_list(destinations: Destinations) {
+  if destinations != @board.destinations { @board.post_list(destinations) }
 }
 
 pub fn focus_on(cell: Cell) { @board.focus = cell }

@@ -1,0 +1,22 @@
+.lists :global([role=tabpanel]) { margin: 0; padding: 0 }
+
+.names {
+  display: flex;
+  flex-wrap: wrap;
+  gap: 0.1rem 0.7rem;
+  margin: 0;
+  padding: 0;
+  color: #9aa1ac;
+  font-size: 0.74rem;
+  font-weight: 600;
+  letter-spacing: 0.02em;
+  list-style: none;
+}
+
+.names li { margin: 0 }
+.names .showing { color: var(--amber) }
+
+form { display: grid; gap: 0.5rem }
+textarea { min-height: 5rem; max-height: 11rem }
+.notes p { margin: 0; color: #a7adb7; font-size: 0.82rem; overflow-wrap: anywhere }
+.notes .note { color: #ffab8f }

@@ -1,0 +1,93 @@
+// Picks the list that the rows choose from, and takes a typed one.
+import widgets/tabs
+import ./departure { Destinations }
+import ./lists
+import ./routes { Route }
+import ./station
+
+// A long paste could have a note for every line.
+const most_notes = 3
+
+fn post_picked() {
+  if lists.picked() is some(destinations) { station.post_list(destinations) }
+}
+
+pub view Lists() {
+  <section class="panel lists">
+    <h2>"Destinations"</h2>
+    <tabs.Tabs
+      id="lists"
+      aria-label="Lists of destinations"
+      items={Route.all}
+      selected={lists.route}
+      on.select={
+        lists.pick(value)
+        post_picked()
+      }
+    >
+      view label(route) { {route.label} }
+    </tabs.Tabs>
+    <tabs.Panel id="lists">
+      if routes.built_in(lists.route) is some(destinations) {
+        <Names destinations={destinations}/>
+      } else {
+        <OwnList/>
+      }
+    </tabs.Panel>
+  </section>
+}
+
+view Names(destinations: Destinations) {
+  live on_board =
+    station.board.rows.filter(row => row.phase != :disturbed).map(row => row.departure.destination)
+
+  <ol class="names" aria-label="The list, in order">
+    for i, destination in destinations key i {
+      <li class.showing={@on_board.has(destination)}>{destination.name()}</li>
+    }
+  </ol>
+}
+
+view OwnList() {
+  live count = lists.reading.destinations.size
+  live is_posted = lists.reading.destinations == station.board.destinations
+  live notes = lists.reading.notes
+
+  <form on.submit={post_picked()}>
+    <textarea
+      aria-label="Your destinations, one on each line"
+      placeholder="One on each line, up to 12 letters long"
+      rows="4"
+      spellcheck="false"
+      value={lists.typed}
+      on.input={lists.set_typed(value)}
+    ></textarea>
+    <div class="row">
+      <button class="primary small" disabled={@count == 0 or @is_posted}>"Put on the board"</button>
+    </div>
+    <div class="notes" role="status">
+      <p>{progress(@count, @is_posted)}</p>
+      for i, note in @notes[..min(@notes.size, most_notes)] key i {
+        <p class="note">{note.sentence()}</p>
+      }
+      if @notes.size > most_notes {
+        <p class="note">
+          "{(@notes.size - most_notes).with_noun("more line has", "more lines have")} a change."
+        </p>
+      }
+    </div>
+  </form>
+}
+
+fn progress(count: Int, is_posted: Bool) -> Text {
+  if count == 0 {
+    return "Type some places, people or plans. Until then, the board keeps its list."
+  }
+
+  names = count.with_noun("name", "names")
+  if is_posted {
+    "The board is choosing from your {names}."
+  } else {
+    "{names}, not on the board yet."
+  }
+}

@@ -1,0 +1,96 @@
+import test_tabs { BrowserTab, css, open_blank_tab, wait }
+import ./helpers { drawn, open_board, remarks }
+
+with test_tabs
+
+const field = "Your destinations, one on each line"
+const post = "Put on the board"
+
+fn names(tab: BrowserTab) -> List<Text> {
+  [0, 1, 2, 3, 4].map(row => drawn(tab, row)[4..16].trim())
+}
+
+fn notes(tab: BrowserTab) -> List<Text> { tab.texts(css(".notes p")) }
+
+fn post_own(tab: BrowserTab, typed: Str) {
+  tab.click("Your own")
+  tab.type(field, typed)
+  tab.click(post)
+  wait(4s)
+}
+
+test "a built-in list goes up on the board, and is still there after a reload" {
+  tab = open_board()
+  tab.click("Ferries")
+  wait(4s)
+  first: List<Text> = ["SANTORINI", "TOBERMORY", "ZANZIBAR", "STROMBOLI", "KEY WEST"]
+  expect names(tab) == first and tab.texts(css(".names .showing")) == first
+  expect tab.count(css(".names li")) == 24
+  tab.reload()
+  wait(4s)
+  expect names(tab) == first
+}
+
+test "a typed list goes up when it's posted, and is still there after a reload" {
+  tab = open_board()
+  tab.click("Your own")
+  tab.type(field, "Zürich\nSan Francisco\n東京")
+  wait(1s)
+  expect names(tab)[0] == "AMSTERDAM"
+  expect notes(tab) == [
+    "2 names, not on the board yet.",
+    "“San Francisco” is cut to SAN FRANCISC, since a row has 12 letters.",
+    "“東京” is left out, since none of it is on the flaps.",
+  ]
+
+  tab.click(post)
+  wait(4s)
+  expect names(tab) == ["ZURICH", "SAN FRANCISC", "ZURICH", "SAN FRANCISC", "ZURICH"]
+  expect notes(tab)[0] == "The board is choosing from your 2 names."
+  tab.reload()
+  wait(4s)
+  expect names(tab)[0] == "ZURICH" and tab.value(field) == "Zürich\nSan Francisco\n東京"
+}
+
+test "a list with no names can't be posted" {
+  tab = open_board()
+  tab.click("Your own")
+  expect tab.is_disabled(post)
+  tab.type(field, " \n!\n?\n#\n%\n&")
+  expect tab.is_disabled(post) and notes(tab).last() == "2 more lines have a change."
+  tab.reload()
+  wait(4s)
+  expect names(tab)[0] == "AMSTERDAM"
+}
+
+test "on the page, a tie goes to the name that was typed first" {
+  order = each(("CA", "AC"), ("AC", "CA"))
+  tab = open_board()
+  post_own(tab, "  \nAA\n{order.0}\n{order.1}")
+
+  // The first row is pushed on from AA to BB, which is 40 flips from both of the others.
+  tab.focus(css("#board"))
+  for key in ["space", "right", "space"] { tab.press(key) }
+  wait(5s)
+  expect tab.texts(css(".choice li")) == ["{order.0} 40 flips", "{order.1} 40 flips", "AA 78 flips"]
+  expect names(tab)[0] == order.0
+}
+
+test "a row that's coasting while the list changes chooses from the new one" {
+  tab = open_board()
+  tab.click("Your own")
+  tab.type(field, "Zzz\nBosteream")
+  tab.press_in(css("#board"), "space")
+  tab.click(post)
+  expect remarks(tab)[0] == "COASTING"
+  wait(5s)
+  expect names(tab) == ["BOSTEREAM", "BOSTEREAM", "ZZZ", "BOSTEREAM", "ZZZ"]
+}
+
+test "what can't be read in storage is ignored" {
+  tab = open_blank_tab()
+  tab.store(:local, "lists", `{"route": 7`)
+  tab.visit("/")
+  wait(4s)
+  expect names(tab)[0] == "AMSTERDAM"
+}
