@@ -1,9 +1,14 @@
 import icons { Icon }
+import site
+import widgets/toasts
 import ./board_view { BoardPicture }
 import ./choice_view { Choice }
 import ./cutaway { Cutaway }
 import ./lists_view { Lists }
 import ./station
+
+// The site can be served from any folder.
+const config = site.Config { base: "./" }
 
 view Page() {
   <main class="hall dark">
@@ -33,5 +38,6 @@ view Page() {
       <Choice/>
       <Lists/>
     </div>
+    <toasts.ToastList/>
   </main>
 }

@@ -1,5 +1,6 @@
 // Picks the list that the rows choose from, and takes a typed one.
 import widgets/tabs
+import widgets/toasts
 import ./departure { Destinations }
 import ./lists
 import ./routes { Route }
@@ -10,6 +11,16 @@ const most_notes = 3
 
 fn post_picked() {
   if lists.picked() is some(destinations) { station.post_list(destinations) }
+}
+
+action copy_link() {
+  skip if running
+
+  if await Clipboard.write(lists.link()) {
+    toasts.show("Copied a link that puts your list on a friend's board.", kind: :success)
+  } else {
+    toasts.show("This browser wouldn't copy the link.", kind: :error)
+  }
 }
 
 pub view Lists() {
@@ -64,6 +75,9 @@ view OwnList() {
     ></textarea>
     <div class="row">
       <button class="primary small" disabled={@count == 0 or @is_posted}>"Put on the board"</button>
+      <button type="button" class="small" disabled={@count == 0} on.click={copy_link()}>
+        "Copy a link"
+      </button>
     </div>
     <div class="notes" role="status">
       <p>{progress(@count, @is_posted)}</p>

@@ -94,3 +94,32 @@ test "what can't be read in storage is ignored" {
   wait(4s)
   expect names(tab)[0] == "AMSTERDAM"
 }
+
+test "a link shows its list, and leaves the visitor's own list saved" {
+  tab = open_board()
+  post_own(tab, "Grandma's\nLa Paz")
+  tab.click("Copy a link")
+  link = tab.copied() else ""
+  expect link.ends_with("/?to=GRANDMA%27S,LA%20PAZ")
+
+  post_own(tab, "Mine")
+  tab.visit("/?{link.cut('?').1 else ""}")
+  wait(4s)
+  expect names(tab)[..2] == ["GRANDMA'S", "LA PAZ"]
+  tab.visit("/")
+  wait(4s)
+  expect names(tab)[0] == "MINE"
+}
+
+test "a list that's picked after following a link outlasts a reload" {
+  tab = open_board("/?to=Oslo,Rome")
+  tab.click("Daydreams")
+  tab.reload()
+  wait(4s)
+  expect names(tab)[0] == "ATLANTIS"
+}
+
+test "a link with no names in it is ignored" {
+  tab = open_board("/?to=,%21")
+  expect names(tab)[0] == "AMSTERDAM" and tab.count(css(".names li")) == 32
+}
