@@ -5,13 +5,22 @@ import ./board_view { BoardPicture }
 import ./choice_view { Choice }
 import ./cutaway { Cutaway }
 import ./lists_view { Lists }
+import ./sound
+import ./speaker { Speaker, WebAudio }
 import ./station
+
+with Speaker = WebAudio {}
 
 // The site can be served from any folder.
 const config = site.Config { base: "./" }
 
 view Page() {
-  <main class="hall dark">
+  <main
+    class="hall dark"
+    on.pointerdown={if not event.touch { sound.wake() }}
+    on.pointerup={sound.wake()}
+    on.keydown={sound.wake()}
+  >
     <header>
       <hgroup>
         <h1>"Riffle " <span>"the departure board"</span></h1>
@@ -26,6 +35,7 @@ view Page() {
         </p>
       </hgroup>
       <div class="row">
+        <sound.Switch/>
         <button class="primary" on.click={station.riffle_board()}>
           <Icon name={icons.hand}/>
           "Riffle them all"

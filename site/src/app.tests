@@ -1,8 +1,8 @@
 import test_tabs { css, open_blank_tab, open_tab, wait }
-import ./helpers { drawn, open_board, remarks }
+import ./helpers { Silence, drawn, open_board, remarks }
 import ./routes
 
-with test_tabs
+with test_tabs, Speaker = Silence {}
 
 test "the board clatters from blank to the next five departures" {
   tab = open_tab("/")

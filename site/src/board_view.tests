@@ -1,10 +1,11 @@
 import test_tabs { BrowserTab, css, wait }
 import ./flaps
-import ./helpers { drawn, halves, open_board, remarks }
+import ./helpers { Silence, drawn, halves, open_board, remarks }
 import ./lettering
 import ./routes
+import ./speaker { Speaker }
 
-with test_tabs
+with test_tabs, Speaker = Silence {}
 
 const picture = css("#board")
 

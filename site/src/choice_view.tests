@@ -1,7 +1,8 @@
 import test_tabs { BrowserTab, css, wait }
-import ./helpers { drawn, open_board }
+import ./helpers { Silence, drawn, open_board }
+import ./speaker { Speaker }
 
-with test_tabs
+with test_tabs, Speaker = Silence {}
 
 fn said(tab: BrowserTab) -> List<Text> { tab.texts(css(".choice h2, .choice p")) }
 

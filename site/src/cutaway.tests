@@ -1,7 +1,8 @@
 import test_tabs { BrowserTab, css, wait }
-import ./helpers { open_board }
+import ./helpers { Silence, open_board }
+import ./speaker { Speaker }
 
-with test_tabs
+with test_tabs, Speaker = Silence {}
 
 fn said(tab: BrowserTab) -> List<Text> { tab.texts(css(".cutaway h2, .cutaway p")) }
 

@@ -1,8 +1,18 @@
 // What the page tests share.
 import test_tabs { BrowserTab, css, open_tab, wait }
+import ./clatter { Voice }
 import ./departure
 import ./flaps
 import ./lettering
+import ./speaker { Speaker }
+
+// With the real speaker, any test that clicks would need Chromium.
+pub data Silence {}
+
+pub Silence is Speaker {
+  fn wake(self) {}
+  fn play(self, _voices: [Voice]) {}
+}
 
 // Opens the page, and waits for the board to spell its first departures.
 pub fn open_board(address: Str = "/") -> BrowserTab {

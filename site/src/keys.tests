@@ -1,7 +1,8 @@
 import test_tabs { css, wait }
-import ./helpers { halves, open_board, remarks }
+import ./helpers { Silence, halves, open_board, remarks }
+import ./speaker { Speaker }
 
-with test_tabs
+with test_tabs, Speaker = Silence {}
 
 const picture = css("#board")
 

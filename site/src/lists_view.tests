@@ -1,7 +1,8 @@
 import test_tabs { BrowserTab, css, open_blank_tab, wait }
-import ./helpers { drawn, open_board, remarks }
+import ./helpers { Silence, drawn, open_board, remarks }
+import ./speaker { Speaker }
 
-with test_tabs
+with test_tabs, Speaker = Silence {}
 
 const field = "Your destinations, one on each line"
 const post = "Put on the board"

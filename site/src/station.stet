@@ -6,6 +6,7 @@ import ./layout
 import ./lists
 import ./outline { Point }
 import ./row { Touch }
+import ./sound
 
 // A sweep at this speed scrambles a row best. A faster one carries drums right round to where they
 // were.
@@ -33,7 +34,8 @@ task animate {
     now = await Window.next_frame()
 
     // A hidden tab gets no frames, so a long gap counts as a short one.
-    _ = @board.advance(min(now - last_frame, 100.0) / 1000.0)
+    clacks = @board.advance(min(now - last_frame, 100.0) / 1000.0)
+    sound.play(clacks)
     last_frame = now
   }
 }
