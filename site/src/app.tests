@@ -48,3 +48,22 @@ test "the times are on the visitor's own clock" {
   wait(4s)
   expect drawn(tab, 0).starts_with("143")
 }
+
+test "when the first train has gone, the board moves up" {
+  tab = open_board()
+  wait(50s)
+  expect drawn(tab, 0) == "0900AMSTERDAM    1"
+  wait(13s)
+  expect drawn(tab, 0) == "0906VENEZIA      6" and drawn(tab, 3) == "0922ST. PANCRAS  7"
+  expect drawn(tab, 4).starts_with("0925")
+}
+
+test "with reduced motion, the board doesn't move by itself" {
+  set_time_limit(120s)
+  tab = open_blank_tab()
+  tab.set_reduced_motion(true)
+  tab.visit("/")
+  expect remarks(tab).all(remark => remark == "ON TIME")
+  always(() => tab.count(css(".loose .plate")) == 0, () => wait(63s))
+  expect drawn(tab, 0) == "0906VENEZIA      6"
+}

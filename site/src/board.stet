@@ -1,5 +1,5 @@
 // The whole board: its rows, and the list that they choose from.
-import ./departure { Column, Departure, Destinations }
+import ./departure { Column, Departure, Destination, Destinations }
 import ./drum { Drum }
 import ./flaps
 import ./row { Clack, Row, Touch }
@@ -17,6 +17,8 @@ pub type Board {
   pub readonly destinations: Destinations,
   // The drum that a hand was last on, or that was picked with the keys.
   pub focus: Cell = Cell { row: 0, column: departure.time_width },
+  // The top row's number in the timetable.
+  first_service: Int,
   // The time that was too short to make another tick.
   spare_seconds: F64 = 0.0,
 }
@@ -31,7 +33,7 @@ pub fn Board.new(take destinations: Destinations, now: Int) -> Board {
     Row(blank_drums(number), Departure { service, destination })
   })
 
-  Board { rows, destinations }
+  Board { rows, destinations, first_service }
 }
 
 fn blank_drums(row_number: Int) -> List<Drum> {
@@ -58,6 +60,34 @@ pub fn Board.post_list(edit self, take destinations: Destinations) {
     destination = @destinations[number % @destinations.size]
     each.post(Departure { service: each.departure.service, destination })
   }
+}
+
+// When a service has left, the others move up and a new one comes in at the bottom. That waits
+// until the board is at rest, so that it never takes a row out of someone's hands.
+pub fn Board.keep_time(edit self, now: Int) {
+  claim if not old @is_at_rest() { identical(self, old self) }
+
+  next = timetable.next_service(now)
+  if next == @first_service or not @is_at_rest() { return }
+
+  // If the clock has been put back, none has left, and only the times change.
+  gone = (next - @first_service).clamp(0, row_count)
+  var shown = @rows[gone..].map(each => each.departure.destination)
+  while shown.size < row_count {
+    shown.push(newcomer(@destinations, shown, next + shown.size))
+  }
+
+  @first_service = next
+  for number, edit each in @rows {
+    each.post(Departure { service: timetable.service(next + number), destination: shown[number] })
+  }
+}
+
+// Services take turns through the list, and pass over a place that's on the board if they can.
+fn newcomer(destinations: Destinations, shown: [Destination], service: Int) -> Destination {
+  turn = service.floor_mod(destinations.size)
+  in_turn = destinations[turn..] + destinations[..turn]
+  in_turn.first_where(each => not shown.has(each)) else destinations[turn]
 }
 
 // A passing hand catches some drums better than others, and so scrambles a row.

@@ -29,3 +29,36 @@ test "the frame rate makes no difference to where a spin ends" {
   for _ in 0..26 { _ = slow.advance(0.035) }
   expect fast.rows == slow.rows and not fast.is_at_rest()
 }
+
+const seven = ["ROME", "OSLO", "NICE", "BERN", "RIGA", "GRAZ", "LYON"]
+
+fn reading_at(edit board: Board, now: Int) -> List<Text> {
+  board.keep_time(now)
+  _ = board.advance(5.0)
+  reading(board)
+}
+
+test "when a service leaves, the rest move up with their times and platforms" {
+  var board = board_of(seven)
+  before = reading(board)
+  expect reading_at(edit board, 0) == before
+  after = reading_at(edit board, 1)
+  expect after[..4] == before[1..] and after[4] == "0025GRAZ        12"
+}
+
+test "after a long sleep, or a clock that's put back, the times are right" {
+  var board = board_of(seven)
+  expect reading_at(edit board, 24 * 60 * 7)[..2] == ["0000ROME         1", "0006OSLO         6"]
+  expect reading_at(edit board, 24 * 60 * 7 - 60)[..2]
+    == ["2300ROME        11", "2307OSLO         2"]
+}
+
+test "a departure waits for a hand to let go" {
+  var board = board_of(seven)
+  cell = Cell { row: 3, column: 4 }
+  board.touch(cell, :lift(2.0))
+  expect reading_at(edit board, 1)[0] == "0000ROME         1"
+  board.touch(cell, :let_go)
+  _ = board.advance(2.0)
+  expect reading_at(edit board, 1)[0] == "0006OSLO         6"
+}

@@ -12,7 +12,7 @@ import ./sound
 // were.
 const riffle_speed = 30.0
 
-pub var board = Board(lists.at_opening(), local_minute())
+pub var board = calmed(Board(lists.at_opening(), local_minute()))
 
 // There's a hand for each pointer that's down, by the pointer's id.
 var hands = Map<Int, Hand>()
@@ -23,6 +23,21 @@ live is_at_rest = @board.is_at_rest()
 // The time, as the timetable counts it.
 fn local_minute() -> Int {
   Clock.now().ms().floor_div(60_000) + Window.utc_offset_minutes()
+}
+
+task keep_time {
+  loop {
+    was_at_rest = @is_at_rest
+    @board.keep_time(local_minute())
+    if was_at_rest and not @is_at_rest { @board = calmed(@board) }
+    await sleep(2s)
+  }
+}
+
+// For a visitor who has asked for less motion, what they didn't start themselves happens at once.
+fn calmed(take moving: Board) -> Board {
+  if Window.matches_media("(prefers-reduced-motion: reduce)") { _ = moving.advance(5.0) }
+  moving
 }
 
 // A board that's at rest asks for no frames.
