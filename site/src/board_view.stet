@@ -3,7 +3,7 @@ import ./board { Cell, RowNumber }
 import ./departure
 import ./drum_view { DrumFace }
 import ./keys
-import ./layout
+import ./layout { Place }
 import ./outline { Point }
 import ./row { Row }
 import ./station
@@ -12,7 +12,7 @@ pub view BoardPicture() {
   <div class="cabinet">
     <svg
       id="board"
-      viewBox="0 0 {layout.width} {layout.height}"
+      viewBox="0 0 {station.arrangement.width} {station.arrangement.height}"
       tabindex="0"
       role="application"
       aria-describedby="keys"
@@ -29,13 +29,13 @@ pub view BoardPicture() {
       on.keyup={keys.release(event)}
       on.blur={keys.drop_flap()}
     >
-      for heading in layout.headings() key heading.words {
-        <text class="heading" x={heading.at.x} y={heading.at.y}>{heading.words}</text>
+      for i, heading in station.arrangement.headings() key i {
+        <text class="heading" transform={moved_to(heading.place)}>{heading.words}</text>
       }
       for number in 0..board.row_count {
         <RowOfDrums number={number} shown={station.board.rows[number]}/>
       }
-      <g class="cursor" transform={moved_to(layout.center(station.board.focus))}>
+      <g class="cursor" transform={moved_to(station.arrangement.drum(station.board.focus))}>
         <rect x="-30" y="-46" width="60" height="93" rx="6"/>
       </g>
     </svg>
@@ -48,7 +48,7 @@ pub view BoardPicture() {
 
 // The event gives pixels on the screen, and the picture may be drawn at any size.
 fn point_of(event: PointerEvent) -> Point {
-  scale = layout.width / event.width
+  scale = station.arrangement.width / event.width
   Point { x: event.x * scale, y: event.y * scale }
 }
 
@@ -58,13 +58,17 @@ view RowOfDrums(number: RowNumber, shown: Row) {
       <g
         id="drum-{number}-{column}"
         class={if layout.is_in_name(column) { "letter" } else { "figure" }}
-        transform={moved_to(layout.center(Cell { row: number, column }))}
+        transform={moved_to(station.arrangement.drum(Cell { row: number, column }))}
       >
         <DrumFace shown={shown.drums[column]}/>
       </g>
     }
-    <path class="colon" d="M0 -11v0M0 11v0" transform={moved_to(layout.colon(number))}/>
-    <g class="remark {shown.phase.name}" transform={moved_to(layout.remark(number))}>
+    <path
+      class="colon"
+      d="M0 -11v0M0 11v0"
+      transform={moved_to(station.arrangement.colon(number))}
+    />
+    <g class="remark {shown.phase.name}" transform={moved_to(station.arrangement.lamp(number))}>
       <circle class="glow" r="13"/>
       <circle class="lamp" r="7"/>
       <text x="22" y="6">{remark(shown)}</text>
@@ -72,7 +76,7 @@ view RowOfDrums(number: RowNumber, shown: Row) {
   </g>
 }
 
-fn moved_to(point: Point) -> Text { "translate({point.x} {point.y})" }
+fn moved_to(place: Place) -> Text { "translate({place.at.x} {place.at.y}) scale({place.scale})" }
 
 fn remark(shown: Row) -> Text {
   match shown.phase {

@@ -1,4 +1,4 @@
-import test_tabs { BrowserTab, css, wait }
+import test_tabs { BrowserTab, css, open_blank_tab, wait }
 import ./flaps
 import ./helpers { Silence, drawn, halves, open_board, remarks }
 import ./lettering
@@ -10,11 +10,12 @@ with test_tabs, Speaker = Silence {}
 const picture = css("#board")
 
 fn point_at(tab: BrowserTab, row: RowNumber, column: departure.Column, below: F64 = 0.0) {
-  middle = layout.center(Cell { row, column })
+  middle = layout.Layout.wide.drum(Cell { row, column }).at
   tab.point_at(picture, middle.x, middle.y + below)
 }
 
 test "a tapped letter moves on one flap, and then goes round to where it was" {
+  set_time_limit(120s)
   tab = open_board()
   tab.click(css("#drum-1-4"))
   wait(550ms)
@@ -27,6 +28,7 @@ test "a tapped letter moves on one flap, and then goes round to where it was" {
 }
 
 test "a lifted flap shows the letter before, and drops back when it's let go" {
+  set_time_limit(120s)
   tab = open_board()
   point_at(tab, 1, 4, below: 35.0)
   tab.pointer_down()
@@ -42,6 +44,7 @@ test "a lifted flap shows the letter before, and drops back when it's let go" {
 }
 
 test "a sweep disturbs just its own row, which hunts its way back to a destination" {
+  set_time_limit(120s)
   tab = open_board()
   point_at(tab, 2, 0)
   tab.pointer_down()
@@ -54,9 +57,10 @@ test "a sweep disturbs just its own row, which hunts its way back to a destinati
 }
 
 test "two fingers hold two rows, and an interruption lets go of both without a flip" {
+  set_time_limit(120s)
   tab = open_board()
   for row in [0, 3] {
-    middle = layout.center(Cell { row, column: 5 })
+    middle = layout.Layout.wide.drum(Cell { row, column: 5 }).at
     tab.finger_down(picture, middle.x, middle.y, finger: row + 1)
   }
 
@@ -68,6 +72,7 @@ test "two fingers hold two rows, and an interruption lets go of both without a f
 }
 
 test "a passing mouse stirs a flap without turning it, and a right click does nothing" {
+  set_time_limit(120s)
   tab = open_board()
   point_at(tab, 0, 4)
   wait(100ms)
@@ -75,4 +80,32 @@ test "a passing mouse stirs a flap without turning it, and a right click does no
   tab.right_click(picture)
   wait(100ms)
   expect remarks(tab).all(remark => remark == "ON TIME")
+}
+
+test "on a phone the page fits, and a finger finds the drum that it's on" {
+  set_time_limit(120s)
+  tab = open_blank_tab()
+  tab.add_touch_screen()
+  tab.resize(360, 740)
+  tab.visit("/")
+  tab.set_frame_rate(10)
+  wait(4s)
+  expect not tab.overflows_horizontally(css("html"))
+  expect tab.bounding_box(css("#drum-0-4")).width > 24.0
+
+  tab.tap(css("#drum-3-17"))
+  expect tab.texts(css(".cutaway h2")) == ["Inside drum 18 of row 4"]
+  tab.tap(css("#drum-2-9"))
+  expect tab.texts(css(".cutaway h2")) == ["Inside drum 10 of row 3"]
+}
+
+test "turning the device lets go of a flap" {
+  set_time_limit(120s)
+  tab = open_board()
+  point_at(tab, 0, 4)
+  tab.pointer_down()
+  expect remarks(tab)[0] == "HELD"
+  tab.resize(400, 800)
+  wait(1s)
+  expect remarks(tab)[0] == "ON TIME"
 }

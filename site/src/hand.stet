@@ -4,11 +4,11 @@
 // up lifts a flap. Moving sideways turns any of those into a sweep, which spins each drum that it
 // passes.
 import ./board { Board, Cell }
-import ./layout
+import ./layout { Layout, flap_height }
 import ./outline { Point }
 
 // Distances are in the picture's units, and times are in milliseconds.
-const tap_wobble = 7.0
+const tap_wobble = 12.0
 const drag_per_flip = 26.0
 const sweep_step = 12.0
 
@@ -22,6 +22,7 @@ const resting_strain = 0.35
 data Hold { cell: Cell, from: Point, anchor: F64, is_tap: Bool = true }
 
 pub type Hand {
+  layout: Layout,
   at: Point,
   time: F64,
   // In units a second.
@@ -31,13 +32,13 @@ pub type Hand {
 }
 
 // A drum has room for one hand, so a second can only sweep.
-pub fn Hand.put_down(edit board: Board, at: Point, time: F64) -> Hand {
-  cell = layout.cell_at(at) else return Hand { at, time }
-  if board.drum(cell).grip != :free { return Hand { at, time } }
+pub fn Hand.put_down(edit board: Board, layout: Layout, at: Point, time: F64) -> Hand {
+  cell = layout.cell_at(at) else return Hand { layout, at, time }
+  if board.drum(cell).grip != :free { return Hand { layout, at, time } }
 
   board.focus = cell
   board.touch(cell, :press(resting_strain))
-  Hand { at, time, hold: Hold { cell, from: at, anchor: at.y } }
+  Hand { layout, at, time, hold: Hold { cell, from: at, anchor: at.y } }
 }
 
 pub fn Hand.move(edit self, edit board: Board, to: Point, time: F64) {
@@ -79,7 +80,7 @@ fn Hand.track(edit self, to: Point, time: F64) {
 
 // A long drag up or down is allowed to wander more than a short one.
 fn is_sideways(from: Point, to: Point) -> Bool {
-  (to.x - from.x).abs() > 18.0 + 0.5 * (to.y - from.y).abs()
+  (to.x - from.x).abs() > 22.0 + 0.5 * (to.y - from.y).abs()
 }
 
 fn Hold.drag(edit self, edit board: Board, to: Point) {
@@ -96,15 +97,15 @@ fn Hold.drag(edit self, edit board: Board, to: Point) {
 }
 
 // The angle of a hanging flap whose edge has been raised by this much.
-fn raised(distance: F64) -> F64 { min(1.0, distance / layout.flap_height - 1.0).acos() }
+fn raised(distance: F64) -> F64 { min(1.0, distance / flap_height - 1.0).acos() }
 
 // A fast hand crosses several drums between two reports, so this follows the line between them.
 fn Hand.sweep(self, edit board: Board, from: Point) {
   distance = from.distance_to(@at)
   steps = (distance / sweep_step).ceil().to_int_clamped(0, 1000)
-  var last = layout.cell_at(from)
+  var last = @layout.cell_at(from)
   for step in 1..=steps {
-    under = layout.cell_at(from.moved(from.toward(@at), distance * F64(step) / F64(steps)))
+    under = @layout.cell_at(from.moved(from.toward(@at), distance * F64(step) / F64(steps)))
     if under != last and under is some(cell) {
       board.focus = cell
       board.brush(cell, @sweep_speed())

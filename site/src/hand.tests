@@ -9,7 +9,7 @@ fn resting_board() -> Board {
 }
 
 fn beside(x: F64, y: F64) -> Point {
-  middle = layout.center(letter)
+  middle = Layout.wide.drum(letter).at
   Point { x: middle.x + x, y: middle.y + y }
 }
 
@@ -18,7 +18,7 @@ fn beside(x: F64, y: F64) -> Point {
 fn flips_from(offsets: [(F64, F64)], wait: F64) -> Int {
   var board = resting_board()
   before = board.drum(letter).flips
-  var hand = Hand.put_down(edit board, beside(0.0, 0.0), 0.0), time = 0.0
+  var hand = Hand.put_down(edit board, :wide, beside(0.0, 0.0), 0.0), time = 0.0
   for (x, y) in offsets {
     time += 16.0
     hand.move(edit board, beside(x, y), time)
@@ -50,14 +50,14 @@ test "a drum that's let go on the way down spins on, and one let go on the way u
 
 test "a lifted flap's edge follows the hand" {
   var board = resting_board()
-  var hand = Hand.put_down(edit board, beside(0.0, 35.0), 0.0)
+  var hand = Hand.put_down(edit board, :wide, beside(0.0, 35.0), 0.0)
   hand.move(edit board, beside(0.0, -5.0), 100.0)
   expect board.drum(letter).loose[0].angle.to_degrees().is_near(90.0, 0.001)
 }
 
 test "a sweep spins every drum that it crosses, however few moves are reported, and no others" {
   var board = resting_board()
-  var hand = Hand.put_down(edit board, beside(0.0, 0.0), 0.0)
+  var hand = Hand.put_down(edit board, :wide, beside(0.0, 0.0), 0.0)
   hand.move(edit board, beside(300.0, 0.0), 100.0)
   spinning = List.filled_by(18, i => i).filter(column => board.rows[1].drums[column].speed > 0.0)
   expect spinning == [6, 7, 8, 9, 10, 11]
@@ -77,7 +77,7 @@ test "whatever several hands do at once, the board comes to rest when they've go
     time += 10.0
     match move {
       :down(x, y) => if not hands.has(finger) {
-        hands[finger] = Hand.put_down(edit board, beside(F64(x), F64(y)), time)
+        hands[finger] = Hand.put_down(edit board, :wide, beside(F64(x), F64(y)), time)
       }
       :to(x, y) => if edit hands.get(finger) is some(hand) {
         hand.move(edit board, beside(F64(x), F64(y)), time)

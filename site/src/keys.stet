@@ -1,7 +1,6 @@
 // Working the board from the keyboard. The keys act on the drum that's in focus.
 import ./board { Cell }
 import ./departure
-import ./layout
 import ./outline { Point }
 import ./station
 
@@ -41,7 +40,7 @@ fn step(rows: Int, columns: Int) {
 action raise_flap(cell: Cell) {
   restart if running
 
-  middle = layout.center(cell)
+  middle = station.arrangement.drum(cell).at
   station.put_hand_down(hand_id, middle, 0.0)
   for height in 8..=64 by 8 {
     station.move_hand(hand_id, Point { x: middle.x, y: middle.y - F64(height) }, 0.0)

@@ -1,5 +1,5 @@
 // Where things are in the board's picture, in the units of its viewBox.
-import ./board { Cell }
+import ./board { Cell, RowNumber }
 import ./departure { Column }
 import ./outline { Point }
 
@@ -11,67 +11,86 @@ pub const flap_height = 40.0
 const drum_width = 60.0
 const drum_height = 94.0
 
-pub const width = 1372.0
-pub const height = 536.0
-
-const margin = 24.0
-const first_hinge = 98.0
-
 const first_letter = departure.time_width
 const first_platform_digit = departure.time_width + departure.name_width
 
-// The middle of a drum's hinge.
-pub fn center(cell: Cell) -> Point {
-  Point {
-    x: margin + (F64(cell.column) + 0.5) * drum_width + gaps_before(cell.column),
-    y: first_hinge + F64(cell.row) * drum_height,
-  }
+// A wide board has each row on one line. A narrow one has a row's time and platform in smaller
+// drums above its destination, so that the letters are still big enough for a finger.
+pub table Layout | width: F64 | height: F64 | first_hinge: F64 | row_height: F64 {
+  wide           | 1372.0     | 536.0       | 98.0             | 94.0
+  narrow         | 740.0      | 920.0       | 134.0            | 180.0
 }
 
-// There are gaps for the time's colon, and on each side of the destination.
-table gaps_before(column: Column) -> F64 {
-  0..=1  => 0.0
-  2..=3  => 16.0
-  4..=15 => 46.0
-  else   => 76.0
-}
+// The center of something in the picture, and how much it's enlarged.
+pub data Place { at: Point, scale: F64 = 1.0 }
 
 pub fn is_in_name(column: Column) -> Bool { first_letter <= column < first_platform_digit }
 
-pub fn colon(row: board.RowNumber) -> Point {
-  left = center(Cell { row, column: 1 })
-  Point { x: (left.x + center(Cell { row, column: 2 }).x) / 2.0, y: left.y }
+// A drum's center is the middle of its hinge.
+pub fn Layout.drum(self, cell: Cell) -> Place {
+  y = @first_hinge + F64(cell.row) * @row_height
+  is_small = self == :narrow and not is_in_name(cell.column)
+  scale = if is_small { 0.72 } else { 1.0 }
+  (first, left) = bank(self, cell.column)
+  x = left + (F64(cell.column - first) + 0.5) * drum_width * scale
+  Place { at: Point { x, y: if is_small { y - 82.0 } else { y } }, scale }
 }
 
-// The lamp, and the words beside it, that say what a row is doing.
-pub fn remark(row: board.RowNumber) -> Point {
-  last = center(Cell { row, column: departure.width - 1 })
-  Point { x: last.x + 62.0, y: last.y }
-}
-
-pub data Heading { words: Text, at: Point }
-
-pub fn headings() -> List<Heading> {
-  [
-    heading("TIME", 0),
-    heading("DESTINATION", first_letter),
-    heading("PLATFORM", first_platform_digit),
-  ]
-}
-
-fn heading(words: Str, column: Column) -> Heading {
-  Heading { words, at: Point { x: center(Cell { row: 0, column }).x - flap_width / 2.0, y: 38.0 } }
+// Drums stand side by side in banks, for the hour, the minute, the destination and the platform.
+// This gives the first column of a drum's bank, and its left edge.
+table bank(layout: Layout, column: Column) -> (Int, F64) {
+  :wide   | 0..=1  => (0, 24.0)
+  :wide   | 2..=3  => (2, 160.0)
+  :wide   | 4..=15 => (4, 310.0)
+  :wide   | _      => (16, 1060.0)
+  :narrow | 0..=1  => (0, 10.0)
+  :narrow | 2..=3  => (2, 108.0)
+  :narrow | 4..=15 => (4, 10.0)
+  :narrow | _      => (16, 643.6)
 }
 
 // The drum under a point. The small gaps between neighbors count as part of them.
-pub fn cell_at(point: Point) -> Cell? {
+pub fn Layout.cell_at(self, point: Point) -> Cell? {
   for row in 0..board.row_count {
     for column in 0..departure.width {
-      middle = center(Cell { row, column })
-      if (point.y - middle.y).abs() > drum_height / 2.0 { continue }
-      if (point.x - middle.x).abs() <= drum_width / 2.0 { return Cell { row, column } }
+      Place { at, scale } = @drum(Cell { row, column })
+      if (point.y - at.y).abs() > scale * drum_height / 2.0 { continue }
+      if (point.x - at.x).abs() <= scale * drum_width / 2.0 { return Cell { row, column } }
     }
   }
 
   none
+}
+
+pub fn Layout.colon(self, row: RowNumber) -> Place {
+  (left, right) = (@drum(Cell { row, column: 1 }), @drum(Cell { row, column: 2 }))
+  Place { at: Point { x: (left.at.x + right.at.x) / 2.0, y: left.at.y }, scale: left.scale }
+}
+
+// The lamp that has a row's state written beside it.
+pub fn Layout.lamp(self, row: RowNumber) -> Place {
+  y = @colon(row).at.y
+  match self {
+    :wide => Place { at: Point { x: 1212.0, y } }
+    :narrow => Place { at: Point { x: 236.0, y }, scale: 1.35 }
+  }
+}
+
+pub data Heading { words: Text, place: Place }
+
+pub fn Layout.headings(self) -> List<Heading> {
+  match self {
+    :wide => [
+      heading("TIME", 27.0, 38.0), heading("DESTINATION", 313.0, 38.0),
+      heading("PLATFORM", 1063.0, 38.0),
+    ]
+    :narrow => List.filled_by(
+      board.row_count,
+      row => heading("PLATFORM", 478.0, @colon(row).at.y + 8.0, scale: 1.35),
+    )
+  }
+}
+
+fn heading(words: Str, x: F64, y: F64, scale: F64 = 1.0) -> Heading {
+  Heading { words, place: Place { at: Point { x, y }, scale } }
 }

@@ -2,7 +2,7 @@
 import ./board { Board, Cell, RowNumber }
 import ./departure { Destinations }
 import ./hand { Hand }
-import ./layout
+import ./layout { Layout }
 import ./lists
 import ./outline { Point }
 import ./row { Touch }
@@ -13,6 +13,7 @@ import ./sound
 const riffle_speed = 30.0
 
 pub var board = calmed(Board(lists.at_opening(), local_minute()))
+pub var arrangement = fitting_layout()
 
 // There's a hand for each pointer that's down, by the pointer's id.
 var hands = Map<Int, Hand>()
@@ -80,7 +81,7 @@ pub fn riffle_board() {
 
 pub fn put_hand_down(id: Int, at: Point, time: F64) {
   withdraw_hand(id)
-  @hands[id] = Hand.put_down(edit @board, at, time)
+  @hands[id] = Hand.put_down(edit @board, @arrangement, at, time)
 }
 
 pub fn move_hand(id: Int, to: Point, time: F64) {
@@ -97,9 +98,13 @@ pub fn withdraw_hand(id: Int) {
   hand.withdraw(edit @board)
 }
 
+fn withdraw_all_hands() {
+  for id in @hands.keys() { withdraw_hand(id) }
+}
+
 // A mouse that passes over the board stirs its flaps, which shows that they're loose.
 fn hover(at: Point) {
-  under = layout.cell_at(at)
+  under = @arrangement.cell_at(at)
   if under != @hovered and under is some(cell) { @board.flutter(cell, 13.0) }
   @hovered = under
 }
@@ -108,6 +113,21 @@ fn hover(at: Point) {
 task let_go_on_leaving {
   loop {
     await Window.wait_for(["blur"])
-    for id in @hands.keys() { withdraw_hand(id) }
+    withdraw_all_hands()
+  }
+}
+
+fn fitting_layout() -> Layout {
+  if Window.size().0 < 700 { :narrow } else { :wide }
+}
+
+task follow_window {
+  loop {
+    await Window.wait_for(["resize"])
+    if fitting_layout() == @arrangement { continue }
+
+    // The drums are about to move out from under the hands.
+    withdraw_all_hands()
+    @arrangement = fitting_layout()
   }
 }
