@@ -23,6 +23,16 @@ pub type Board {
   spare_seconds: F64 = 0.0,
 }
   claim @rows.size == row_count
+  // No drum is ever wound back or reset, whether by a hand, a new list or the clock.
+  claim every method { has_not_gone_back(old @rows, @rows) }
+
+spec fn has_not_gone_back(before: [Row], now: [Row]) -> Bool {
+  every row in 0..row_count {
+    every column in 0..departure.width {
+      now[row].drums[column].flips >= before[row].drums[column].flips
+    }
+  }
+}
 
 // A blank board, which sets off to show the start of the list. `now` is a time in the timetable.
 pub fn Board.new(take destinations: Destinations, now: Int) -> Board {

@@ -125,7 +125,9 @@ fn Drum.coast(edit self) {
 
 fn Drum.turn(edit self) {
   speed = if @pushes > 0 { max(@speed, pushing_speed) } else { @speed }
-  if speed == 0.0 { return @relax() }
+
+  // A lifted flap jams the drum, so any pushes wait until it's let go.
+  if speed == 0.0 or @grip == :lifting { return @relax() }
 
   @strain += speed * tick_seconds
   if @strain < 1.0 { return }

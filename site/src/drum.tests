@@ -55,6 +55,18 @@ test "a lifted flap stays up, and then falls back without turning the drum" {
   expect drum.is_still() and drum.flips == 0
 }
 
+test "a push waits until a lifted flap is let go" {
+  var drum = Drum(0)
+  drum.lift(2.0)
+  drum.push()
+  _ = run(edit drum, 1.0)
+  expect drum.flips == 0 and drum.loose == [Leaf { angle: 2.0 }]
+
+  drum.let_go()
+  _ = run(edit drum, 1.0)
+  expect drum.is_still() and drum.flips == 1
+}
+
 test "a flap can't bounce up through the one that's falling after it" {
   var drum = Drum(0)
   drum.push()

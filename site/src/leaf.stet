@@ -3,7 +3,6 @@
 import math { pi }
 
 // Angles are in radians from upright, toward the viewer.
-pub const upright = 0.0
 pub const hanging = pi
 
 // A real flap is about 4 cm tall, which would make this 370. It's a little less, so that the eye
