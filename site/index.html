@@ -6,6 +6,7 @@
   <title>Riffle the Departure Board</title>
   <meta name="description" content="A mechanical departure board that you can run your hand across.">
   <meta name="theme-color" content="#15181d">
+  <link rel="icon" href="icon.svg" type="image/svg+xml">
   %SCRIPTS%
   %STYLES%
 </head>

@@ -20,7 +20,7 @@ body {
   grid-template-columns: minmax(0, 1fr);
   gap: 1rem;
   background: none;
-  max-width: 84rem;
+  max-width: 106rem;
   margin-inline: auto;
   padding: 1rem clamp(0.5rem, 3vw, 2.5rem) 2.5rem;
 }
@@ -41,18 +41,17 @@ h1 {
 }
 
 h1 span { color: var(--cream); font-weight: 400 }
+hgroup p { color: #b6bcc6 }
 hgroup b { color: var(--cream); font-weight: 600 }
 
-.panels {
-  display: grid;
-  grid-template-columns: repeat(auto-fit, minmax(min(21rem, 100%), 1fr));
-  gap: 1rem;
-}
+.panels { display: flex; flex-wrap: wrap; gap: 1rem }
 
 .panel {
   position: relative;
   display: flex;
+  flex: 1 1 20rem;
   flex-direction: column;
+  min-width: 0;
   gap: 0.55rem;
   margin: 0;
   padding: 0.85rem 1.1rem 1rem;

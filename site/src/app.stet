@@ -1,3 +1,4 @@
+// A mechanical departure board that you can run your hand across.
 import icons { Icon }
 import site
 import widgets/toasts
@@ -15,39 +16,41 @@ with Speaker = WebAudio {}
 const config = site.Config { base: "./" }
 
 view Page() {
+  // A browser lets sound begin when a mouse goes down, but not until a finger comes up.
   <main
     class="hall dark"
     on.pointerdown={if not event.touch { sound.wake() }}
     on.pointerup={sound.wake()}
     on.keydown={sound.wake()}
   >
-    <header>
-      <hgroup>
-        <h1>"Riffle " <span>"the departure board"</span></h1>
-        <p>
-          <b>"Sweep"</b>
-          " across a row. "
-          <b>"Tap"</b>
-          " a letter, "
-          <b>"swipe down"</b>
-          " to spin it, or "
-          <b>"drag up"</b> " to lift its flap."
-        </p>
-      </hgroup>
-      <div class="row">
-        <sound.Switch/>
-        <button class="primary" on.click={station.riffle_board()}>
-          <Icon name={icons.hand}/>
-          "Riffle them all"
-        </button>
-      </div>
-    </header>
+    <Masthead/>
     <BoardPicture/>
     <div class="panels">
-      <Cutaway/>
-      <Choice/>
       <Lists/>
+      <Choice/>
+      <Cutaway/>
     </div>
     <toasts.ToastList/>
   </main>
+}
+
+view Masthead() {
+  <header>
+    <hgroup>
+      <h1>"Riffle " <span>"the departure board"</span></h1>
+      <p>
+        <b>"Drag across"</b> " a row to riffle it. "
+        <b>"Tap"</b> " a letter to flip it, "
+        <b>"swipe down"</b> " to spin it, or "
+        <b>"drag up"</b> " to lift its flap."
+      </p>
+    </hgroup>
+    <div class="row">
+      <button class="primary" on.click={station.riffle_board()}>
+        <Icon name={icons.hand}/>
+        "Riffle them all"
+      </button>
+      <sound.Switch/>
+    </div>
+  </header>
 }

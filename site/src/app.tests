@@ -67,3 +67,10 @@ test "with reduced motion, the board doesn't move by itself" {
   always(() => tab.count(css(".loose .plate")) == 0, () => wait(63s))
   expect drawn(tab, 0) == "0906VENEZIA      6"
 }
+
+test "nothing that a visitor clicks or types breaks the page" {
+  set_time_limit(240s)
+  tab = open_board()
+  tab.set_frame_rate(4)
+  tab.run_random_steps(30)
+}

@@ -1,3 +1,6 @@
+/* There's room for two lines, so that the list doesn't jump as the sentence changes. */
+p { min-height: 2lh }
+
 ol { display: grid; gap: 0.3rem; margin: 0; padding: 0; list-style: none }
 
 li {

@@ -27,6 +27,9 @@ pub view Choice() {
         </li>
       }
     </ol>
+    <small class="muted">
+      "Drums only turn forward. A tie goes to the earlier name in the list."
+    </small>
   </section>
 }
 

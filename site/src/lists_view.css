@@ -3,7 +3,7 @@
 .names {
   display: flex;
   flex-wrap: wrap;
-  gap: 0.1rem 0.7rem;
+  gap: 0.15rem 0.85rem;
   margin: 0;
   padding: 0;
   color: #9aa1ac;

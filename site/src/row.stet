@@ -105,6 +105,7 @@ pub fn Row.tick(edit self, destinations: Destinations, edit clacks: List<Clack>)
 
   // It never starts up under someone's finger.
   claim if old @phase == :disturbed and old @is_held() { @phase == :disturbed }
+
   // It keeps to its choice, and a drum that has reached its letter stays there.
   claim if old @phase != :disturbed {
     @departure == old @departure and every i, flap in @departure.line() {
