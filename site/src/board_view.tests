@@ -56,6 +56,22 @@ test "a sweep disturbs just its own row, which hunts its way back to a destinati
   expect routes.trains.map(train => "0910{flaps.text(train.letters)}11").has(drawn(tab, 2))
 }
 
+test "a swipe down spins a drum, which is still coasting after the finger has gone" {
+  set_time_limit(120s)
+  tab = open_board()
+  point_at(tab, 0, 4)
+  tab.pointer_down()
+  for below in [25.0, 50.0, 75.0] {
+    wait(16ms)
+    point_at(tab, 0, 4, below: below)
+  }
+
+  tab.pointer_up()
+  wait(1s)
+  expect remarks(tab) == ["COASTING", "ON TIME", "ON TIME", "ON TIME", "ON TIME"]
+  expect tab.texts(css(".cutaway p"))[0].starts_with("It's turning at")
+}
+
 test "two fingers hold two rows, and an interruption lets go of both without a flip" {
   set_time_limit(120s)
   tab = open_board()

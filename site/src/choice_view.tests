@@ -22,6 +22,10 @@ test "the counts follow the drums, and then stay as they were at the choice" {
   ]
   expect tab.count(css(".chosen")) == 1
 
+  // The longest bar is full, and 82 is 71% of 114.
+  expect tab.attribute(css(".choice li:nth-child(2) .track span"), "style")?.contains("width: 71%")
+    == true
+
   // One flip on each of the seven letters turns VENEZIA into WFOF0JB.
   for _ in 0..7 {
     tab.press("space")
