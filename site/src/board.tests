@@ -62,3 +62,9 @@ test "a departure waits for a hand to let go" {
   _ = board.advance(2.0)
   expect reading_at(edit board, 1)[0] == "0006OSLO         6"
 }
+
+test "a new service passes over the places that are on the board, if there are others" {
+  places = ["ROME", "OSLO", "NICE"].map(Destination.named)
+  expect newcomer(places, places[1..], 4).name() == "ROME"
+  expect newcomer(places, places, 4).name() == "OSLO"
+}

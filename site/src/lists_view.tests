@@ -124,3 +124,22 @@ test "a link with no names in it is ignored" {
   tab = open_board("/?to=,%21")
   expect names(tab)[0] == "AMSTERDAM" and tab.count(css(".names li")) == 32
 }
+
+test "an edit to a link's list outlasts a reload" {
+  tab = open_board("/?to=Oslo,Rome")
+  tab.type(field, "Bern")
+  tab.reload()
+  expect tab.value(field) == "Bern"
+}
+
+test "a row's choice stands until the list really changes" {
+  tab = open_board()
+  tab.press_in(css("#board"), "space")
+  wait(4s)
+  tab.click("Your own")
+  tab.click("Trains")
+  expect tab.texts(css(".choice p")) == ["It chose AMSTERDAM, 39 flips away."]
+  tab.click("Ferries")
+  expect tab.texts(css(".choice p"))
+    == ["It was given SANTORINI. Disturb it, and it picks its own."]
+}
