@@ -27,7 +27,11 @@ pub fn nearest(start: Start, destinations: Destinations) -> Size {
   var best: Size = 0, fewest = start.flips_to(destinations[0])
   for i in 1..destinations.size {
     invariant best < i and fewest == start.flips_to(destinations[best])
+
+    // Nothing so far is nearer than the best.
     invariant every other in 0..i { start.flips_to(destinations[other]) >= fewest }
+
+    // Nothing before the best is as near.
     invariant every earlier in 0..best { start.flips_to(destinations[earlier]) > fewest }
 
     flips = start.flips_to(destinations[i])

@@ -84,7 +84,12 @@ pub fn Row.touch(edit self, column: Column, touch: Touch) {
 }
 
 // A draft stirs a flap, but doesn't disturb the row.
-pub fn Row.flutter(edit self, column: Column, speed: F64) { @drums[column].flutter(speed) }
+pub fn Row.flutter(edit self, column: Column, speed: F64) {
+  claim @phase == old @phase and @departure == old @departure
+  claim every i, each in @drums { each.flips == (old @drums)[i].flips }
+
+  @drums[column].flutter(speed)
+}
 
 // The station gives the row a departure. A disturbed row takes the time and the platform, but still
 // makes its own choice of destination.
