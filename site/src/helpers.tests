@@ -2,9 +2,9 @@
 import test_tabs { BrowserTab, css, open_tab, wait }
 import ./clatter { Voice }
 import ./departure
-import ./flaps
-import ./lettering
+import ./ink { Ink, picture }
 import ./speaker { Speaker }
+import ./specimen { recognize }
 
 // With the real speaker, any test that clicks would need Chromium.
 pub data Silence {}
@@ -22,17 +22,18 @@ pub fn open_board(address: Str = "/") -> BrowserTab {
   tab
 }
 
-// The characters whose halves a drum has drawn, which are told by their shapes.
-pub fn halves(tab: BrowserTab, row: Int, column: Int) -> Text {
-  top = tab.attribute(css("#drum-{row}-{column} .top .ink"), "d") else ""
-  bottom = tab.attribute(css("#drum-{row}-{column} .bottom .ink"), "d") else ""
-  for flap in 0..flaps.count {
-    if (lettering.top_halves[flap], lettering.bottom_halves[flap]) == (top, bottom) {
-      return flaps.text([flap])
-    }
-  }
+fn ink_of(tab: BrowserTab, half: Str) -> Ink {
+  target = css("{half} .ink")
+  Ink(tab.attribute(target, "d") else "", transform: tab.attribute(target, "transform") else "")
+}
 
-  "?"
+// The character that a drum's two halves make, as they're drawn, or "?" if they don't make one.
+pub fn character_in(tab: BrowserTab, drum: Str) -> Text {
+  recognize(picture(ink_of(tab, "{drum} .top"), ink_of(tab, "{drum} .bottom")))
+}
+
+pub fn halves(tab: BrowserTab, row: Int, column: Int) -> Text {
+  character_in(tab, "#drum-{row}-{column}")
 }
 
 // What a row's drawing spells, with "?" for a character whose halves don't match.
