@@ -115,6 +115,23 @@ test "on a phone the page fits, and a finger finds the drum that it's on" {
   expect tab.texts(css(".cutaway h2")) == ["Inside drum 10 of row 3"]
 }
 
+test "the drums stand in reading order, and none covers another" {
+  set_time_limit(120s)
+  is_phone = each(false, true)
+  tab = open_blank_tab()
+  tab.resize(if is_phone { 360 } else { 1400 }, 900)
+  tab.visit("/")
+  wells = tab.bounding_boxes(css("#board .well"))
+  expect wells.size == 90
+  for i, well in wells { expect not wells[..i].any(other => other.overlaps(well)) }
+
+  // On a phone, a row's time and platform are on a line above its destination.
+  columns = List.filled_by(18, column => column)
+  in_order = if is_phone { columns[..4] + columns[16..] + columns[4..16] } else { columns }
+  expected = [0, 1, 2, 3, 4].flat_map(row => in_order.map(column => wells[row * 18 + column]))
+  expect wells.sorted_by(well => (well.y.round(), well.x)) == expected
+}
+
 test "turning the device lets go of a flap" {
   set_time_limit(120s)
   tab = open_board()

@@ -1,4 +1,9 @@
+import test_tabs { BoundingBox, css, open_blank_tab, wait }
+import ./helpers { Silence, character_in, drawn, open_board }
 import ./leaf
+import ./speaker { Speaker }
+
+with Speaker = Silence {}
 
 // What's drawn of a drum's loose flaps, from the back to the front, such as "top of A".
 fn loose_halves(shown: Drum) -> List<Text> {
@@ -26,4 +31,57 @@ test "the flap that sticks out furthest is drawn in front" {
   while shown.loose.size < 2 { _ = shown.tick(none) }
   expect shown.loose[1].angle < leaf.hanging / 2.0
   expect loose_halves(shown) == ["top of B", "top of A"]
+}
+
+test "at rest, each of the 40 characters is drawn whole" with test_tabs {
+  tab = open_board("/?to=ABCDEFGHIJKL,MNOPQRSTUVWX,YZ0123456789,.-%20%27")
+  expect [0, 1, 2, 3].map(row => copy drawn(tab, row)[4..16])
+    == ["ABCDEFGHIJKL", "MNOPQRSTUVWX", "YZ0123456789", ".- '        "]
+  expect character_in(tab, ".cutaway") == "A"
+  expect tab.count(css(".ink[fill-opacity='1']")) == 2 * 91 and tab.count(css(".ink")) == 2 * 91
+}
+
+// These are in the picture's units, from the middle of a hinge.
+data Edges { half_width: F64, top: F64, bottom: F64 }
+
+// A drum's well is 58 units wide, and begins 44 above its hinge. A flap's border adds a little.
+fn is_at(box: BoundingBox, well: BoundingBox, edges: Edges) -> Bool {
+  scale = well.width / 58.0
+  (left, top) = ((box.x - well.x) / scale - 29.0, (box.y - well.y) / scale - 44.0)
+  errors = [
+    left + edges.half_width,
+    left + box.width / scale - edges.half_width,
+    top - edges.top,
+    top + box.height / scale - edges.bottom,
+  ]
+
+  errors.all(error => error.abs() <= 0.5)
+}
+
+test "in a browser, each resting half fills its own side of the hinge" with test_tabs {
+  set_time_limit(120s)
+  tab = open_blank_tab()
+  tab.resize(each(1400, 360), 900)
+  tab.visit("/?to=HHHHHHHHHHHH")
+  tab.set_frame_rate(10)
+  wait(4s)
+
+  // There are 90 drums on the board, and one in the cutaway.
+  wells = tab.bounding_boxes(css(".well"))
+  (tops, bottoms) =
+    (tab.bounding_boxes(css(".top .plate")), tab.bounding_boxes(css(".bottom .plate")))
+  expect (wells.size, tops.size, bottoms.size) == (91, 91, 91)
+  for i, well in wells {
+    expect is_at(tops[i], well, Edges { half_width: 27.0, top: -40.0, bottom: 0.0 })
+    expect is_at(bottoms[i], well, Edges { half_width: 27.0, top: 0.0, bottom: 40.0 })
+  }
+
+  // An H is 26 by 52, and half of the pen's 7.4 goes all round that.
+  for drum in ["#drum-0-4", "#drum-4-15", ".cutaway"] {
+    well = tab.bounding_box(css("{drum} .well"))
+    top = tab.bounding_box(css("{drum} .top .ink"))
+    bottom = tab.bounding_box(css("{drum} .bottom .ink"))
+    expect is_at(top, well, Edges { half_width: 16.7, top: -29.7, bottom: 0.0 })
+    expect is_at(bottom, well, Edges { half_width: 16.7, top: 0.0, bottom: 29.7 })
+  }
 }
