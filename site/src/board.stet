@@ -25,6 +25,12 @@ pub type Board {
   claim @rows.size == row_count
   // No drum is ever wound back or reset, whether by a hand, a new list or the clock.
   claim every method { has_not_gone_back(old @rows, @rows) }
+  // Only the timetable changes a row's time or platform.
+  claim every method except [keep_time] { has_same_services(old @rows, @rows) }
+
+spec fn has_same_services(before: [Row], now: [Row]) -> Bool {
+  every row in 0..row_count { now[row].departure.service == before[row].departure.service }
+}
 
 spec fn has_not_gone_back(before: [Row], now: [Row]) -> Bool {
   every row in 0..row_count {

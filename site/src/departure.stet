@@ -35,9 +35,26 @@ pub fn Service.clock(self) -> Text { "{(@time / 60).zero_pad(2)}:{(@time % 60).z
 
 pub data Departure { service: Service, destination: Destination }
 
+// The flaps for 0 to 9 come after the blank and the 26 letters.
+spec fn figure_on(flap: Flap) -> Int { flap - 27 }
+
+spec fn shows_number(pair: [Flap], number: Int) -> Bool {
+  figure_on(pair[0]) == number / 10 and figure_on(pair[1]) == number % 10
+}
+
 // The flap that each drum of the row has to show.
 pub fn Departure.line(self) -> List<Flap> {
   claim result.size == width
+  claim result[time_width..time_width + name_width] == @destination.letters
+
+  // The figures read back as the time and the platform.
+  claim shows_number(result[..2], @service.time / 60)
+  claim shows_number(result[2..time_width], @service.time % 60)
+  claim if @service.platform < 10 {
+    result[width - 2] == flaps.blank and figure_on(result[width - 1]) == @service.platform
+  } else {
+    shows_number(result[width - 2..], @service.platform)
+  }
 
   Service { time, platform } = @service
   clock = [time / 600, time / 60 % 10, time % 60 / 10, time % 10].map(flaps.digit)

@@ -11,3 +11,9 @@ expect spelled(9 * 60 + 5, "ROME", 7) == "0905ROME         7"
 expect spelled(23 * 60 + 59, "SAN GIOVANNI", 10) == "2359SAN GIOVANNI10"
 expect Service { time: 5, platform: 1 }.clock() == "00:05"
 expect Destination.named("LA PAZ").name() == "LA PAZ"
+
+// The claims are about places on the drum, and this ties those to the characters.
+test "the figures on the drums are those that a screen reader is given" (service: Service) {
+  expect spelled(service.time, "ROME", service.platform)
+    == "{service.clock().replace(":", "")}ROME        {"{service.platform}".pad_start(2)}"
+}

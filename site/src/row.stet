@@ -33,6 +33,8 @@ pub type Row {
   claim every method except [tick] {
     if old @phase == :disturbed { @phase == :disturbed }
   }
+  // However it's handled, and whatever it chooses, it keeps its time and its platform.
+  claim every method except [post] { @departure.service == old @departure.service }
 
 spec fn has_only_advanced(before: [Drum], now: [Drum]) -> Bool {
   every i in 0..departure.width {
@@ -94,6 +96,8 @@ pub fn Row.flutter(edit self, column: Column, speed: F64) {
 // The station gives the row a departure. A disturbed row takes the time and the platform, but still
 // makes its own choice of destination.
 pub fn Row.post(edit self, take posted: Departure) {
+  claim @departure == old posted
+
   @departure = posted
   @chosen_from = none
   if @phase == :arrived { @phase = :hunting }
