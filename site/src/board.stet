@@ -25,8 +25,24 @@ pub type Board {
   claim @rows.size == row_count
   // No drum is ever wound back or reset, whether by a hand, a new list or the clock.
   claim every method { has_not_gone_back(old @rows, @rows) }
+  // A row that has chosen took the nearest of the board's whole list, as that is now.
+  claim every each in @rows {
+    each.chosen_from is none or each.has_chosen_among(@destinations)
+  }
+  // A row that was disturbed stays so until it has chosen.
+  claim every method { have_chosen_or_wait(old @rows, @rows) }
+  // Only a new list changes what the rows choose from.
+  claim every method except [post_list] { @destinations == old @destinations }
   // Only the timetable changes a row's time or platform.
   claim every method except [keep_time] { has_same_services(old @rows, @rows) }
+
+spec fn have_chosen_or_wait(before: [Row], now: [Row]) -> Bool {
+  every row in 0..row_count {
+    if before[row].phase == :disturbed {
+      now[row].phase == :disturbed or now[row].chosen_from is not none
+    }
+  }
+}
 
 spec fn has_same_services(before: [Row], now: [Row]) -> Bool {
   every row in 0..row_count { now[row].departure.service == before[row].departure.service }
@@ -42,6 +58,8 @@ spec fn has_not_gone_back(before: [Row], now: [Row]) -> Bool {
 
 // A blank board, which sets off to show the start of the list. `now` is a time in the timetable.
 pub fn Board.new(take destinations: Destinations, now: Int) -> Board {
+  claim result.destinations == old destinations
+
   first_service = timetable.next_service(now)
   rows = List.filled_by(row_count, number => {
     service = timetable.service(first_service + number)
@@ -71,6 +89,8 @@ pub fn Board.touch(edit self, cell: Cell, touch: Touch) {
 
 // Changes the list, and posts the start of it.
 pub fn Board.post_list(edit self, take destinations: Destinations) {
+  claim @destinations == old destinations
+
   @destinations = destinations
   for number, edit each in @rows {
     destination = @destinations[number % @destinations.size]

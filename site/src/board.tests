@@ -1,4 +1,5 @@
 import ./departure { Destination }
+import ./routes
 
 fn board_of(names: [Str]) -> Board {
   var board = Board(names.map(Destination.named), 0)
@@ -67,4 +68,27 @@ test "a new service passes over the places that are on the board, if there are o
   places = ["ROME", "OSLO", "NICE"].map(Destination.named)
   expect newcomer(places, places[1..], 4).name() == "ROME"
   expect newcomer(places, places, 4).name() == "OSLO"
+}
+
+// Taps a row's drums on until they spell a name.
+fn steer(edit board: Board, row: RowNumber, to: Destination) {
+  for i, letter in to.letters {
+    cell = Cell { row, column: departure.time_width + i }
+    for _ in 0..flaps.flips_between(board.drum(cell).top(), letter) { board.touch(cell, :push) }
+  }
+}
+
+test "every name in a built-in list can be chosen, and the row keeps its time and platform" {
+  list = each(routes.trains, routes.ferries, routes.daydreams)
+  var board = Board(list, 0)
+  _ = board.advance(5.0)
+  before = reading(board)
+  for i, destination in reverse list {
+    row = i % row_count
+    steer(edit board, row, destination)
+    _ = board.advance(2.0)
+    expect board.rows[row].phase == :arrived
+    expect reading(board)[row]
+      == before[row][..4] + destination.name().pad_end(12) + before[row][16..]
+  }
 }

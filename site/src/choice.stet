@@ -7,6 +7,10 @@ pub data Start { shown: List<Flap>, service: Service } where shown.size == depar
 
 // The flips that all the row's drums would make between them, to spell this destination.
 pub fn Start.flips_to(self, destination: Destination) -> Int {
+  spec wanted = Departure { service: @service, destination }.line()
+  claim result
+    == range_list(0, departure.width).sum(i => (wanted[i] - @shown[i]).floor_mod(flaps.count))
+
   flaps.total_flips(@shown, Departure { service: @service, destination }.line())
 }
 

@@ -143,3 +143,49 @@ test "a row's choice stands until the list really changes" {
   expect tab.texts(css(".choice p"))
     == ["It was given SANTORINI. Disturb it, and it picks its own."]
 }
+
+// Taps the top row's letters on until they spell a name.
+fn steer(tab: BrowserTab, to: Str) {
+  order = " ABCDEFGHIJKLMNOPQRSTUVWXYZ0123456789.-'"
+  shown = drawn(tab, 0)
+  tab.focus(css("#board"))
+  for i, letter in to.pad_end(12).bytes {
+    taps =
+      (order.find(letter) else panic("no flap")) - (order.find(shown[4 + i]) else panic("no flap"))
+    for _ in 0..taps.floor_mod(order.size) { tab.press("space") }
+    tab.press("right")
+  }
+
+  wait(3s)
+}
+
+test "a row can choose the last name of the list that the page opens with" {
+  tab = open_board()
+  steer(tab, "PORTO")
+  expect drawn(tab, 0) == "0900PORTO        1"
+  expect tab.texts(css(".choice p")) == ["It chose PORTO, 0 flips away."]
+}
+
+test "a row can choose the last name of a list that's picked" {
+  tab = open_board()
+  tab.click("Ferries")
+  wait(4s)
+  steer(tab, "ITHACA")
+  expect drawn(tab, 0) == "0900ITHACA       1"
+}
+
+test "a row can choose the last of 500 names, whether they're pasted or come by a link" {
+  tab = open_board()
+  tab.click("Your own")
+  tab.paste(field, List.filled_by(499, i => "Gate {i.zero_pad(3)}\n").join("") + "Gave 000")
+  tab.click(post)
+  wait(4s)
+  if each(false, true) {
+    tab.click("Copy a link")
+    tab.visit("/?{(tab.copied() else "").cut('?').1 else ""}")
+    wait(4s)
+  }
+
+  steer(tab, "GAVE 000")
+  expect drawn(tab, 0) == "0900GAVE 000     1"
+}

@@ -1,7 +1,7 @@
 // A row of drums. Once it's disturbed it coasts, chooses a destination, and hunts until it spells
 // it.
 import ./choice { Start, is_nearest }
-import ./departure { Column, Departure, Destinations }
+import ./departure { Column, Departure, Destination, Destinations }
 import ./drum { Drum }
 import ./flaps { Flap }
 
@@ -54,7 +54,19 @@ pub fn Row.new(take drums: List<Drum>, take first: Departure) -> Row {
 }
 
 pub fn Row.start(self) -> Start {
+  claim result.service == @departure.service
+  claim every i, each in @drums { result.shown[i] == each.top() }
+
   Start { shown: @drums.map(each => each.top()), service: @departure.service }
+}
+
+// Its destination is the nearest in this list to where its drums were when it chose.
+pub spec fn Row.has_chosen_among(self, destinations: [Destination]) -> Bool {
+  @chosen_from is some(start)
+    and start.service == @departure.service
+    and any i, chosen in destinations {
+      @departure.destination == chosen and is_nearest(start, destinations, i)
+    }
 }
 
 pub fn Row.flips_to_go(self) -> Int { @start().flips_to(@departure.destination) }
@@ -96,7 +108,7 @@ pub fn Row.flutter(edit self, column: Column, speed: F64) {
 // The station gives the row a departure. A disturbed row takes the time and the platform, but still
 // makes its own choice of destination.
 pub fn Row.post(edit self, take posted: Departure) {
-  claim @departure == old posted
+  claim @departure == old posted and @chosen_from is none
 
   @departure = posted
   @chosen_from = none
@@ -107,9 +119,9 @@ pub fn Row.post(edit self, take posted: Departure) {
 pub fn Row.tick(edit self, destinations: Destinations, edit clacks: List<Clack>) {
   // A disturbed row chooses the nearest destination to where its drums are at that moment.
   claim if old @phase == :disturbed and @phase != :disturbed {
-    any i, chosen in destinations {
-      @departure.destination == chosen and is_nearest(@start(), destinations, i)
-    }
+    @chosen_from == some(@start()) and @has_chosen_among(destinations)
+  } else {
+    @chosen_from == old @chosen_from and @departure == old @departure
   }
 
   // It never starts up under someone's finger.
