@@ -6,6 +6,8 @@
 import ./flaps { Flap }
 import ./leaf { Leaf }
 
+part proofs/drum
+
 // Time goes by in steps of this many seconds, whatever the screen's frame rate.
 pub const tick_seconds = 0.004
 
@@ -28,6 +30,9 @@ pub const highest_lift = 0.9
 
 pub type Grip = free | pressing | lifting
 
+// No two motors run quite alike. Each one's speed is scaled by this much.
+pub type Pace = F64 where 0.5 <= it <= 1.5
+
 pub type Drum {
   // The count of every flip that the drum has made since it was blank.
   pub readonly flips: Int,
@@ -38,14 +43,14 @@ pub type Drum {
   pub readonly loose: List<Leaf> = [],
   pub readonly grip: Grip = :free,
   // Flips that a finger has asked for, and that are still to come.
-  pushes: Int = 0,
-  // No two motors run quite alike. This one's speed is scaled by this much.
-  pace: F64,
+  pub readonly pushes: Int = 0,
+  pace: Pace,
 }
+  claim 0.0 <= @strain < 1.0 and 0.0 <= @speed <= top_speed and @pushes >= 0
   // Whatever is done to a drum, it never turns back and never skips a flap.
   claim every method { @flips == old @flips or @flips == old @flips + 1 }
 
-pub fn Drum.new(flap: Flap, pace: F64 = 1.0) -> Drum { Drum { flips: flap, pace } }
+pub fn Drum.new(flap: Flap, pace: Pace = 1.0) -> Drum { Drum { flips: flap, pace } }
 
 // The character whose top half stands at the spring.
 pub fn Drum.top(self) -> Flap { @flips.floor_mod(flaps.count) }
@@ -70,6 +75,33 @@ pub fn Drum.is_still(self) -> Bool {
 // Whether it has been let go, and is running down.
 pub fn Drum.is_slow(self) -> Bool { @grip == :free and @pushes == 0 and @speed < slow_speed }
 
+// The motor gets any drum to any flap in this many ticks, which is 5.6 seconds.
+pub const longest_hunt = 1400
+
+// Any drum coasts down to a slow speed in this many ticks, which is 6.8 seconds.
+pub const longest_coast = 1700
+
+// A push takes at most this many ticks.
+pub const longest_push = 10
+
+// The most ticks that the motor can still need.
+pub spec fn Drum.ticks_to_reach(self, target: Flap) -> Int {
+  claim 0 <= result <= longest_hunt
+  claim (result == 0) == (@top() == target)
+
+  if @top() == target { return 0 }
+  35 * flaps.flips_between(@top(), target) + motor_allowance(@speed, @strain)
+}
+
+// The most ticks that it can still take to run down, if it isn't held.
+pub spec fn Drum.ticks_to_slow(self) -> Int {
+  claim 0 <= result <= longest_coast + longest_push * @pushes
+  claim if @grip == :free { (result == 0) == @is_slow() }
+
+  pushing = if @pushes == 0 { 0 } else { longest_push * @pushes + push_allowance(@strain) }
+  coasting_ticks(@speed) + pushing
+}
+
 // Asks for exactly one more flip.
 pub fn Drum.push(edit self) { @pushes += 1 }
 
@@ -82,14 +114,14 @@ pub fn Drum.spin(edit self, speed: F64) {
 pub fn Drum.press(edit self, strain: F64) {
   @grip = :pressing
   @speed = 0.0
-  if @pushes == 0 { @strain = strain.clamp(0.0, 0.99) }
+  if @pushes == 0 { @strain = min(strain.max_ignoring_nan(0.0), 0.99) }
 }
 
 // Stops the drum, and holds its latest flap up at an angle.
 pub fn Drum.lift(edit self, angle: F64) {
   @grip = :lifting
   @speed = 0.0
-  held = Leaf { angle: angle.clamp(highest_lift, leaf.hanging) }
+  held = Leaf { angle: min(angle.max_ignoring_nan(highest_lift), leaf.hanging) }
   if @loose.is_empty() { @loose.push(held) } else { @loose[0] = held }
 }
 
@@ -105,25 +137,54 @@ pub fn Drum.flutter(edit self, speed: F64) {
 pub fn Drum.tick(edit self, target: Flap?) -> F64 {
   // The motor never takes a drum past its target.
   claim if target == some(old @top()) { @flips == old @flips }
+  claim @grip == old @grip and @pushes <= old @pushes
+
+  // Unless it's held, each tick takes it nearer to its target, or with none, to running down.
+  claim if @grip == :free and target is some(flap) {
+    @ticks_to_reach(flap) <= max(0, old @ticks_to_reach(flap) - 1)
+  }
+
+  claim if @grip == :free and target is none {
+    @ticks_to_slow() <= max(0, old @ticks_to_slow() - 1)
+  }
 
   if @is_still() and (target else @top()) == @top() { return 0.0 }
 
+  spec before = self
   if target is some(flap) { @drive(flaps.flips_between(@top(), flap)) } else { @coast() }
   if target != some(@top()) { @turn() } else { @relax() }
+  proof gains_a_tick(before.speed, before.strain, @speed, @strain)
   swing(edit @loose, is_first_held: @grip == :lifting)
 }
 
 // The motor eases off for the last few flaps.
-fn Drum.drive(edit self, flips_to_go: Int) {
+fn Drum.drive(edit self, flips_to_go: Flap) {
+  // It's always gaining on a speed that gets the drum there.
+  claim if flips_to_go > 0 {
+    lag(@speed) <= 0.965 * lag(old @speed) + 1e-9 and @speed > 0.0
+  }
+
   wanted = min(motor_speed * @pace, 4.0 + 3.5 * F64(flips_to_go))
   @speed = if flips_to_go == 0 { 0.0 } else { @speed + (wanted - @speed) * 9.0 * tick_seconds }
 }
 
 fn Drum.coast(edit self) {
+  claim @speed <= old @speed
+  claim if old @speed >= slow_speed { @speed <= old @speed - 0.0299 }
+
   @speed = max(0.0, @speed - (friction + drag * @speed + spring * @strain) * tick_seconds)
 }
 
 fn Drum.turn(edit self) {
+  claim @speed == old @speed
+  claim if @grip == :free and @flips == old @flips {
+    @pushes == old @pushes
+      and (@speed == 0.0 or @strain >= old @strain + @speed * tick_seconds - 1e-9)
+      and (@pushes == 0 or @strain >= old @strain + 0.1119)
+  }
+
+  claim if @flips != old @flips { @strain == 0.0 and @pushes == max(0, old @pushes - 1) }
+
   speed = if @pushes > 0 { max(@speed, pushing_speed) } else { @speed }
 
   // A lifted flap jams the drum, so any pushes wait until it's let go.

@@ -111,3 +111,33 @@ test "loose flaps stay in order, and a drum that's left alone comes to rest" (
   _ = run(edit drum, 5.0 + 0.05 * F64(touches.size))
   expect drum.is_still()
 }
+
+test "a touch that isn't a number can't keep a drum from coming to rest" {
+  not_a_number = F64.nan()
+  var drum = Drum(0)
+  match each(0..3) {
+    0 => drum.press(not_a_number)
+    1 => drum.lift(not_a_number)
+    else => drum.spin(not_a_number)
+  }
+
+  drum.let_go()
+  _ = run(edit drum, 1.0)
+  expect drum.is_still() and drum.flips == 0
+}
+
+// The proved limits leave room to spare, so this keeps the drums as brisk as they are.
+test "the hardest spin runs down in 2.2 seconds, and the slowest motor goes round in 3" {
+  var drum = Drum(0, pace: 0.88)
+  drum.spin(1000.0)
+  _ = run(edit drum, 1.5)
+  expect not drum.is_slow()
+  _ = run(edit drum, 0.7)
+  expect drum.is_slow()
+
+  drum = Drum(1, pace: 0.88)
+  _ = run(edit drum, 3.0, target: 0)
+  expect drum.top() == 0
+  _ = run(edit drum, 1.0, target: 0)
+  expect drum.is_still()
+}
