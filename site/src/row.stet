@@ -25,7 +25,7 @@ pub type Row {
   pub readonly chosen_from: Start? = none,
   ticks_to_wait: Int = 0,
 }
-  claim @drums.size == departure.width
+  claim @drums.size == departure.width and 0 <= @ticks_to_wait <= patience_ticks
   claim if @phase == :arrived { spells(@drums, @departure.line()) }
   // Nothing that's done to a row turns a drum back, or makes it skip a flap.
   claim every method { has_only_advanced(old @drums, @drums) }
@@ -71,7 +71,25 @@ pub spec fn Row.has_chosen_among(self, destinations: [Destination]) -> Bool {
 
 pub fn Row.flips_to_go(self) -> Int { @start().flips_to(@departure.destination) }
 
-pub fn Row.is_held(self) -> Bool { @drums.any(each => each.grip != :free) }
+pub fn Row.is_held(self) -> Bool {
+  claim result == any each in @drums { each.grip is :pressing | :lifting }
+
+  @drums.any(each => each.grip != :free)
+}
+
+// If it's left alone, it will be spelling a destination after this many ticks.
+pub spec fn Row.arrives_within(self, ticks: Int) -> Bool {
+  not @is_held() and match @phase {
+    :disturbed => @slows_within(ticks - 1 - drum.longest_hunt)
+    :hunting => ticks >= 1
+      and every i, flap in @departure.line() { @drums[i].ticks_to_reach(flap) <= ticks }
+    :arrived => true
+  }
+}
+
+spec fn Row.slows_within(self, ticks: Int) -> Bool {
+  @ticks_to_wait <= ticks and every each in @drums { each.ticks_to_slow() <= ticks }
+}
 
 pub fn Row.is_at_rest(self) -> Bool {
   // At rest, the two halves of every character match, and they spell the row's departure.
@@ -126,6 +144,19 @@ pub fn Row.tick(edit self, destinations: Destinations, edit clacks: List<Clack>)
 
   // It never starts up under someone's finger.
   claim if old @phase == :disturbed and old @is_held() { @phase == :disturbed }
+
+  // Nor while a drum is turning fast or has a push to come. But once none is, it waits no longer.
+  claim if old @phase == :disturbed {
+    (@phase != :disturbed)
+      == (old @ticks_to_wait == 0 and every each in old @drums {
+        each.grip == :free and each.pushes == 0 and each.speed < 5.0
+      })
+  }
+
+  // Every tick takes it one tick nearer to spelling a destination.
+  claim every ticks: Int {
+    if (old self).arrives_within(ticks) { @arrives_within(ticks - 1) }
+  }
 
   // It keeps to its choice, and a drum that has reached its letter stays there.
   claim if old @phase != :disturbed {
