@@ -12,6 +12,8 @@ pub type RowNumber = Int where 0 <= it < row_count
 // Where a drum is on the board.
 pub data Cell { row: RowNumber, column: Column }
 
+pub spec data Ticks { count: Int }
+
 pub type Board {
   pub readonly rows: List<Row>,
   pub readonly destinations: Destinations,
@@ -20,9 +22,11 @@ pub type Board {
   // The top row's number in the timetable.
   first_service: Int,
   // The time that was too short to make another tick.
-  spare_seconds: F64 = 0.0,
+  pub readonly spare_seconds: F64 = 0.0,
+  // The ticks that have gone by, which only proofs count.
+  pub readonly ticks: ProofOnly<Ticks> = proof_only(Ticks { count: 0 }),
 }
-  claim @rows.size == row_count
+  claim @rows.size == row_count and 0.0 <= @spare_seconds < drum.tick_seconds
   // No drum is ever wound back or reset, whether by a hand, a new list or the clock.
   claim every method { has_not_gone_back(old @rows, @rows) }
   // A row that has chosen took the nearest of the board's whole list, as that is now.
@@ -136,14 +140,48 @@ pub fn Board.flutter(edit self, cell: Cell, speed: F64) {
   @rows[cell.row].flutter(cell.column, speed)
 }
 
+pub spec fn Board.ticks_since(self, earlier: Board) -> Int { @ticks.count - earlier.ticks.count }
+
+spec fn seconds_in(ticks: Int) -> F64 { F64(ticks) * drum.tick_seconds }
+
+// Each row is this many ticks nearer to spelling a destination.
+spec fn are_nearer(before: [Row], now: [Row], ticks: Int) -> Bool {
+  every row in 0..row_count {
+    every wait in 0..1_000_000 {
+      if before[row].arrives_within(wait) { now[row].arrives_within(wait - ticks) }
+    }
+  }
+}
+
 // Lets time go by, and returns the flaps that landed.
 pub fn Board.advance(edit self, seconds: F64) -> List<Clack> {
+  require 0.0 <= seconds <= 60.0
+
+  claim terminates
+
+  // Every row gets every tick.
+  claim are_nearer(old @rows, @rows, @ticks_since(old self))
+
+  // No time is lost.
+  claim 0 <= @ticks_since(old self) <= 16_000
+  claim (seconds_in(@ticks_since(old self)) + @spare_seconds - (old @spare_seconds + seconds)).abs()
+    <= 1e-8
+
   var clacks = List<Clack>()
   @spare_seconds += seconds
+  spec start = @spare_seconds
+  spec var ticks = 0
   while @spare_seconds >= drum.tick_seconds {
+    decreases 16_000 - ticks
+    invariant 0 <= ticks <= 16_000 and 0.0 <= @spare_seconds <= 61.0
+    invariant (seconds_in(ticks) + @spare_seconds - start).abs() <= F64(ticks) * 1e-13
+    invariant are_nearer(old @rows, @rows, ticks)
+
     @spare_seconds -= drum.tick_seconds
     for edit each in @rows { each.tick(@destinations, edit clacks) }
+    spec ticks += 1
   }
 
+  @ticks = proof_only(Ticks { count: @ticks.count + ticks })
   clacks
 }

@@ -50,7 +50,7 @@ task animate {
     now = await Window.next_frame()
 
     // A hidden tab gets no frames, so a long gap counts as a short one.
-    clacks = @board.advance(min(now - last_frame, 100.0) / 1000.0)
+    clacks = @board.advance((now - last_frame).clamp(0.0, 100.0) / 1000.0)
     sound.play(clacks)
     last_frame = now
   }
