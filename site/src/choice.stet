@@ -1,4 +1,6 @@
 // How a disturbed row chooses where to go.
+must only panic explicitly
+
 import ./departure { Departure, Destination, Destinations, Service }
 import ./flaps { Flap }
 

@@ -1,4 +1,6 @@
 // What a row can say: a time, a destination and a platform.
+must only panic explicitly
+
 import ./flaps { Flap }
 
 pub const time_width = 4

@@ -3,6 +3,8 @@
 // A flap has the top half of one character on its front, and the bottom half of the next on its
 // back. One flap stands upright, held by a spring. When the drum pushes it past the spring it comes
 // loose, and falls to hang face down under the next.
+must only panic explicitly
+
 import ./flaps { Flap }
 import ./leaf { Leaf }
 

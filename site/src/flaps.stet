@@ -1,4 +1,5 @@
 // The order of the flaps on a drum, and how many flips it takes to get from one to another.
+must only panic explicitly
 
 // Every drum carries these characters, in this order.
 pub const characters = " ABCDEFGHIJKLMNOPQRSTUVWXYZ0123456789.-'"
@@ -20,7 +21,11 @@ pub fn digit(value: Int) -> Flap {
 pub fn text(line: [Flap]) -> Text { line.map(flap => "{Char(characters[flap])}").join("") }
 
 // The flap that comes this many places later, or earlier if the number is negative.
-pub fn after(flap: Flap, places: Int) -> Flap { (flap + places).floor_mod(count) }
+pub fn after(flap: Flap, places: Int) -> Flap {
+  claim result == (flap + places).floor_mod(count)
+
+  (flap + places.floor_mod(count)) % count
+}
 
 // A drum can't turn back, so the letter just behind it is 39 flips away.
 pub fn flips_between(from: Flap, to: Flap) -> Flap {

@@ -1,5 +1,7 @@
 // A flap that's swinging on its hinge. It falls under its own weight, and bounces off the flaps
 // that hang below.
+must only panic explicitly
+
 import math { pi }
 
 // Angles are in radians from upright, toward the viewer.

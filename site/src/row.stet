@@ -1,5 +1,7 @@
 // A row of drums. Once it's disturbed it coasts, chooses a destination, and hunts until it spells
 // it.
+must only panic explicitly
+
 import ./choice { Start, is_nearest }
 import ./departure { Column, Departure, Destination, Destinations }
 import ./drum { Drum }
