@@ -85,9 +85,23 @@ fn scatter(seed: Int) -> F64 { ((F64(seed) * 12.9898).sin() * 43758.5453).floor_
 
 pub fn Board.drum(self, cell: Cell) -> read Drum { @rows[cell.row].drums[cell.column] }
 
-pub fn Board.is_at_rest(self) -> Bool { @rows.all(each => each.is_at_rest()) }
+pub fn Board.is_at_rest(self) -> Bool {
+  claim result == every row in 0..row_count { @rows[row].is_at_rest() }
+  claim if result {
+    every each in @rows {
+      every character in each.drums { character.top() == character.bottom() }
+    }
+  }
+
+  @rows.all(each => each.is_at_rest())
+}
 
 pub fn Board.touch(edit self, cell: Cell, touch: Touch) {
+  // It disturbs that row and no other.
+  claim @rows[cell.row].phase == :disturbed
+  claim every row, each in @rows { row == cell.row or identical(each, (old @rows)[row]) }
+  claim if touch == :let_go { @drum(cell).grip == :free }
+
   @rows[cell.row].touch(cell.column, touch)
 }
 

@@ -51,6 +51,10 @@ pub type Drum {
   claim 0.0 <= @strain < 1.0 and 0.0 <= @speed <= top_speed and @pushes >= 0
   // Whatever is done to a drum, it never turns back and never skips a flap.
   claim every method { @flips == old @flips or @flips == old @flips + 1 }
+  // So the character that it shows stays, or gives way to the next, and the blank follows the last.
+  claim every method {
+    @top() == old @top() or @top() == (old @top() + 1) % flaps.count
+  }
 
 pub fn Drum.new(flap: Flap, pace: Pace = 1.0) -> Drum { Drum { flips: flap, pace } }
 
@@ -66,6 +70,11 @@ pub fn Drum.bottom(self) -> Flap {
 
 // The characters that have halves on the front and the back of a loose flap.
 pub fn Drum.faces_of_loose(self, index: Size) -> (Flap, Flap) {
+  // From the spring down to the flaps that hang, the halves follow on with none left out.
+  claim result.1 == (result.0 + 1) % flaps.count
+  claim result.1 == (@top() - index).floor_mod(flaps.count)
+  claim if index == @loose.size - 1 { result.0 == @bottom() }
+
   back = flaps.after(@top(), -index)
   (flaps.after(back, -1), back)
 }

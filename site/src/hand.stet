@@ -54,6 +54,8 @@ pub fn Hand.move(edit self, edit board: Board, to: Point, time: F64) {
 }
 
 pub fn Hand.lift(edit self, edit board: Board, time: F64) {
+  claim if old @hold is some(held) { board.drum(held.cell).grip == :free }
+
   hold = copy @hold else return
   @withdraw(edit board)
   if hold.is_tap {
@@ -65,6 +67,9 @@ pub fn Hand.lift(edit self, edit board: Board, time: F64) {
 
 // Lets go without a tap or a spin, as when the browser interrupts a touch.
 pub fn Hand.withdraw(edit self, edit board: Board) {
+  claim @hold is none
+  claim if old @hold is some(held) { board.drum(held.cell).grip == :free }
+
   if @hold.take() is some(hold) { board.touch(hold.cell, :let_go) }
 }
 

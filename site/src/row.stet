@@ -44,6 +44,10 @@ spec fn has_only_advanced(before: [Drum], now: [Drum]) -> Bool {
   }
 }
 
+spec fn flips_on_reaching(each: Drum, target: Flap) -> Int {
+  each.flips + (target - each.top()).floor_mod(flaps.count)
+}
+
 fn spells(drums: [Drum], line: [Flap]) -> Bool {
   drums.size == line.size and every i in 0..line.size { drums[i].top() == line[i] }
 }
@@ -99,11 +103,23 @@ pub fn Row.is_at_rest(self) -> Bool {
     every i, flap in @departure.line() { @drums[i].top() == flap and @drums[i].bottom() == flap }
   }
 
+  // A row that has arrived is at rest just when nothing in it is held, bent or moving.
+  claim result
+    == (@phase == :arrived and every each in @drums {
+      each.loose.size == 0
+        and each.grip == :free
+        and each.pushes == 0
+        and each.speed == 0.0
+        and each.strain == 0.0
+    })
+
   @phase == :arrived and @drums.all(each => each.is_still())
 }
 
 pub fn Row.touch(edit self, column: Column, touch: Touch) {
-  claim @phase == :disturbed
+  claim @phase == :disturbed and @ticks_to_wait == patience_ticks
+  claim every i, each in @drums { i == column or identical(each, (old @drums)[i]) }
+  claim if touch == :let_go { @drums[column].grip == :free }
 
   @phase = :disturbed
   @ticks_to_wait = patience_ticks
@@ -166,6 +182,17 @@ pub fn Row.tick(edit self, destinations: Destinations, edit clacks: List<Clack>)
       if (old @drums)[i].top() == flap { @drums[i].flips == (old @drums)[i].flips }
     }
   }
+
+  // Each flip that it then makes is one of those that it counted, so it makes no more than the
+  // fewest.
+  claim if old @phase != :disturbed {
+    every i, flap in @departure.line() {
+      flips_on_reaching(@drums[i], flap) == flips_on_reaching((old @drums)[i], flap)
+    }
+  }
+
+  // At rest it stays just as it is, so the page can stop asking for frames.
+  claim if old @is_at_rest() { @is_at_rest() and identical(@drums, old @drums) }
 
   if @phase == :disturbed and @ticks_to_wait == 0 and @drums.all(each => each.is_slow()) {
     start = @start()
