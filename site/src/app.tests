@@ -1,5 +1,6 @@
-import test_tabs { css, open_blank_tab, open_tab, wait }
+import test_tabs { BrowserTab, css, open_blank_tab, open_tab, wait }
 import ./helpers { Silence, drawn, open_board, remarks }
+import ./lettering
 import ./routes
 
 with test_tabs, Speaker = Silence {}
@@ -73,4 +74,36 @@ test "nothing that a visitor clicks or types breaks the page" {
   tab = open_board()
   tab.set_frame_rate(4)
   tab.run_random_steps(30)
+}
+
+// Notes each top half that the first row's first letter shows, frame by frame.
+fn watch(tab: BrowserTab, edit seen: List<Text>, time: Duration) {
+  for _ in 0..=time.ms() / 16 {
+    top = tab.attribute(css("#drum-0-4 .top .ink"), "d") else panic("it isn't drawn")
+    if seen.last() != top { seen.push(top) }
+    wait(16ms)
+  }
+}
+
+test "through a spin, a new list and a departure, a drum shows every flap in order" {
+  set_time_limit(120s)
+  tab = open_board()
+  tab.set_frame_rate(60)
+  var seen = List<Text>()
+  tab.press_in(css("#board"), "s")
+  watch(tab, edit seen, 6s)
+  tab.click("Ferries")
+  watch(tab, edit seen, 4s)
+  wait(45s)
+  watch(tab, edit seen, 7s)
+  expect drawn(tab, 0) == "0906TOBERMORY    6"
+
+  // Neighbors such as E and F have the same top half, and so look like one.
+  var in_order = List<Text>(), flap = 1
+  while in_order.size < seen.size {
+    if in_order.last() != lettering.top_halves[flap] { in_order.push(lettering.top_halves[flap]) }
+    flap = (flap + 1) % 40
+  }
+
+  expect seen == in_order and seen.size > 20
 }

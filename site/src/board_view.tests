@@ -142,3 +142,29 @@ test "turning the device lets go of a flap" {
   wait(1s)
   expect remarks(tab)[0] == "ON TIME"
 }
+
+test "a drum that's let go outside the board is let go" {
+  set_time_limit(120s)
+  tab = open_board()
+  point_at(tab, 0, 4)
+  tab.pointer_down()
+  tab.point_at(picture, 340.0, -60.0)
+  wait(1s)
+  expect remarks(tab)[0] == "HELD"
+  tab.pointer_up()
+  wait(2s)
+  expect drawn(tab, 0) == "0900AMSTERDAM    1" and remarks(tab)[0] == "ON TIME"
+}
+
+test "leaving the window lets go of a drum" {
+  set_time_limit(120s)
+  tab = open_board()
+  point_at(tab, 0, 4)
+  tab.pointer_down()
+  expect remarks(tab)[0] == "HELD"
+  tab.hide()
+  wait(5m)
+  tab.show()
+  wait(1s)
+  expect remarks(tab)[0] != "HELD"
+}
