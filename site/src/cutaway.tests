@@ -1,5 +1,5 @@
 import test_tabs { BrowserTab, css, wait }
-import ./helpers { Silence, open_board }
+import ./helpers { Silence, character_in, open_board }
 import ./speaker { Speaker }
 
 with test_tabs, Speaker = Silence {}
@@ -16,6 +16,7 @@ test "the cutaway follows the focus, and lists the flaps that are coming up" {
   expect said(tab)
     == ["Inside drum 5 of row 2", "It rests on “V”. The next of its 40 flaps is “W”."]
   expect tab.texts(css(".cutaway .label")).join("") == "VWXYZ01234567"
+  expect character_in(tab, ".cutaway") == "V"
 }
 
 test "the cutaway always has 40 flaps, and a lifted one points up and out" {

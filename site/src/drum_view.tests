@@ -1,5 +1,6 @@
 import test_tabs { BoundingBox, css, open_blank_tab, wait }
 import ./helpers { Silence, character_in, drawn, open_board }
+import ./ink { free_edge }
 import ./leaf
 import ./speaker { Speaker }
 
@@ -41,6 +42,26 @@ test "at rest, each of the 40 characters is drawn whole" with test_tabs {
   expect tab.count(css(".ink[fill-opacity='1']")) == 2 * 91 and tab.count(css(".ink")) == 2 * 91
 }
 
+test "on the page, a tapped flap leans, falls through level, and lands on its back" with test_tabs {
+  tab = open_board()
+  tab.set_frame_rate(250)
+  tab.press_in(css("#board"), "space")
+  var has_leaned = false, seen = List<Text?>(), heights = List<F64>()
+  for _ in 0..150 {
+    wait(4ms)
+    if tab.attribute(css("#drum-0-4 .top .ink"), "transform") != "scale(1 1)" { has_leaned = true }
+    if tab.count(css("#drum-0-4 .loose .ink")) == 0 { continue }
+
+    half = tab.attribute(css("#drum-0-4 .loose .ink"), "d")
+    if seen.last() != some(half) { seen.push(half) }
+    heights.push(free_edge(tab.attribute(css("#drum-0-4 .loose .plate"), "d") else ""))
+  }
+
+  expect has_leaned
+  expect seen == [some(lettering.top_halves[1]), some(lettering.bottom_halves[2])]
+  expect heights[0] < -35.0 and heights.any(y => y.abs() < 5.0) and heights.has(40.0)
+}
+
 // These are in the picture's units, from the middle of a hinge.
 data Edges { half_width: F64, top: F64, bottom: F64 }
 
@@ -62,7 +83,7 @@ test "in a browser, each resting half fills its own side of the hinge" with test
   set_time_limit(120s)
   tab = open_blank_tab()
   tab.resize(each(1400, 360), 900)
-  tab.visit("/?to=HHHHHHHHHHHH")
+  tab.visit("/?to=HFHHHHHHHHHH")
   tab.set_frame_rate(10)
   wait(4s)
 
@@ -83,5 +104,11 @@ test "in a browser, each resting half fills its own side of the hinge" with test
     bottom = tab.bounding_box(css("{drum} .bottom .ink"))
     expect is_at(top, well, Edges { half_width: 16.7, top: -29.7, bottom: 0.0 })
     expect is_at(bottom, well, Edges { half_width: 16.7, top: 0.0, bottom: 29.7 })
+  }
+
+  // An H would look the same in a mirror, but both halves of an F begin at its stem.
+  well = tab.bounding_box(css("#drum-0-5 .well"))
+  for half in tab.bounding_boxes(css("#drum-0-5 .ink")) {
+    expect ((half.x - well.x) * 58.0 / well.width - 29.0).is_near(-14.7, 0.5)
   }
 }

@@ -50,3 +50,6 @@ pub fn picture(top: Ink, bottom: Ink) -> List<Text> {
     dots.map(dot => "{dot}").join("")
   })
 }
+
+// The height of a flap's free edge, from its outline. It's negative above the hinge.
+pub fn free_edge(outline: Str) -> F64 { numbers(outline.split('Q').list()[1].cut('H').0)[1] }

@@ -23,7 +23,7 @@ test "a flap's two halves make its own character" {
   expect recognize(picture(Ink(top_halves[flap]), Ink(bottom_halves[flap]))) == flaps.text([flap])
 }
 
-// This is finer than the pictures, and so tells apart the bottom halves of O and U, or L and E.
+// This is finer than the pictures, and so tells apart the bottom halves of L and E.
 test "each stroke that reaches the split goes on in the other half" {
   flap = each(0..flaps.count)
   (top, bottom) = (Ink(top_halves[flap]), Ink(bottom_halves[flap]))

@@ -1,9 +1,7 @@
+import ./ink { free_edge }
 import ./leaf
 
-// The height of a flap's free edge, which is negative above the hinge.
-fn edge(step: Step) -> F64 {
-  poses[step].outline.split('Q').list()[1].words().list()[1].to_float() else panic("no height")
-}
+fn edge(step: Step) -> F64 { free_edge(poses[step].outline) }
 
 fn squash(step: Step) -> F64 {
   poses[step].ink_transform.cut(' ').1?.strip_suffix(")")?.to_float() else panic("no scale")
