@@ -107,3 +107,29 @@ test "through a spin, a new list and a departure, a drum shows every flap in ord
 
   expect seen == in_order and seen.size > 20
 }
+
+test "a row that's coasting when the tab is hidden goes on from there when it's shown" {
+  tab = open_board()
+  tab.press_in(css("#board"), "s")
+  wait(200ms)
+  tab.hide()
+  wait(10m)
+  tab.show()
+  wait(200ms)
+  expect remarks(tab)[0] == "COASTING"
+  wait(12s)
+  expect drawn(tab, 0).starts_with("091") and remarks(tab).all(remark => remark == "ON TIME")
+}
+
+test "with reduced motion, what the visitor starts still takes its time" {
+  set_time_limit(120s)
+  tab = open_blank_tab()
+  tab.set_reduced_motion(true)
+  tab.visit("/")
+  tab.set_frame_rate(10)
+  tab.press_in(css("#board"), "space")
+
+  // By now the clock has been looked at again, and the drum still has some way to go round.
+  wait(2300ms)
+  expect remarks(tab)[0].ends_with("TO GO")
+}

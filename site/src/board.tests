@@ -92,3 +92,14 @@ test "every name in a built-in list can be chosen, and the row keeps its time an
       == before[row][..4] + destination.name().pad_end(12) + before[row][16..]
   }
 }
+
+test "in time, the timetable brings every name in the list to the board" {
+  var board = Board(routes.trains, 0), seen = Set<Destination>()
+  for service in 0..2 * routes.trains.size {
+    _ = board.advance(4.0)
+    board.keep_time(5 * service)
+    seen.add(board.rows[0].departure.destination)
+  }
+
+  expect routes.trains.all(train => seen.has(train))
+}

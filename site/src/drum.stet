@@ -118,11 +118,16 @@ pub fn Drum.push(edit self) { @pushes += 1 }
 
 // A swipe can add speed, but can't take any away.
 pub fn Drum.spin(edit self, speed: F64) {
+  claim @speed >= old @speed
+  claim if @grip != :free { @speed == old @speed }
+
   if @grip == :free and speed > @speed { @speed = min(speed, top_speed) }
 }
 
 // Stops the drum, and leans the upright flap on its spring.
 pub fn Drum.press(edit self, strain: F64) {
+  claim @speed == 0.0
+
   @grip = :pressing
   @speed = 0.0
   if @pushes == 0 { @strain = min(strain.max_ignoring_nan(0.0), 0.99) }
@@ -130,6 +135,8 @@ pub fn Drum.press(edit self, strain: F64) {
 
 // Stops the drum, and holds its latest flap up at an angle.
 pub fn Drum.lift(edit self, angle: F64) {
+  claim @speed == 0.0
+
   @grip = :lifting
   @speed = 0.0
   held = Leaf { angle: min(angle.max_ignoring_nan(highest_lift), leaf.hanging) }
@@ -140,6 +147,8 @@ pub fn Drum.let_go(edit self) { @grip = :free }
 
 // Sets the hanging flap swinging, as a draft would.
 pub fn Drum.flutter(edit self, speed: F64) {
+  claim if not old @is_still() { identical(self, old self) }
+
   if @is_still() { @loose.push(Leaf { angle: leaf.hanging, speed: -speed }) }
 }
 

@@ -49,3 +49,32 @@ test "S spins one drum and Enter the whole row, but the browser keeps its own sh
   wait(700ms)
   expect tab.count(css("#row-0 .loose:has(.plate)")) == 18
 }
+
+test "the keys reach the far corner, where the cursor is drawn, and Enter riffles that row" {
+  tab = open_board()
+  tab.focus(picture)
+  for _ in 0..20 {
+    tab.press("down")
+    tab.press("right")
+  }
+
+  expect tab.texts(css(".cutaway h2")) == ["Inside drum 18 of row 5"]
+  expect tab.attribute(css(".cursor"), "transform") == tab.attribute(css("#drum-4-17"), "transform")
+  tab.press("enter")
+  wait(300ms)
+  expect remarks(tab) == ["ON TIME", "ON TIME", "ON TIME", "ON TIME", "COASTING"]
+}
+
+test "L keeps its flap if the focus moves while it's held, and then lets that one go" {
+  tab = open_board()
+  tab.focus(picture)
+  tab.key_down("l")
+  wait(200ms)
+  tab.press("down")
+  tab.key_repeat("l")
+  wait(2s)
+  expect remarks(tab)[..2] == ["HELD", "ON TIME"]
+  tab.key_up("l")
+  wait(1s)
+  expect remarks(tab)[..2] == ["ON TIME", "ON TIME"]
+}

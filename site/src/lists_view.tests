@@ -189,3 +189,20 @@ test "a row can choose the last of 500 names, whether they're pasted or come by 
   steer(tab, "GAVE 000")
   expect drawn(tab, 0) == "0900GAVE 000     1"
 }
+
+test "a link keeps the list's order, which settles ties" {
+  tab = open_board()
+  post_own(tab, "Rome\nBern\nOslo")
+  tab.click("Copy a link")
+  expect tab.copied()?.ends_with("?to=ROME,BERN,OSLO") == true
+}
+
+test "a disturbed row's place isn't marked, and a row isn't read out until it has arrived" {
+  tab = open_board()
+  tab.press_in(css("#board"), "space")
+  wait(100ms)
+  expect tab.texts(css(".names .showing")) == ["VENEZIA", "KOBENHAVN", "LISBOA", "ST. PANCRAS"]
+  wait(1s)
+  expect remarks(tab)[0].ends_with("TO GO")
+  expect tab.texts(css("[aria-label=Departures] li"))[0] == "Turning"
+}
