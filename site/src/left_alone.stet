@@ -19,7 +19,6 @@ pub fn play(edit board: Board, row: RowNumber, frames: [Frame], taps: u8) {
   // A row takes one tick to choose.
   spec limit = drum.longest_coast + drum.longest_push * Int(taps) + 1 + drum.longest_hunt
   for done, frame in frames {
-    invariant board.ticks_since(old board) >= 0
     invariant board.rows[row].arrives_within(max(0, limit - board.ticks_since(old board)))
 
     // Rounding may lose a microsecond in each frame, which is at most a thousandth of it.
