@@ -173,6 +173,15 @@ pub fn Board.advance(edit self, seconds: F64) -> List<Clack> {
 
   claim terminates
 
+  // Time alone doesn't change a choice that's been made, or a departure that was posted.
+  claim every row, before in old @rows {
+    if before.phase != :disturbed {
+      @rows[row].phase != :disturbed
+        and @rows[row].departure == before.departure
+        and @rows[row].chosen_from == before.chosen_from
+    }
+  }
+
   // Every row gets every tick.
   claim are_nearer(old @rows, @rows, @ticks_since(old self))
 

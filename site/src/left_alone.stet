@@ -14,12 +14,23 @@ pub fn play(edit board: Board, row: RowNumber, frames: [Frame], taps: u8) {
   require board.rows[row].drums.all(each => each.pushes <= taps)
   require frames.sum() >= 12_500_000 + 40_000 * Int(taps)
 
+  // Its drums spell its departure, with the time and the platform that it had.
   claim board.rows[row].phase == :arrived
+  claim every i, flap in board.rows[row].departure.line() { board.rows[row].drums[i].top() == flap }
+  claim board.rows[row].departure.service == (old board).rows[row].departure.service
+
+  // If it was disturbed, that's the nearest destination of the whole list.
+  claim if (old board).rows[row].phase == :disturbed {
+    board.rows[row].has_chosen_among((old board).destinations)
+  }
 
   // A row takes one tick to choose.
   spec limit = drum.longest_coast + drum.longest_push * Int(taps) + 1 + drum.longest_hunt
   for done, frame in frames {
     invariant board.rows[row].arrives_within(max(0, limit - board.ticks_since(old board)))
+    invariant if (old board).rows[row].phase == :disturbed {
+      board.rows[row].phase == :disturbed or board.rows[row].chosen_from is not none
+    }
 
     // Rounding may lose a microsecond in each frame, which is at most a thousandth of it.
     invariant 1000 * (4000 * board.ticks_since(old board) + microseconds(board.spare_seconds))
