@@ -29,24 +29,48 @@ more panels show the flips to the nearest destinations, and the last drum you to
 
 These are **proved**, of the board's model:
 
-- **Drums only go forward.** Each step of a drum or a row leaves a drum where it was, or moves it on by
-  one flap. No touch, new list or passing minute winds one back.
-- **A disturbed row chooses the destination that needs the fewest total flips,** counted from where
-  its drums are at that moment, and a tie goes to the earlier one in the list. A row can't stop being
-  disturbed in any other way, and doesn't choose while one of its drums is held.
-- **A hunting row doesn't overshoot.** Until it's touched or given another departure, it keeps to its
-  choice, and a drum that has reached its letter stays there.
-- **At rest, the top and bottom halves of every character match,** and they spell the row's departure.
+- **Drums only go forward.** Each step of a drum or a row leaves a drum on its character, or moves it
+  on to the next. No touch, new list or passing minute winds one back.
+- **A disturbed row chooses the destination that needs the fewest total flips,** out of the board's
+  whole list. They're counted from where its drums are at that moment, and a tie goes to the earlier
+  name. A row can't stop being disturbed in any other way.
+- **It chooses once it has slowed,** and never while a drum is held, is turning at 5 flaps a second or
+  more, or has a tap to catch up with.
+- **A row that's left alone finds its way back to words.** From any state in which it isn't held, it
+  spells a destination within 12.5 seconds, plus 40 ms for each tap that a drum has to catch up with
+  (up to 255). That holds for any mix of frames from 1 to 100 ms long. The limit is generous. That
+  a drum runs down in 2.2 seconds, and goes round in 3, is only tested.
+- **A row keeps its time and its platform** when it's touched, when it chooses and when the list
+  changes. Only the timetable changes them, and the row's six figures are those of the time and the
+  platform.
+- **A hunting row makes just the flips that it counted.** Until it's touched or given another
+  departure, it keeps to its choice, and a drum that has reached its letter stays there.
+- **At rest, the top and bottom halves of every character match,** they spell the row's departure, and
+  they stay so as time goes by.
+- A touch disturbs its own row and no other. A hand that lets go frees its drum.
 - The timetable changes nothing unless the whole board is at rest.
+
+**Where the proofs stop:**
+
+- A half is a flap's number in the proofs. What it looks like, and where it's drawn, is tested.
+- "Finds its way back" ends when the last drum reaches its letter. That the last flaps then stop
+  bouncing, and so that the row is at rest, is tested.
+- They begin at the `Board`. That the page gives it the whole list that's on show, keeps the same
+  board, feeds it frames, and lets go for a pointer that has gone, is tested.
+- They're about calls that return. The flaps, drums, rows and the choice are proved to pass their own
+  range checks, short of a counter overflowing. Elsewhere such checks are made **at run time**, as are
+  those that a motor's pace is from 0.5 to 1.5, and that a frame is from 0 to 60 seconds long.
 
 These are **only tested**:
 
-- That a row does slow down, choose and come to rest. The proofs say what happens when it does.
-- That the page draws the halves that the model names. Page tests read the letters back from their
-  shapes.
-- Turning a time, a name and a platform into flaps, and handing each row the list that's on show.
-- How flaps fall and bounce, the gestures and keys, the two lower panels, typed lists, links, saving,
-  the phone's layout, and when sound is played.
+- The drawing. Page tests read each character from where its ink is, and compare that with pictures
+  of all 40 that were checked by eye. In Chromium, they measure each resting half against its hinge,
+  and the drums' order. No test looks at pixels, so a style that changed only a color or a fill would
+  get past them.
+- Which character each flap stands for, turning a name into flaps, and which time, platform and
+  destination the timetable or a new list gives a row.
+- The 0.6 seconds that a row waits, how flaps fall and bounce, the gestures and keys, the two lower
+  panels, typed lists, links, saving, the phone's layout, and when sound is played.
 
 Nobody has listened to the sound, or tried the page on a real touch screen or with a screen reader.
 
@@ -72,11 +96,13 @@ Nobody has listened to the sound, or tried the page on a real touch screen or wi
 
 ## The code
 
-All of it is in site/src, with each file's tests beside it.
+All of it is in site/src, with each file's tests beside it. The tests read drawings with ink.tests,
+and the characters' pictures are in specimen.tests.
 
 | Part | Files |
 |-|-|
 | The rules, with no vars or views | `flaps`, `leaf`, `drum`, `departure`, `choice`, `row`, `board`, `timetable` |
+| Only for proofs | `left_alone`, which claims that a row finds words, and `proofs/drum` |
 | Input, also plain functions | `hand`, `typed_list` |
 | Shapes and sounds | `outline`, `lettering`, `pose`, `layout`, `clatter` |
 | State | `station`, `lists`, `routes`, `sound`, `speaker` |
