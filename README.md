@@ -46,7 +46,7 @@ These are **proved**, of the board's model:
 - **A hunting row makes just the flips that it counted.** Until it's touched or given another
   departure, it keeps to its choice, and a drum that has reached its letter stays there.
 - **At rest, the top and bottom halves of every character match,** they spell the row's departure, and
-  they stay so as time goes by.
+  nothing in the row moves until it's touched, stirred or given a departure.
 - A touch disturbs its own row and no other. A hand that lets go frees its drum.
 - The timetable changes nothing unless the whole board is at rest.
 

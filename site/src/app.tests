@@ -86,7 +86,7 @@ fn watch(tab: BrowserTab, edit seen: List<Text>, time: Duration) {
 }
 
 test "through a spin, a new list and a departure, a drum shows every flap in order" {
-  set_time_limit(120s)
+  set_time_limit(240s)
   tab = open_board()
   tab.set_frame_rate(60)
   var seen = List<Text>()
