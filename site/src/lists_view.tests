@@ -206,3 +206,13 @@ test "a disturbed row's place isn't marked, and a row isn't read out until it ha
   expect remarks(tab)[0].ends_with("TO GO")
   expect tab.texts(css("[aria-label=Departures] li"))[0] == "Turning"
 }
+
+test "a list that's typed in one tab isn't lost by typing in another" {
+  (first, second) = (open_board(), open_board())
+  first.click("Your own")
+  first.type(field, "Oslo\nRome")
+  second.click("Your own")
+  second.type(field, "{second.value(field)}\nBern")
+  first.reload()
+  expect first.value(field) == "Oslo\nRome\nBern"
+}
