@@ -12,10 +12,13 @@ Saved is Json
 
 live saved = storage.slot("lists", Saved {})
 
-// These start from what was saved, but don't follow it, so another tab can't change this one's
+// This starts from what was saved, but doesn't follow it, so another tab can't change this one's
 // board.
 pub var route = if linked_list() is none { @saved.value.route } else { Route.own }
-pub var typed = linked_list() else @saved.value.typed
+var linked = linked_list()
+
+// This does follow it, or an edit here would undo what has been typed in another tab.
+pub live typed = @linked else @saved.value.typed
 
 pub live reading = read_list(@typed)
 
@@ -33,7 +36,7 @@ pub fn pick(route: Route) {
 }
 
 pub fn set_typed(text: Str) {
-  @typed = text
+  @linked = none
   @saved.set(Saved { route: :own, typed: text })
   forget_link()
 }

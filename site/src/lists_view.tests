@@ -216,3 +216,21 @@ test "a list that's typed in one tab isn't lost by typing in another" {
   first.reload()
   expect first.value(field) == "Oslo\nRome\nBern"
 }
+
+test "what's typed in another tab shows in the field, but doesn't change this tab's board" {
+  (first, second) = (open_board(), open_board())
+  post_own(first, "Oslo")
+  post_own(second, "Rome")
+  expect first.value(field) == "Rome" and notes(first) == ["1 name, not on the board yet."]
+  expect names(first)[0] == "OSLO"
+}
+
+test "what's typed stays on the page when there's no room to save it" {
+  tab = open_board()
+  post_own(tab, "Mine")
+  tab.set_storage_full(true)
+  tab.type(field, "Mine\nMore")
+  tab.click("Ferries")
+  tab.click("Your own")
+  expect tab.value(field) == "Mine\nMore"
+}
