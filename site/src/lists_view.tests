@@ -234,3 +234,13 @@ test "what's typed stays on the page when there's no room to save it" {
   tab.click("Your own")
   expect tab.value(field) == "Mine\nMore"
 }
+
+test "typing after following a friend's link doesn't erase the visitor's own list" {
+  tab = open_board()
+  post_own(tab, "Mine")
+  tab.visit("/?to=Oslo,Rome")
+  tab.click("Your own")
+  tab.type(field, "{tab.value(field)}\nBern")
+  tab.visit("/")
+  expect tab.value(field) == "Mine\nBern"
+}
