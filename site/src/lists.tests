@@ -7,7 +7,7 @@ with test_tabs, Speaker = Silence {}
 
 const field = "Your destinations, one on each line"
 
-type Step = add_name | pick | reload
+type Step = add_name | pick | reload | follow_link
 
 // This doesn't look at the drums, so it needs few frames.
 fn open_window() -> BrowserTab {
@@ -36,6 +36,7 @@ test "whatever is done in two tabs, the visitor's list has every name that they 
       }
       :pick => tab.click(Route.all[dice.below(Route.all.size)].label)
       :reload => tab.reload()
+      :follow_link => tab.visit("/?to=Oslo,Rome")
     }
   }
 
