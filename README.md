@@ -89,8 +89,9 @@ Nobody has listened to the sound, or tried the page on a real touch screen or wi
   board stirs the flaps, but doesn't disturb a row.
 - Typed names are put in capitals, lose their accents, and count once if they're repeated. The page
   says when it shortens a name, drops a character or leaves a line out.
-- What's typed is saved at each key. It goes on the board at the button, when its tab is picked, or
-  at a reload. A link's list replaces the saved one only if it's edited.
+- What's typed is saved at each key, and shows in every window that has the page open. It goes on
+  the board at the button, when its tab is picked, or at a reload.
+- A link's list has a tab of its own, and isn't saved. A button adds its names to the visitor's list.
 - With reduced motion, the opening and the departures happen at once. What you start still moves.
 - At speed, only the three loose flaps of a drum that stick out furthest are drawn.
 

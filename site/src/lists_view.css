@@ -1,3 +1,4 @@
+.lists :global([role=tablist]) { flex-wrap: wrap; row-gap: 0 }
 .lists :global([role=tabpanel]) { margin: 0; padding: 0 }
 
 .names {
@@ -15,6 +16,8 @@
 
 .names li { margin: 0 }
 .names .showing { color: var(--amber) }
+
+.shared { display: grid; gap: 0.5rem; justify-items: start }
 
 form { display: grid; gap: 0.5rem }
 textarea { min-height: 5rem; max-height: 11rem }

@@ -3,7 +3,7 @@ import widgets/tabs
 import widgets/toasts
 import ./departure { Destinations }
 import ./lists
-import ./routes { Route }
+import ./routes
 import ./station
 
 // A long paste could have a note for every line.
@@ -29,20 +29,23 @@ pub view Lists() {
     <tabs.Tabs
       id="lists"
       aria-label="Lists of destinations"
-      items={Route.all}
-      selected={lists.route}
+      items={lists.sources}
+      selected={lists.source}
       on.select={
         lists.pick(value)
         post_picked()
       }
     >
-      view label(route) { {route.label} }
+      view label(source) { {source.label()} }
     </tabs.Tabs>
     <tabs.Panel id="lists">
-      if routes.built_in(lists.route) is some(destinations) {
-        <Names destinations={destinations}/>
-      } else {
-        <OwnList/>
+      match lists.source {
+        :shared(destinations) => <SharedList destinations={destinations}/>
+        :route(route) => if routes.built_in(route) is some(destinations) {
+          <Names destinations={destinations}/>
+        } else {
+          <OwnList/>
+        }
       }
     </tabs.Panel>
   </section>
@@ -57,6 +60,21 @@ view Names(destinations: Destinations) {
       <li class.showing={@on_board.has(destination)}>{destination.name()}</li>
     }
   </ol>
+}
+
+view SharedList(destinations: Destinations) {
+  <div class="shared">
+    <button
+      class="small"
+      on.click={
+        lists.add_to_own(destinations)
+        post_picked()
+      }
+    >
+      "Add to your own"
+    </button>
+    <Names destinations={destinations}/>
+  </div>
 }
 
 view OwnList() {

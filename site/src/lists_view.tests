@@ -125,8 +125,28 @@ test "a link with no names in it is ignored" {
   expect names(tab)[0] == "AMSTERDAM" and tab.count(css(".names li")) == 32
 }
 
+test "a link's list can be picked again, and then outlasts a reload" {
+  tab = open_board("/?to=Grandma%27s,La%20Paz")
+  tab.click("Ferries")
+  tab.click("Shared")
+  tab.reload()
+  wait(4s)
+  expect names(tab)[..2] == ["GRANDMA'S", "LA PAZ"]
+  expect tab.texts(css(".names li")) == ["GRANDMA'S", "LA PAZ"]
+}
+
+test "a link's names can be added to the visitor's own, and then both go on the board" {
+  tab = open_board()
+  post_own(tab, "Mine\nrome")
+  tab.visit("/?to=Oslo,Rome")
+  tab.click("Add to your own")
+  wait(4s)
+  expect tab.value(field) == "Mine\nrome\nOSLO\n" and names(tab)[..3] == ["MINE", "ROME", "OSLO"]
+}
+
 test "an edit to a link's list outlasts a reload" {
   tab = open_board("/?to=Oslo,Rome")
+  tab.click("Add to your own")
   tab.type(field, "Bern")
   tab.reload()
   expect tab.value(field) == "Bern"

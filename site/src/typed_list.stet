@@ -40,6 +40,19 @@ pub fn read_list(typed: Str) -> Reading {
   Reading { destinations: in_order, notes }
 }
 
+// Adds a line for each of these names that the list doesn't have yet.
+pub fn extended(typed: Str, names: [Destination]) -> Text {
+  claim result.starts_with(typed)
+
+  present = Set.of(read_list(typed).destinations)
+  added = names.filter(each => not present.has(each)).map(each => "{each.name()}\n").join("")
+  if added.is_empty() or typed.is_empty() or typed.ends_with("\n") {
+    typed + added
+  } else {
+    typed + "\n" + added
+  }
+}
+
 // Upper case, with no accents, and with one space between words.
 fn plain_capitals(line: Str) -> Text {
   var plain = ""

@@ -28,3 +28,12 @@ test "no name is blank, and the names read back as themselves" (lines: List<Text
   expect read_list(read.map(each => each.name()).join("\n"))
     == Reading { destinations: read, notes: [] }
 }
+
+test "added names come after those that were typed, and none is there twice" (
+  mine: List<Text>,
+  theirs: List<Text>,
+) {
+  (typed, other) = (mine.join("\n"), theirs.join("\n"))
+  expect names(extended(typed, read_list(other).destinations)) == names("{typed}\n{other}")
+  expect extended(typed, read_list(typed).destinations) == typed
+}
