@@ -55,12 +55,15 @@ test "a lifted flap's edge follows the hand" {
   expect board.drum(letter).loose[0].angle.to_degrees().is_near(90.0, 0.001)
 }
 
+fn spinning(board: Board, row: Int) -> List<Int> {
+  List.filled_by(18, i => i).filter(column => board.rows[row].drums[column].speed > 0.0)
+}
+
 test "a sweep spins every drum that it crosses, however few moves are reported, and no others" {
   var board = resting_board()
   var hand = Hand.put_down(edit board, :wide, beside(0.0, 0.0), 0.0)
   hand.move(edit board, beside(300.0, 0.0), 100.0)
-  spinning = List.filled_by(18, i => i).filter(column => board.rows[1].drums[column].speed > 0.0)
-  expect spinning == [6, 7, 8, 9, 10, 11]
+  expect spinning(board, 1) == [6, 7, 8, 9, 10, 11]
   expect board.rows.map(row => row.is_at_rest()) == [true, false, true, true, true]
   expect not board.rows[1].is_held()
 }
@@ -96,4 +99,14 @@ test "whatever several hands do at once, the board comes to rest when they've go
   for _, edit hand in hands { hand.lift(edit board, time) }
   _ = board.advance(12.0)
   expect board.is_at_rest()
+}
+
+test "a sweep that begins near a drum's edge doesn't miss the next drum" {
+  var board = resting_board()
+  var hand = Hand.put_down(edit board, :wide, beside(22.0, 0.0), 0.0)
+  for step in 1..=10 {
+    hand.move(edit board, beside(22.0 + 10.0 * F64(step), 0.0), 16.0 * F64(step))
+  }
+
+  expect spinning(board, 1) == [6, 7, 8]
 }
