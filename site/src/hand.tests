@@ -110,3 +110,40 @@ test "a sweep that begins near a drum's edge doesn't miss the next drum" {
 
   expect spinning(board, 1) == [6, 7, 8]
 }
+
+type Offset = Int where -27 <= it <= 27
+type Stride = Int where 1 <= it <= 80
+
+test "from anywhere on a drum, at any pace, a level sweep spins just the drums on its way" (
+  layout: Layout,
+  first: Cell,
+  last_column: departure.Column,
+  offset: Offset,
+  stride: Stride,
+) {
+  (start, end) = (layout.drum(first), layout.drum(Cell { ..first, column: last_column }).at)
+  if end == start.at or end.y != start.at.y { return }
+
+  var board = resting_board(), time = 0.0
+  var at = Point { ..start.at, x: start.at.x + start.scale * F64(offset) }
+  var hand = Hand.put_down(edit board, layout, at, time)
+  while at != end {
+    at = if at.distance_to(end) <= F64(stride) {
+      end
+    } else {
+      at.moved(at.toward(end), F64(stride))
+    }
+
+    time += 16.0
+    hand.move(edit board, at, time)
+  }
+
+  on_the_way = List.filled_by(18, i => i).filter(column => {
+    middle = layout.drum(Cell { ..first, column }).at
+    middle.y == end.y and min(start.at.x, end.x) <= middle.x <= max(start.at.x, end.x)
+  })
+
+  for row in 0..5 {
+    expect spinning(board, row) == if row == first.row { on_the_way } else { [] }
+  }
+}
