@@ -44,13 +44,14 @@ pub fn Hand.put_down(edit board: Board, layout: Layout, at: Point, time: F64) ->
 pub fn Hand.move(edit self, edit board: Board, to: Point, time: F64) {
   from = @at
   @track(to, time)
-  if @hold is some(hold) and is_sideways(hold.from, to) {
-    cell = hold.cell
-    @withdraw(edit board)
-    board.brush(cell, @sweep_speed())
-  }
+  edit hold = @hold else return @sweep(edit board, from, @layout.cell_at(from))
+  if not is_sideways(hold.from, to) { return hold.drag(edit board, to) }
 
-  if edit @hold is some(hold) { hold.drag(edit board, to) } else { @sweep(edit board, from) }
+  // The hand may be over another drum by now, but has touched only the one that it held.
+  held = hold.cell
+  @withdraw(edit board)
+  board.brush(held, @sweep_speed())
+  @sweep(edit board, from, held)
 }
 
 pub fn Hand.lift(edit self, edit board: Board, time: F64) {
@@ -105,10 +106,10 @@ fn Hold.drag(edit self, edit board: Board, to: Point) {
 fn raised(distance: F64) -> F64 { min(1.0, distance / flap_height - 1.0).acos() }
 
 // A fast hand crosses several drums between two reports, so this follows the line between them.
-fn Hand.sweep(self, edit board: Board, from: Point) {
+fn Hand.sweep(self, edit board: Board, from: Point, last_touched: Cell?) {
   distance = from.distance_to(@at)
   steps = (distance / sweep_step).ceil().to_int_clamped(0, 1000)
-  var last = @layout.cell_at(from)
+  var last = last_touched
   for step in 1..=steps {
     under = @layout.cell_at(from.moved(from.toward(@at), distance * F64(step) / F64(steps)))
     if under != last and under is some(cell) {
