@@ -78,3 +78,13 @@ test "L keeps its flap if the focus moves while it's held, and then lets that on
   wait(1s)
   expect remarks(tab)[..2] == ["ON TIME", "ON TIME"]
 }
+
+test "L on a drum that the mouse is holding doesn't spin the one above" {
+  set_time_limit(120s)
+  tab = open_board()
+  tab.hover(css("#drum-2-5"))
+  tab.pointer_down()
+  tab.key_down("l")
+  wait(300ms)
+  expect remarks(tab) == ["ON TIME", "ON TIME", "HELD", "ON TIME", "ON TIME"]
+}
