@@ -88,3 +88,20 @@ test "L on a drum that the mouse is holding doesn't spin the one above" {
   wait(300ms)
   expect remarks(tab) == ["ON TIME", "ON TIME", "HELD", "ON TIME", "ON TIME"]
 }
+
+test "each key disturbs just the row that's picked, whether or not a pointer is on its drum" {
+  set_time_limit(120s)
+  tab = open_board()
+  tab.resize(each(1280, 390), 900)
+  tab.click(css("#drum-3-1"))
+  for is_pointer_down in [false, true] {
+    if is_pointer_down { tab.pointer_down() }
+    for key in ["space", "s", "l", "enter"] {
+      tab.key_down(key)
+      wait(300ms)
+      tab.key_up(key)
+      expect remarks(tab).map(remark => remark != "ON TIME") == [false, false, false, true, false]
+      expect tab.texts(css(".cutaway h2")) == ["Inside drum 2 of row 4"]
+    }
+  }
+}
