@@ -40,6 +40,9 @@ fn step(rows: Int, columns: Int) {
 action raise_flap(cell: Cell) {
   restart if running
 
+  // A hand that found the drum taken would sweep up into the next row.
+  if station.board.drum(cell).grip != :free { return }
+
   middle = station.arrangement.drum(cell).at
   station.put_hand_down(hand_id, middle, 0.0)
   for height in 8..=64 by 8 {
