@@ -168,3 +168,15 @@ test "leaving the window lets go of a drum" {
   wait(1s)
   expect remarks(tab)[0] != "HELD"
 }
+
+// This is all that Chromium sends when it finds that a button came up without its hearing.
+test "a drum is let go even if the button's release is never reported" {
+  set_time_limit(120s)
+  tab = open_board()
+  point_at(tab, 0, 4)
+  tab.pointer_down()
+  point_at(tab, 0, 4, below: 2.0)
+  tab.fire_event(picture, "lostpointercapture")
+  wait(1s)
+  expect remarks(tab)[0] == "ON TIME"
+}
