@@ -180,3 +180,32 @@ test "a drum is let go even if the button's release is never reported" {
   wait(1s)
   expect remarks(tab)[0] == "ON TIME"
 }
+
+type Ending = released | canceled | lost | pressed_again
+
+test "whatever a pointer was doing, and however that ends, it leaves no hand on the board" {
+  set_time_limit(120s)
+  ending = each(Ending.all)
+  tab = open_board()
+
+  // It presses, lifts, winds and sweeps.
+  for (column, below) in [(4, 2.0), (4, -40.0), (4, 40.0), (7, 0.0)] {
+    point_at(tab, 0, 4)
+    tab.pointer_down()
+    point_at(tab, 0, departure.Column(column), below: below)
+    match ending {
+      :released => tab.pointer_up()
+      :canceled => tab.fire_event(picture, "pointercancel")
+      :lost => tab.fire_event(picture, "lostpointercapture")
+      :pressed_again => {
+        tab.fire_event(picture, "pointerdown")
+        tab.pointer_up()
+      }
+    }
+
+    expect not remarks(tab).has("HELD")
+    for passed in [4, 9] { point_at(tab, 4, departure.Column(passed)) }
+    expect remarks(tab)[4] == "ON TIME"
+    if ending is :canceled | :lost { tab.pointer_up() }
+  }
+}
