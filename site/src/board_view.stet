@@ -25,6 +25,7 @@ pub view BoardPicture() {
       on.pointermove={station.move_hand(event.id, point_of(event), event.time_stamp)}
       on.pointerup={station.lift_hand(event.id, event.time_stamp)}
       on.pointercancel={station.withdraw_hand(event.id)}
+      on.lostpointercapture={if event.target_is_self { station.withdraw_hand(event.id) }}
       on.keydown={keys.press(event)}
       on.keyup={keys.release(event)}
       on.blur={keys.drop_flap()}

@@ -209,3 +209,21 @@ test "whatever a pointer was doing, and however that ends, it leaves no hand on 
     if ending is :canceled | :lost { tab.pointer_up() }
   }
 }
+
+test "a finger keeps its flap as it moves, though the flap that it came down on is gone" {
+  set_time_limit(120s)
+  tab = open_board()
+  middle = layout.Layout.wide.drum(Cell { row: 1, column: 4 }).at
+  tab.press_in(picture, "down")
+  tab.press("space")
+  wait(300ms)
+  expect tab.count(css("#drum-1-4 .loose .plate")) == 1
+  tab.finger_down(picture, middle.x, middle.y + 10.0)
+  wait(1s)
+  expect tab.count(css("#drum-1-4 .loose .plate")) == 0
+  tab.finger_move(picture, middle.x, middle.y - 60.0)
+  wait(1s)
+  expect tab.texts(css(".cutaway p")) == ["Its flap is lifted, but the drum won't turn back."]
+  tab.finger_up()
+  expect remarks(tab)[1] == "COASTING"
+}
