@@ -227,3 +227,13 @@ test "a finger keeps its flap as it moves, though the flap that it came down on 
   tab.finger_up()
   expect remarks(tab)[1] == "COASTING"
 }
+
+test "on a small phone that's on its side, the whole board fits the screen" {
+  set_time_limit(120s)
+  tab = open_blank_tab()
+  tab.add_touch_screen()
+  tab.resize(667, 375)
+  tab.visit("/")
+  expect tab.bounding_box(css(".cabinet")).height < 375.0
+  expect tab.bounding_box(css("#drum-0-4")).width > 24.0
+}
