@@ -21,6 +21,20 @@ pub table Layout | width: F64 | height: F64 | first_hinge: F64 | row_height: F64
   narrow         | 740.0      | 920.0       | 134.0            | 180.0
 }
 
+// The layout for a window of this many pixels.
+pub fn Layout.fitting(width: Int, height: Int) -> Layout {
+  // A swipe on the board doesn't scroll, so the board mustn't be taller than the window. That can't
+  // be helped in one that's tiny, or is over two and a half times as wide as it's tall.
+  claim if 480 <= width and 2 * width <= 5 * height {
+    F64(width) * result.height <= F64(height) * result.width
+  }
+
+  // A phone that's upright gets the bigger letters, even while its keyboard takes up the room.
+  claim if width < 480 { result == :narrow }
+
+  if width < 700 { :narrow } else { :wide }
+}
+
 // The center of something in the picture, and how much it's enlarged.
 pub data Place { at: Point, scale: F64 = 1.0 }
 

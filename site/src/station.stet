@@ -118,7 +118,8 @@ task let_go_on_leaving {
 }
 
 fn fitting_layout() -> Layout {
-  if Window.size().0 < 700 { :narrow } else { :wide }
+  (width, height) = Window.size()
+  Layout.fitting(width, height)
 }
 
 task follow_window {
