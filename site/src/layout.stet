@@ -32,7 +32,8 @@ pub fn Layout.fitting(width: Int, height: Int) -> Layout {
   // A phone that's upright gets the bigger letters, even while its keyboard takes up the room.
   claim if width < 480 { result == :narrow }
 
-  if width < 700 { :narrow } else { :wide }
+  is_tall = 4 * height >= 5 * width
+  if width < 480 or (width < 700 and is_tall) { :narrow } else { :wide }
 }
 
 // The center of something in the picture, and how much it's enlarged.

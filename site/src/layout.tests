@@ -17,3 +17,12 @@ test "each drum is inside the picture, and is the one that's found at its own co
 test "there's no drum at a lamp" (layout: Layout, row: RowNumber) {
   expect layout.cell_at(layout.lamp(row).at) is none
 }
+
+test Layout.fitting {
+  360, 740  => :narrow
+  360, 300  => :narrow
+  600, 960  => :narrow
+  667, 375  => :wide
+  700, 1000 => :wide
+  1280, 800 => :wide
+}
