@@ -37,3 +37,7 @@ test "added names come after those that were typed, and none is there twice" (
   expect names(extended(typed, read_list(other).destinations)) == names("{typed}\n{other}")
   expect extended(typed, read_list(typed).destinations) == typed
 }
+
+test "an accent that's typed as an apostrophe isn't dropped without a note" {
+  expect read_list("L´Aquila").notes == [:respelled("L´Aquila", "L AQUILA")]
+}
