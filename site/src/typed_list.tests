@@ -41,3 +41,19 @@ test "added names come after those that were typed, and none is there twice" (
 test "an accent that's typed as an apostrophe isn't dropped without a note" {
   expect read_list("L´Aquila").notes == [:respelled("L´Aquila", "L AQUILA")]
 }
+
+test "any character but a space or a letter's accent is spelled on the flaps, or is noted" {
+  set_time_limit(120s)
+  var unnoted = List<Char>()
+  for code in 0..0x20000 {
+    character = Char.of(code) else continue
+    if not unicode.is_printable(character) or unicode.trim("{character}").is_empty() { continue }
+    if unicode.mark_category(character) is not none { continue }
+
+    reading = read_list("A{character}B")
+    is_lost = reading.destinations.any(each => each.name() is "AB" | "A B")
+    if is_lost and reading.notes.is_empty() { unnoted.push(character) }
+  }
+
+  expect unnoted == []
+}
