@@ -55,12 +55,17 @@ pub fn extended(typed: Str, names: [Destination]) -> Text {
 
 // Upper case, with no accents, and with one space between words.
 fn plain_capitals(line: Str) -> Text {
+  unicode.words(line.chars.list().map(plain_capital).join("")).join(" ")
+}
+
+fn plain_capital(typed: Char) -> Text {
   var plain = ""
-  for character in unicode.upper(unicode.nfkd(line)).chars {
-    if unicode.mark_category(character) is none { plain += stand_in(character) else "{character}" }
+  for part in unicode.upper(unicode.nfkd("{typed}")).chars {
+    if unicode.mark_category(part) is none { plain += stand_in(part) else "{part}" }
   }
 
-  unicode.words(plain).join(" ")
+  // An accent that stands alone, such as ´, is kept, so that it's noted as being on no flap.
+  if plain.is_blank() and unicode.mark_category(typed) is none { "{typed}" } else { plain }
 }
 
 // These have no accent that can be taken off, but have a usual spelling in plain letters.

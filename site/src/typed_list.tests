@@ -6,6 +6,12 @@ test "case, accents and spacing are tidied without a note" {
   expect read_list(typed).notes == [:shortened("Große   Straße", "GROSSE STRAS")]
 }
 
+test "an accent may follow its letter, and any kind of space parts two words" {
+  reading = read_list("Zu\u{308}rich\nLa\u{a0}Paz\nSan\u{3000}\tRemo")
+  expect reading.destinations.map(each => each.name()) == ["ZURICH", "LA PAZ", "SAN REMO"]
+  expect reading.notes.is_empty()
+}
+
 test "a name of twelve letters fits, and one of thirteen doesn't" {
   expect read_list("Thessaloniki").notes.is_empty()
   expect read_list("San Francisco").notes == [:shortened("San Francisco", "SAN FRANCISC")]
