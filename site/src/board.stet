@@ -146,6 +146,9 @@ fn newcomer(destinations: Destinations, shown: [Destination], service: Int) -> D
 
 // A passing hand catches some drums better than others, and so scrambles a row.
 pub fn Board.brush(edit self, cell: Cell, speed: F64) {
+  claim @rows[cell.row].phase == :disturbed
+  claim every row, each in @rows { row == cell.row or identical(each, (old @rows)[row]) }
+
   luck = scatter(@drum(cell).flips * 97 + cell.row * departure.width + cell.column)
   @touch(cell, :spin(speed * (0.55 + 0.9 * luck)))
 }

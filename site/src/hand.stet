@@ -90,6 +90,10 @@ fn is_sideways(from: Point, to: Point) -> Bool {
 }
 
 fn Hold.drag(edit self, edit board: Board, to: Point) {
+  // However far it's dragged, over whichever rows, it works only its own.
+  claim @cell == old @cell
+  claim every row, each in board.rows { row == @cell.row or identical(each, (old board.rows)[row]) }
+
   if @is_tap and @from.distance_to(to) < tap_wobble { return }
   @is_tap = false
 
