@@ -12,6 +12,14 @@ been tried only in Chromium.
     stet test           # runs the tests, some of them in Chromium
     stet release        # writes the site to site/dist
 
+## Questions for the owner
+
+- **Should a row pass over places that other rows show?** The brief's rule doesn't, so about two
+  riffles of the whole board in five end with some place on it twice.
+- **Do links need to hold over 1,000 names?** The names are in the query, which a host may refuse if
+  it's long. `stet run` takes 12 KB but not 18 KB, and the page copies either with no warning. Names
+  after a `#` would never reach the host, but would change the form of links.
+
 ## Using it
 
 | To | Mouse or finger | Keyboard, with the board in focus |
@@ -47,8 +55,16 @@ These are **proved**, of the board's model:
   departure, it keeps to its choice, and a drum that has reached its letter stays there.
 - **At rest, the top and bottom halves of every character match,** they spell the row's departure, and
   nothing in the row moves until it's touched, stirred or given a departure.
-- A touch disturbs its own row and no other. A hand that lets go frees its drum.
+- A touch disturbs its own row and no other, and so does a drag up or down. A hand that lets go frees
+  its drum. Which drums a sweep or a key touches is only tested.
 - The timetable changes nothing unless the whole board is at rest.
+
+Two things about the page are proved too:
+
+- The layout that's chosen, at the window's full width, is no taller than the window. That's for a
+  window of 480 pixels or more across, and up to 2.5 times as wide as it's tall. Drawing it is tested.
+- The text that's made by adding a link's names begins with all that was typed. That the names are
+  added, and that it's saved, is tested.
 
 **Where the proofs stop:**
 
@@ -92,6 +108,8 @@ Nobody has listened to the sound, or tried the page on a real touch screen or wi
 - What's typed is saved at each key, and shows in every window that has the page open. It goes on
   the board at the button, when its tab is picked, or at a reload.
 - A link's list has a tab of its own, and isn't saved. A button adds its names to the visitor's list.
+- A window under 700 pixels wide puts each row on two lines, if it's tall enough for that or is under
+  480 wide. A swipe on the board never scrolls the page.
 - With reduced motion, the opening and the departures happen at once. What you start still moves.
 - At speed, only the three loose flaps of a drum that stick out furthest are drawn.
 
