@@ -12,14 +12,6 @@ been tried only in Chromium.
     stet test           # runs the tests, some of them in Chromium
     stet release        # writes the site to site/dist
 
-## Questions for the owner
-
-- **Should a row pass over places that other rows show?** The brief's rule doesn't, so about two
-  riffles of the whole board in five end with some place on it twice.
-- **Do links need to hold over 1,000 names?** The names are in the query, which a host may refuse if
-  it's long. `stet run` takes 12 KB but not 18 KB, and the page copies either with no warning. Names
-  after a `#` would never reach the host, but would change the form of links.
-
 ## Using it
 
 | To | Mouse or finger | Keyboard, with the board in focus |
@@ -30,8 +22,51 @@ been tried only in Chromium.
 | Lift a flap, and let it fall | Drag up, and let go | Hold L |
 | Pick a drum | Touch it | The arrows |
 
-Under the board, you can pick a list of destinations, or type your own and copy a link to it. Two
-more panels show the flips to the nearest destinations, and the last drum you touched from the side.
+Under the board, you can pick a list of destinations, or type your own list or timetable and copy a
+link to it. Two more panels show the flips to the nearest destinations, and the last drum you touched
+from the side.
+
+**A link has at most 8,000 characters,** counting the whole address. If it would have more, the page
+copies nothing and says that the list or the timetable is too long to share.
+
+## Your own timetable
+
+The "Timetable" tab takes a departure on each line, such as `09:45, Paris Nord, 4, +10`. A line has
+two to four parts, split by commas or tabs, and spaces around them are ignored.
+
+| Part | What fits |
+|-|-|
+| Time | H:MM or HH:MM, from 0:00 to 23:59 |
+| Name | As under "Your own", with the same notes |
+| Platform | Nothing, or one or two of A to Z and 0 to 9. A single one goes on the right-hand drum |
+| Remark | Nothing, `+1` to `+180` minutes late, or `cancelled` |
+
+- **Lines.** Case doesn't matter, and blank lines are skipped. A line that doesn't fit, or that would
+  show the same time, name and platform as an earlier departure, is left out, with a note that gives
+  its number and the reason. With no good line, the board keeps what it has.
+- **Order.** The timetable repeats daily, by the visitor's clock. A departure, even a cancelled one,
+  leaves at its time plus its delay, and stays until that minute is over. The board shows the next
+  five at their typed times, soonest first, with ties in typed order. None is listed twice, and spare
+  rows are blank, with dark lamps. When one leaves, the board moves on once it's at rest.
+- **Lamps.** A row shows the first that applies: CANCELLED; BOARDING, from five minutes before the
+  minute it leaves; EXP and its new time; ON TIME. A screen reader is told too.
+- **Touch.** A disturbed row, even a blank one, chooses a whole departure from the whole timetable,
+  by the fewest flips over all 18 drums, with ties in typed order. Once the whole board has been at
+  rest for ten seconds, it rolls back to the next five.
+- **Lists of names** bring back the made-up times. A row that's held or coasting when the tab changes
+  chooses from whatever is now on the board.
+- **Links.** A timetable's link opens under "Shared", with its remarks. A button adds the departures
+  that the visitor's timetable lacks. No link or other window loses what's typed in either field.
+
+Where the ticket left room:
+
+- A departure that leaves moves the board on to the next five, even within a choice's ten seconds.
+- A flap that a passing mouse stirs isn't at rest, so the ten seconds start again.
+- With reduced motion, the board still waits ten seconds, and then changes with no rolling.
+- Lamps follow the clock even while a row is held. Once its minute is over, a departure's lamp is
+  tomorrow's. A made-up departure is always ON TIME.
+- A link's departure that differs from one of the visitor's only in its remark isn't added.
+- Blank lines count in a line's number, and empty parts count toward its four. `+05` is `+5`.
 
 ## The rules
 
@@ -95,16 +130,16 @@ Nobody has listened to the sound, or tried the page on a real touch screen or wi
 - The flaps are, in order, a blank, A to Z, 0 to 9, and `.` `-` `'`. A name has up to 12 of them.
 - A row chooses once no drum is held, all are turning at under 5 flaps a second, and 0.6 seconds have
   passed since it was touched. One that's barely disturbed usually goes round to the same name.
-- Two rows may choose the same place, since the rule doesn't look at the other rows.
-- The time and the platform are drums too. They go back to what they were, and so add the same number
-  of flips to every destination.
+- Two rows may choose the same place, since the fewest flips win.
+- The time and the platform are drums too. With a list of names they go back to what they were, and so
+  add the same number of flips to every destination.
 - A row that isn't disturbed can be *given* a destination. That happens when the page opens, when the
-  list changes, and when the top train leaves and the rest move up. The timetable is made up, and
-  follows the visitor's clock.
+  list changes, and when the top train leaves and the rest move up. A list of names gets made-up times
+  and platforms, which follow the visitor's clock.
 - Lifting a flap shows the letter before, but doesn't turn the drum. A mouse that passes over the
   board stirs the flaps, but doesn't disturb a row.
 - Typed names are put in capitals, lose their accents, and count once if they're repeated. The page
-  says when it shortens a name, drops a character or leaves a line out.
+  says when it shortens a name, drops a character or leaves a line out, and every note can be read.
 - What's typed is saved at each key, and shows in every window that has the page open. It goes on
   the board at the button, when its tab is picked, or at a reload.
 - A link's list has a tab of its own, and isn't saved. A button adds its names to the visitor's list.
