@@ -21,5 +21,6 @@
 
 form { display: grid; gap: 0.5rem }
 textarea { min-height: 5rem; max-height: 11rem }
+.notes { max-height: 24rem; overflow-y: auto }
 .notes p { margin: 0; color: #a7adb7; font-size: 0.82rem; overflow-wrap: anywhere }
 .notes .note { color: #ffab8f }

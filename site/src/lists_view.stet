@@ -6,9 +6,6 @@ import ./lists
 import ./routes
 import ./station
 
-// A long paste could have a note for every line.
-const most_notes = 3
-
 fn post_picked() {
   if lists.picked() is some(destinations) { station.post_list(destinations) }
 }
@@ -97,16 +94,16 @@ view OwnList() {
         "Copy a link"
       </button>
     </div>
-    <div class="notes" role="status">
+    // A long paste could have a note for every line, so they scroll, by the keys too.
+    <div
+      class="notes"
+      role="status"
+      aria-label="Notes"
+      aria-atomic="false"
+      tabindex={if not @notes.is_empty() { 0 }}
+    >
       <p>{progress(@count, @is_posted)}</p>
-      for i, note in @notes[..min(@notes.size, most_notes)] key i {
-        <p class="note">{note.sentence()}</p>
-      }
-      if @notes.size > most_notes {
-        <p class="note">
-          "{(@notes.size - most_notes).with_noun("more line has", "more lines have")} a change."
-        </p>
-      }
+      for i, note in @notes key i { <p class="note">{note.sentence()}</p> }
     </div>
   </form>
 }

@@ -58,7 +58,10 @@ test "a list with no names can't be posted" {
   tab.click("Your own")
   expect tab.is_disabled(post)
   tab.type(field, " \n!\n?\n#\n%\n&")
-  expect tab.is_disabled(post) and notes(tab).last() == "2 more lines have a change."
+  expect tab.is_disabled(post)
+  expect notes(tab)[1..] == ["!", "?", "#", "%", "&"].map(
+    line => "“{line}” is left out, since none of it is on the flaps."
+  )
   tab.reload()
   wait(4s)
   expect names(tab)[0] == "AMSTERDAM"
@@ -263,4 +266,16 @@ test "typing after following a friend's link doesn't erase the visitor's own lis
   tab.type(field, "{tab.value(field)}\nBern")
   tab.visit("/")
   expect tab.value(field) == "Mine\nBern"
+}
+
+test "the last of 200 notes can be scrolled into view" {
+  set_time_limit(120s)
+  tab = open_board()
+  tab.click("Your own")
+  tab.paste(field, List.filled_by(200, i => "Gate {i}!\n").join(""))
+  expect tab.count(css(".notes .note")) == 200
+  expect tab.attribute(css(".notes"), "tabindex") == "0"
+
+  tab.scroll_by(css(".notes"), 0.0, 100_000.0)
+  expect tab.bounding_box(css(".notes .note:last-child")).overlaps(tab.bounding_box(css(".notes")))
 }
