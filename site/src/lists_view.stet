@@ -6,6 +6,9 @@ import ./lists
 import ./routes
 import ./station
 
+// A host may refuse an address with more characters than this.
+const longest_link = 8000
+
 fn post_picked() {
   if lists.picked() is some(destinations) { station.post_list(destinations) }
 }
@@ -13,7 +16,10 @@ fn post_picked() {
 action copy_link() {
   skip if running
 
-  if await Clipboard.write(lists.link()) {
+  link = lists.link()
+  if link.char_count() > longest_link {
+    toasts.show("Your list is too long to share, so nothing was copied.", kind: :error)
+  } else if await Clipboard.write(link) {
     toasts.show("Copied a link that puts your list on a friend's board.", kind: :success)
   } else {
     toasts.show("This browser wouldn't copy the link.", kind: :error)

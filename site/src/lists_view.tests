@@ -279,3 +279,37 @@ test "the last of 200 notes can be scrolled into view" {
   tab.scroll_by(css(".notes"), 0.0, 100_000.0)
   expect tab.bounding_box(css(".notes .note:last-child")).overlaps(tab.bounding_box(css(".notes")))
 }
+
+const too_long = "Your list is too long to share, so nothing was copied."
+
+fn long_names(count: Int) -> Text {
+  List.filled_by(count, i => "Platform{i.zero_pad(4)}\n").join("")
+}
+
+test "a list of 1,000 long names isn't copied, but still goes on the board" {
+  tab = open_board()
+  tab.click("Your own")
+  tab.paste(field, long_names(1000))
+  tab.click("Copy a link")
+  expect tab.copied() is none and tab.is_visible(too_long)
+  tab.click(post)
+  wait(4s)
+  expect names(tab)[4] == "PLATFORM0004"
+}
+
+test "a link of 8,000 characters is copied, and one of 8,001 isn't" {
+  tab = open_board()
+  tab.click("Your own")
+  tab.type(field, "A")
+  tab.click("Copy a link")
+  room = 8000 - (tab.copied() else panic("nothing was copied")).size
+
+  // Each long name takes 13 characters with its comma, and two short ones take up the rest.
+  (count, rest) = ((room - 2) / 13, (room - 2) % 13)
+  tab.paste(field, "{"A".repeat(rest / 2)}\n{long_names(count)}B{"B".repeat(rest - rest / 2)}")
+  tab.click("Copy a link")
+  expect tab.copied()?.size == 8000 and not tab.is_visible(too_long)
+  tab.paste(field, "B")
+  tab.click("Copy a link")
+  expect tab.copied()?.size == 8000 and tab.is_visible(too_long)
+}
