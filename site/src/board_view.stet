@@ -90,5 +90,5 @@ fn remark(shown: Row) -> Text {
 fn spoken(shown: Row) -> Text {
   if shown.phase != :arrived { return "Turning" }
   service = shown.departure.service
-  "{service.clock()} to {shown.departure.destination.name()}, platform {service.platform}"
+  "{service.clock()} to {shown.departure.destination.name()}, platform {service.platform.name()}"
 }

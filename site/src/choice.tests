@@ -1,4 +1,6 @@
-const noon = Service { time: 12 * 60, platform: 1 }
+import ./departure { Platform }
+
+const noon = Service { time: 12 * 60, platform: Platform.numbered(1) }
 
 fn showing(name: Str) -> Start {
   shown = Departure { service: noon, destination: Destination.named(name) }.line()
@@ -27,7 +29,11 @@ test "a tie goes to the earlier name in the list" {
 }
 
 test "a wrong time or platform adds its flips to every destination" {
-  late = Start { ..showing("AA"), service: Service { time: 12 * 60 + 3, platform: 2 } }
+  late = Start {
+    ..showing("AA"),
+    service: Service { time: 12 * 60 + 3, platform: Platform.numbered(2) },
+  }
+
   expect late.flips_to(Destination.named("AA")) == 4
   expect late.flips_to(Destination.named("AC")) == 6
 }

@@ -29,13 +29,39 @@ pub fn Destination.named(name: Str) -> Destination {
 pub fn Destination.name(self) -> Text { flaps.text(@letters).trim() }
 
 pub type MinuteOfDay = Int where 0 <= it < 24 * 60
-pub type Platform = Int where 1 <= it <= 99
+
+pub fn clock(time: MinuteOfDay) -> Text { "{(time / 60).zero_pad(2)}:{(time % 60).zero_pad(2)}" }
+
+// A platform as its two drums spell it. A single character is on the right, and there may be none.
+pub data Platform { left: Flap = flaps.blank, right: Flap = flaps.blank }
+  where left == flaps.blank or right != flaps.blank
+
+pub fn Platform.numbered(number: Int) -> Platform {
+  require 1 <= number <= 99
+
+  // The figures read back as the number.
+  claim if number < 10 {
+    result.left == flaps.blank and figure_on(result.right) == number
+  } else {
+    shows_number([result.left, result.right], number)
+  }
+
+  left = if number < 10 { flaps.blank } else { flaps.digit(number / 10) }
+  Platform { left, right: flaps.digit(number % 10) }
+}
+
+pub fn Platform.name(self) -> Text { flaps.text([@left, @right]).trim() }
 
 pub data Service { time: MinuteOfDay, platform: Platform }
 
-pub fn Service.clock(self) -> Text { "{(@time / 60).zero_pad(2)}:{(@time % 60).zero_pad(2)}" }
+pub fn Service.clock(self) -> Text { clock(@time) }
 
-pub data Departure { service: Service, destination: Destination }
+// In minutes.
+pub type Delay = Int where 1 <= it <= 180
+
+pub type Remark = on_time | late(Delay) | cancelled
+
+pub data Departure { service: Service, destination: Destination, remark: Remark = :on_time }
 
 // The flaps for 0 to 9 come after the blank and the 26 letters.
 spec fn figure_on(flap: Flap) -> Int { flap - 27 }
@@ -52,14 +78,9 @@ pub fn Departure.line(self) -> List<Flap> {
   // The figures read back as the time and the platform.
   claim shows_number(result[..2], @service.time / 60)
   claim shows_number(result[2..time_width], @service.time % 60)
-  claim if @service.platform < 10 {
-    result[width - 2] == flaps.blank and figure_on(result[width - 1]) == @service.platform
-  } else {
-    shows_number(result[width - 2..], @service.platform)
-  }
+  claim result[width - 2] == @service.platform.left and result[width - 1] == @service.platform.right
 
   Service { time, platform } = @service
-  clock = [time / 600, time / 60 % 10, time % 60 / 10, time % 10].map(flaps.digit)
-  tens = if platform < 10 { flaps.blank } else { flaps.digit(platform / 10) }
-  clock + @destination.letters + [tens, flaps.digit(platform % 10)]
+  figures = [time / 600, time / 60 % 10, time % 60 / 10, time % 10].map(flaps.digit)
+  figures + @destination.letters + [platform.left, platform.right]
 }

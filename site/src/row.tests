@@ -1,6 +1,6 @@
-import ./departure { Destination, Service }
+import ./departure { Destination, Platform, Service }
 
-const noon = Service { time: 12 * 60, platform: 4 }
+const noon = Service { time: 12 * 60, platform: Platform.numbered(4) }
 const cities: Destinations = ["ROME", "OSLO", "NICE", "SAN GIOVANNI"].map(Destination.named)
 
 // The column of a destination's first letter.
@@ -67,7 +67,11 @@ test "a draft doesn't disturb a row" {
 test "a disturbed row makes its own choice, whatever is posted" {
   var row = showing("ROME")
   row.touch(first, :push)
-  row.post(Departure { service: Service { time: 61, platform: 12 }, destination: cities[3] })
+  row.post(Departure {
+    service: Service { time: 61, platform: Platform.numbered(12) },
+    destination: cities[3],
+  })
+
   run(edit row, 5.0)
   expect reading(row) == "0101ROME        12"
 }
