@@ -19,25 +19,30 @@ pub fn read_list(typed: Str) -> Reading {
     line = unicode.trim(raw_line)
     if line.is_empty() { continue }
 
-    plain = plain_capitals(line)
-    letters = spelled(plain)
-    if letters.is_empty() {
-      notes.push(:left_out(line))
-      continue
-    }
-
-    destination = Destination.padded(letters)
-    destinations.add(destination)
-    if letters.size > name_width {
-      notes.push(:shortened(line, destination.name()))
-    } else if flaps.text(letters) != plain {
-      notes.push(:respelled(line, destination.name()))
-    }
+    (name, change) = read_name(line)
+    if name is some(destination) { destinations.add(destination) }
+    if change is some(note) { notes.push(note) }
   }
 
   var in_order = List<Destination>()
   for destination in destinations { in_order.push(destination) }
   Reading { destinations: in_order, notes }
+}
+
+// A name that's left out has a note, and so does one that's changed.
+pub fn read_name(typed: Str) -> (Destination?, Note?) {
+  plain = plain_capitals(typed)
+  letters = spelled(plain)
+  if letters.is_empty() { return (none, Note.left_out(typed)) }
+
+  destination = Destination.padded(letters)
+  if letters.size > name_width {
+    (destination, Note.shortened(typed, destination.name()))
+  } else if flaps.text(letters) != plain {
+    (destination, Note.respelled(typed, destination.name()))
+  } else {
+    (destination, none)
+  }
 }
 
 // Adds a line for each of these names that the list doesn't have yet.

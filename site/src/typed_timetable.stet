@@ -1,0 +1,101 @@
+// Turns a timetable that someone has typed into departures.
+import unicode
+import ./departure { Delay, Departure, Destination, MinuteOfDay, Platform, Remark, Service }
+import ./flaps
+import ./typed_list
+
+// Why a line doesn't fit.
+pub table Misfit | reason: Str {
+  parts          | "it needs two to four parts, split by commas or tabs"
+  time           | "its time isn't H:MM or HH:MM, from 0:00 to 23:59"
+  destination    | "none of its name is on the flaps"
+  platform       | "its platform isn't one or two of A to Z and 0 to 9"
+  remark         | "its remark isn't +1 to +180, or “cancelled”"
+}
+
+// What couldn't be kept as it was typed. Lines are numbered from 1, and blank ones count.
+pub type Note =
+  | renamed(number: Int, change: typed_list.Note)
+  | misfit(number: Int, line: Text, misfit: Misfit)
+  | repeated(number: Int, line: Text, earlier: Int)
+
+pub data Reading { departures: List<Departure>, notes: List<Note> }
+
+// The departures keep their order, since that settles ties.
+pub fn read_timetable(typed: Str) -> Reading {
+  var departures = List<Departure>(), notes = List<Note>()
+  var numbers = Map<(Service, Destination), Int>()
+  for index, line in typed.lines() {
+    (number, quoted) = (index + 1, unicode.trim(line))
+    if quoted.is_empty() { continue }
+
+    // A tab at either end splits off a part, as a comma would, so this reads the untrimmed line.
+    (found, change) = read_line(line) catch misfit {
+      notes.push(:misfit(number, quoted, misfit))
+      continue
+    }
+
+    if numbers.get(on_drums(found)) is some(earlier) {
+      notes.push(:repeated(number, quoted, earlier))
+      continue
+    }
+
+    numbers[on_drums(found)] = number
+    departures.push(found)
+    if change is some(note) { notes.push(:renamed(number, note)) }
+  }
+
+  Reading { departures, notes }
+}
+
+// The drums don't show a remark, so that can't tell two departures apart.
+fn on_drums(shown: Departure) -> (Service, Destination) { (shown.service, shown.destination) }
+
+fn read_line(line: Str) -> (Departure, typed_list.Note?) {
+  with_commas = line.replace("\t", ",")
+  parts = with_commas.split(',').list().map(part => unicode.trim(part))
+  if parts.size is not 2..=4 { fail Misfit.parts }
+
+  time = read_time(parts[0]) else fail Misfit.time
+  (name, change) = typed_list.read_name(parts[1])
+  destination = name else fail Misfit.destination
+  platform = read_platform(parts.get(2) else "") else fail Misfit.platform
+  remark = read_remark(parts.get(3) else "") else fail Misfit.remark
+  (Departure { service: Service { time, platform }, destination, remark }, change)
+}
+
+fn read_time(part: Str) -> MinuteOfDay? {
+  (hours, some(minutes)) = part.cut(':') else return none
+  if hours.size > 2 or minutes.size != 2 { return none }
+  (hour, minute) = (try hours.parse_digits(10), try minutes.parse_digits(10))
+  if hour < 24 and minute < 60 { hour * 60 + minute } else { none }
+}
+
+fn read_platform(part: Str) -> Platform? {
+  match part.upper_ascii().chars.list() {
+    [] => Platform {}
+    [right] => Platform { right: try platform_flap(right) }
+    [left, right] => Platform { left: try platform_flap(left), right: try platform_flap(right) }
+    else => none
+  }
+}
+
+fn platform_flap(character: Char) -> flaps.Flap? {
+  if character is 'A'..='Z' | '0'..='9' { flaps.of(character) } else { none }
+}
+
+fn read_remark(part: Str) -> Remark? {
+  if part.is_empty() { return Remark.on_time }
+  if part.equals_no_case_ascii("cancelled") { return Remark.cancelled }
+  minutes = try part.strip_prefix("+")
+  Remark.late(try Delay.of(try minutes.parse_digits(10)))
+}
+
+pub fn Note.sentence(self) -> Text {
+  match self {
+    :renamed(number, change) => "Line {number}: {change.sentence()}"
+    :misfit(number, line, misfit) => "Line {number}: “{line}” is left out, since {misfit.reason}."
+    :repeated(number, line, earlier) =>
+      "Line {number}: “{line}” is left out, since line {earlier} has its time, name and platform."
+  }
+}
