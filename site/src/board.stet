@@ -1,7 +1,9 @@
 // The whole board: its rows, and the list that they choose from.
-import ./departure { Column, Departure, Destination, Destinations }
+import ./departure { Column, Departure, Destination, Destinations, Service }
 import ./drum { Drum }
 import ./flaps
+import ./listing { Listing }
+import ./own_timetable
 import ./row { Clack, Row, Touch }
 import ./timetable
 
@@ -16,11 +18,11 @@ pub spec data Ticks { count: Int }
 
 pub type Board {
   pub readonly rows: List<Row>,
-  pub readonly destinations: Destinations,
+  pub readonly listing: Listing,
   // The drum that a hand was last on, or that was picked with the keys.
   pub focus: Cell = Cell { row: 0, column: departure.time_width },
-  // The top row's number in the timetable.
-  first_service: Int,
+  // The time that the board has moved on to, in minutes since 1970 on the visitor's clock.
+  pub readonly minute: Int,
   // The time that was too short to make another tick.
   pub readonly spare_seconds: F64 = 0.0,
   // The ticks that have gone by, which only proofs count.
@@ -30,15 +32,25 @@ pub type Board {
   // No drum is ever wound back or reset, whether by a hand, a new list or the clock.
   claim every method { has_not_gone_back(old @rows, @rows) }
   // A row that has chosen took the nearest of the board's whole list, as that is now.
-  claim every each in @rows {
-    each.chosen_from is none or each.has_chosen_among(@destinations)
-  }
+  claim every each in @rows { each.chosen_from is none or each.has_chosen_among(@listing) }
   // A row that was disturbed stays so until it has chosen.
   claim every method { have_chosen_or_wait(old @rows, @rows) }
   // Only a new list changes what the rows choose from.
-  claim every method except [post_list] { @destinations == old @destinations }
-  // Only the timetable changes a row's time or platform.
-  claim every method except [keep_time] { has_same_services(old @rows, @rows) }
+  claim every method except [post_list] { @listing == old @listing }
+  claim every number, each in @rows { belongs(each.departure, @listing, made_up(@minute, number)) }
+  // While names are up, only the clock changes a row's time or platform.
+  claim every method except [keep_time] {
+    if old @listing is :names(_) and @listing is :names(_) { has_same_services(old @rows, @rows) }
+  }
+
+// A timetable's row is blank, or has the whole of one of its departures. A name has a made-up
+// service.
+spec fn belongs(shown: Departure?, listing: Listing, service: Service) -> Bool {
+  match listing {
+    :names(_) => shown?.service == service
+    :timetable(departures) => if shown is some(each) { departures.has(each) }
+  }
+}
 
 spec fn have_chosen_or_wait(before: [Row], now: [Row]) -> Bool {
   every row in 0..row_count {
@@ -49,7 +61,9 @@ spec fn have_chosen_or_wait(before: [Row], now: [Row]) -> Bool {
 }
 
 spec fn has_same_services(before: [Row], now: [Row]) -> Bool {
-  every row in 0..row_count { now[row].departure.service == before[row].departure.service }
+  every row in 0..row_count {
+    now[row].departure?.service == before[row].departure?.service
+  }
 }
 
 spec fn has_not_gone_back(before: [Row], now: [Row]) -> Bool {
@@ -60,18 +74,27 @@ spec fn has_not_gone_back(before: [Row], now: [Row]) -> Bool {
   }
 }
 
-// A blank board, which sets off to show the start of the list. `now` is a time in the timetable.
-pub fn Board.new(take destinations: Destinations, now: Int) -> Board {
-  claim result.destinations == old destinations
+// A blank board, which sets off to show the listing.
+pub fn Board.new(take listing: Listing, now: Int) -> Board {
+  claim result.listing == old listing
 
-  first_service = timetable.next_service(now)
-  rows = List.filled_by(row_count, number => {
-    service = timetable.service(first_service + number)
-    destination = destinations[number % destinations.size]
-    Row(blank_drums(number), Departure { service, destination })
-  })
+  posted = lineup(listing, now)
+  rows = List.filled_by(row_count, number => Row(blank_drums(number), posted.get(number)))
+  Board { rows, listing, minute: now }
+}
 
-  Board { rows, destinations, first_service }
+// What the rows are given, from the top: the start of a list, or a timetable's next departures.
+fn lineup(listing: Listing, now: Int) -> List<Departure> {
+  match listing {
+    :names(names) => List.filled_by(row_count, number => {
+      Departure { service: made_up(now, number), destination: names[number % names.size] }
+    })
+    :timetable(departures) => own_timetable.next_to_leave(departures, now, row_count)
+  }
+}
+
+fn made_up(now: Int, row_number: Int) -> Service {
+  timetable.service(timetable.next_service(now) + row_number)
 }
 
 fn blank_drums(row_number: Int) -> List<Drum> {
@@ -105,15 +128,15 @@ pub fn Board.touch(edit self, cell: Cell, touch: Touch) {
   @rows[cell.row].touch(cell.column, touch)
 }
 
-// Changes the list, and posts the start of it.
-pub fn Board.post_list(edit self, take destinations: Destinations) {
-  claim @destinations == old destinations
+// Changes the listing, and gives each row a departure from it.
+pub fn Board.post_list(edit self, take listing: Listing, now: Int) {
+  claim @listing == old listing
 
-  @destinations = destinations
-  for number, edit each in @rows {
-    destination = @destinations[number % @destinations.size]
-    each.post(Departure { service: each.departure.service, destination })
-  }
+  keeps_times = @listing is :names(_) and listing is :names(_)
+  if not keeps_times { @minute = now }
+  @listing = listing
+  posted = lineup(@listing, @minute)
+  for number, edit each in @rows { each.post(posted.get(number)) }
 }
 
 // When a service has left, the others move up and a new one comes in at the bottom. That waits
@@ -121,19 +144,37 @@ pub fn Board.post_list(edit self, take destinations: Destinations) {
 pub fn Board.keep_time(edit self, now: Int) {
   claim if not old @is_at_rest() { identical(self, old self) }
 
-  next = timetable.next_service(now)
-  if next == @first_service or not @is_at_rest() { return }
+  if now == @minute or not @is_at_rest() { return }
 
-  // If the clock has been put back, none has left, and only the times change.
-  gone = (next - @first_service).clamp(0, row_count)
-  var shown = @rows[gone..].map(each => each.departure.destination)
-  while shown.size < row_count {
-    shown.push(newcomer(@destinations, shown, next + shown.size))
+  match @listing {
+    :names(names) => move_up(edit @rows, names, @minute, now)
+    :timetable(_) => {
+      posted = lineup(@listing, now)
+      if posted != lineup(@listing, @minute) { put_right(edit @rows, posted) }
+    }
   }
 
-  @first_service = next
-  for number, edit each in @rows {
-    each.post(Departure { service: timetable.service(next + number), destination: shown[number] })
+  @minute = now
+}
+
+// A row that's already right is left alone, so that its lamp doesn't blink.
+fn put_right(edit rows: List<Row>, posted: [Departure]) {
+  for number, edit each in rows {
+    if each.departure != posted.get(number) { each.post(posted.get(number)) }
+  }
+}
+
+fn move_up(edit rows: List<Row>, names: Destinations, before: Int, now: Int) {
+  (first, next) = (timetable.next_service(before), timetable.next_service(now))
+  if next == first { return }
+
+  // If the clock has been put back, none has left, and only the times change.
+  gone = (next - first).clamp(0, row_count)
+  var shown = rows[gone..].filter_map(each => each.departure?.destination)
+  while shown.size < row_count { shown.push(newcomer(names, shown, next + shown.size)) }
+
+  for number, edit each in rows {
+    each.post(Departure { service: made_up(now, number), destination: shown[number] })
   }
 }
 
@@ -204,7 +245,7 @@ pub fn Board.advance(edit self, seconds: F64) -> List<Clack> {
     invariant are_nearer(old @rows, @rows, ticks)
 
     @spare_seconds -= drum.tick_seconds
-    for edit each in @rows { each.tick(@destinations, edit clacks) }
+    for edit each in @rows { each.tick(@listing, edit clacks) }
     spec ticks += 1
   }
 

@@ -1,8 +1,10 @@
 import ./departure { Destination }
 import ./routes
+import ./samples { timetable_a, timetable_b }
+import ./typed_timetable { read_timetable }
 
 fn board_of(names: [Str]) -> Board {
-  var board = Board(names.map(Destination.named), 0)
+  var board = Board(:names(names.map(Destination.named)), 0)
   _ = board.advance(5.0)
   board
 }
@@ -80,7 +82,7 @@ fn steer(edit board: Board, row: RowNumber, to: Destination) {
 
 test "every name in a built-in list can be chosen, and the row keeps its time and platform" {
   list = each(routes.trains, routes.ferries, routes.daydreams)
-  var board = Board(list, 0)
+  var board = Board(:names(list), 0)
   _ = board.advance(5.0)
   before = reading(board)
   for i, destination in reverse list {
@@ -94,12 +96,49 @@ test "every name in a built-in list can be chosen, and the row keeps its time an
 }
 
 test "in time, the timetable brings every name in the list to the board" {
-  var board = Board(routes.trains, 0), seen = Set<Destination>()
+  var board = Board(:names(routes.trains), 0), seen = Set<Destination>()
   for service in 0..2 * routes.trains.size {
     _ = board.advance(4.0)
     board.keep_time(5 * service)
-    seen.add(board.rows[0].departure.destination)
+    seen.add(board.rows[0].departure?.destination else panic("it's blank"))
   }
 
   expect routes.trains.all(train => seen.has(train))
+}
+
+fn timetable_of(typed: Str) -> Listing { :timetable(read_timetable(typed).departures) }
+
+fn board_with(typed: Str) -> Board {
+  var board = Board(timetable_of(typed), 9 * 60)
+  _ = board.advance(5.0)
+  board
+}
+
+const blank = " ".repeat(18)
+
+test "a short timetable leaves rows blank, and a departure that has left goes to the back" {
+  var board = board_with(timetable_b)
+  expect reading_at(edit board, 10 * 60)
+    == ["1000BATH         1", "1001BATH         2", "1002BATH         1", blank, blank]
+  expect reading_at(edit board, 10 * 60 + 1)
+    == ["1001BATH         2", "1002BATH         1", "1000BATH         1", blank, blank]
+}
+
+test "a row can choose a departure that isn't among the next five, and takes all of it" {
+  var board = board_with(timetable_a)
+  steer(edit board, 0, Destination.named("LISBOA"))
+  _ = board.advance(6.0)
+  expect reading(board)[0] == "2350LISBOA       7"
+  expect board.rows[0].departure?.remark == some(:late(20))
+
+  // A minute in which nothing leaves doesn't undo that, but a departure does.
+  expect reading_at(edit board, 9 * 60 + 3)[0] == "2350LISBOA       7"
+  expect reading_at(edit board, 9 * 60 + 4)[0] == "0850OSLO        2B"
+}
+
+test "names that follow a timetable get the made-up times of that moment" {
+  var board = board_with(timetable_b)
+  board.post_list(:names(routes.trains), 7)
+  _ = board.advance(5.0)
+  expect reading(board)[0] == "0010AMSTERDAM   11" and reading(board)[3] == "0025LISBOA      12"
 }

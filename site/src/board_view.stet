@@ -1,6 +1,6 @@
 // The board's picture.
 import ./board { Cell, RowNumber }
-import ./departure
+import ./departure { Departure }
 import ./drum_view { DrumFace }
 import ./keys
 import ./layout { Place }
@@ -89,6 +89,6 @@ fn remark(shown: Row) -> Text {
 
 fn spoken(shown: Row) -> Text {
   if shown.phase != :arrived { return "Turning" }
-  service = shown.departure.service
-  "{service.clock()} to {shown.departure.destination.name()}, platform {service.platform.name()}"
+  Departure { service, destination, .. } = shown.departure else return "Blank"
+  "{service.clock()} to {destination.name()}, platform {service.platform.name()}"
 }

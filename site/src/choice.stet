@@ -1,46 +1,46 @@
 // How a disturbed row chooses where to go.
 must only panic explicitly
 
-import ./departure { Departure, Destination, Destinations, Service }
+import ./departure { Departure, Departures }
 import ./flaps { Flap }
 
-// What a row's drums show, and the service that it has to go back to.
-pub data Start { shown: List<Flap>, service: Service } where shown.size == departure.width
+// What a row's drums show.
+pub data Start { shown: List<Flap> } where shown.size == departure.width
 
-// The flips that all the row's drums would make between them, to spell this destination.
-pub fn Start.flips_to(self, destination: Destination) -> Int {
-  spec wanted = Departure { service: @service, destination }.line()
+// The flips that all the row's drums would make between them, to spell this departure.
+pub fn Start.flips_to(self, option: Departure) -> Int {
+  spec wanted = option.line()
   claim result
     == range_list(0, departure.width).sum(i => (wanted[i] - @shown[i]).floor_mod(flaps.count))
 
-  flaps.total_flips(@shown, Departure { service: @service, destination }.line())
+  flaps.total_flips(@shown, option.line())
 }
 
-// No destination needs fewer flips than this one, and every earlier one needs more.
-pub spec fn is_nearest(start: Start, destinations: [Destination], index: Int) -> Bool {
-  0 <= index < destinations.size and every i, other in destinations {
+// No option needs fewer flips than this one, and every earlier one needs more.
+pub spec fn is_nearest(start: Start, options: [Departure], index: Int) -> Bool {
+  0 <= index < options.size and every i, other in options {
     if i < index {
-      start.flips_to(other) > start.flips_to(destinations[index])
+      start.flips_to(other) > start.flips_to(options[index])
     } else {
-      start.flips_to(other) >= start.flips_to(destinations[index])
+      start.flips_to(other) >= start.flips_to(options[index])
     }
   }
 }
 
-pub fn nearest(start: Start, destinations: Destinations) -> Size {
-  claim is_nearest(start, destinations, result)
+pub fn nearest(start: Start, options: Departures) -> Size {
+  claim is_nearest(start, options, result)
 
-  var best: Size = 0, fewest = start.flips_to(destinations[0])
-  for i in 1..destinations.size {
-    invariant best < i and fewest == start.flips_to(destinations[best])
+  var best: Size = 0, fewest = start.flips_to(options[0])
+  for i in 1..options.size {
+    invariant best < i and fewest == start.flips_to(options[best])
 
     // Nothing so far is nearer than the best.
-    invariant every other in 0..i { start.flips_to(destinations[other]) >= fewest }
+    invariant every other in 0..i { start.flips_to(options[other]) >= fewest }
 
     // Nothing before the best is as near.
-    invariant every earlier in 0..best { start.flips_to(destinations[earlier]) > fewest }
+    invariant every earlier in 0..best { start.flips_to(options[earlier]) > fewest }
 
-    flips = start.flips_to(destinations[i])
+    flips = start.flips_to(options[i])
     if flips < fewest {
       best = i
       fewest = flips
@@ -50,15 +50,14 @@ pub fn nearest(start: Start, destinations: Destinations) -> Size {
   best
 }
 
-pub data Quote { destination: Destination, flips: Int }
+pub data Quote { option: Departure, flips: Int }
 
-// Every destination with its count, the nearest first. The sort keeps ties in the list's order.
-pub fn ranking(start: Start, destinations: [Destination]) -> List<Quote> {
-  claim result.size == destinations.size
-  claim every quote in result { quote.flips == start.flips_to(quote.destination) }
+// Every option with its count, the nearest first. The sort keeps ties in the list's order.
+pub fn ranking(start: Start, options: [Departure]) -> List<Quote> {
+  claim result.size == options.size
+  claim every quote in result { quote.flips == start.flips_to(quote.option) }
   claim every i in 1..result.size { result[i - 1].flips <= result[i].flips }
 
-  quotes =
-    destinations.map(destination => Quote { destination, flips: start.flips_to(destination) })
+  quotes = options.map(option => Quote { option, flips: start.flips_to(option) })
   quotes.sorted_by(quote => quote.flips)
 }

@@ -1,15 +1,14 @@
-import ./departure { Platform }
+import ./departure { Destination, Platform, Service }
 
 const noon = Service { time: 12 * 60, platform: Platform.numbered(1) }
 
-fn showing(name: Str) -> Start {
-  shown = Departure { service: noon, destination: Destination.named(name) }.line()
-  Start { shown, service: noon }
+fn at_noon(name: Str) -> Departure {
+  Departure { service: noon, destination: Destination.named(name) }
 }
 
-fn chosen(shown: Str, names: [Str]) -> Text {
-  names[nearest(showing(shown), names.map(Destination.named))]
-}
+fn showing(name: Str) -> Start { Start { shown: at_noon(name).line() } }
+
+fn chosen(shown: Str, names: [Str]) -> Text { names[nearest(showing(shown), names.map(at_noon))] }
 
 test "flips are counted forward, so a name that's one letter behind is far away" {
   expect chosen("BBB", ["ABB", "KKK"]) == "KKK"
@@ -29,13 +28,9 @@ test "a tie goes to the earlier name in the list" {
 }
 
 test "a wrong time or platform adds its flips to every destination" {
-  late = Start {
-    ..showing("AA"),
-    service: Service { time: 12 * 60 + 3, platform: Platform.numbered(2) },
-  }
-
-  expect late.flips_to(Destination.named("AA")) == 4
-  expect late.flips_to(Destination.named("AC")) == 6
+  service = Service { time: 12 * 60 + 3, platform: Platform.numbered(2) }
+  expect showing("AA").flips_to(Departure { ..at_noon("AA"), service }) == 4
+  expect showing("AA").flips_to(Departure { ..at_noon("AC"), service }) == 6
 }
 
 type Letter = a | b | c
@@ -45,7 +40,7 @@ test "the ranking begins with the destination that a row would choose" (
   first: (Letter, Letter),
   others: List<(Letter, Letter)>,
 ) {
-  names = ([first] + others).map(((x, y)) => Destination.named((x.name + y.name).upper_ascii()))
+  names = ([first] + others).map(((x, y)) => at_noon((x.name + y.name).upper_ascii()))
   start = showing("BB")
-  expect ranking(start, names)[0].destination == names[nearest(start, names)]
+  expect ranking(start, names)[0].option == names[nearest(start, names)]
 }

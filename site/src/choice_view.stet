@@ -9,8 +9,10 @@ pub view Choice() {
   live number = station.board.focus.row
   live shown = station.board.rows[@number]
   live start = judged_from(@shown)
-  live destinations = station.board.destinations
-  live leaders = nearest_few(choice.ranking(@start, @destinations))
+  live listing = station.board.listing
+  live current = @shown.departure
+  live options = @listing.options(@current)
+  live leaders = nearest_few(choice.ranking(@start, @options))
   live longest = @leaders.map(quote => quote.flips).max() else 0
 
   <section class="panel choice">
@@ -19,7 +21,7 @@ pub view Choice() {
     <ol aria-label="Nearest destinations">
       for place, quote in @leaders key place {
         <li class.chosen={place == 0 and @shown.phase != :disturbed}>
-          <span class="name">"{quote.destination.name()} "</span>
+          <span class="name">"{quote.option.destination.name()} "</span>
           <span class="track">
             <span style.width="{100 * quote.flips / max(@longest, 1)}%"></span>
           </span>
@@ -40,12 +42,13 @@ fn nearest_few(ranking: [choice.Quote]) -> List<choice.Quote> {
 // The counts follow the drums while they coast, and stop at the moment of the choice.
 fn judged_from(shown: Row) -> Start {
   if shown.phase == :disturbed { return shown.start() }
-  shown.chosen_from else Start { shown: shown.departure.line(), service: shown.departure.service }
+  shown.chosen_from else Start { shown: shown.line() }
 }
 
 fn summary(shown: Row) -> Text {
-  name = shown.departure.destination.name()
   if shown.phase == :disturbed { return "When it slows, it will take whichever is nearest." }
+  taken = shown.departure else return "It's blank. Disturb it, and it picks a departure."
+  name = taken.destination.name()
   start = shown.chosen_from else return "It was given {name}. Disturb it, and it picks its own."
-  "It chose {name}, {start.flips_to(shown.departure.destination).with_noun("flip", "flips")} away."
+  "It chose {name}, {start.flips_to(taken).with_noun("flip", "flips")} away."
 }

@@ -63,6 +63,8 @@ pub type Remark = on_time | late(Delay) | cancelled
 
 pub data Departure { service: Service, destination: Destination, remark: Remark = :on_time }
 
+pub type Departures = List<Departure> where it.size > 0
+
 // The flaps for 0 to 9 come after the blank and the 26 letters.
 spec fn figure_on(flap: Flap) -> Int { flap - 27 }
 
@@ -83,4 +85,11 @@ pub fn Departure.line(self) -> List<Flap> {
   Service { time, platform } = @service
   figures = [time / 600, time / 60 % 10, time % 60 / 10, time % 10].map(flaps.digit)
   figures + @destination.letters + [platform.left, platform.right]
+}
+
+// A row that has no departure is blank.
+pub fn line_of(shown: Departure?) -> List<Flap> {
+  claim result.size == width
+
+  if shown is some(each) { each.line() } else { List.filled(width, flaps.blank) }
 }

@@ -3,7 +3,7 @@ import ./departure { Destination }
 const letter = Cell { row: 1, column: 6 }
 
 fn resting_board() -> Board {
-  var board = Board(["AMSTERDAM", "VENEZIA"].map(Destination.named), 0)
+  var board = Board(:names(["AMSTERDAM", "VENEZIA"].map(Destination.named)), 0)
   _ = board.advance(5.0)
   board
 }

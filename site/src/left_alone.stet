@@ -14,14 +14,16 @@ pub fn play(edit board: Board, row: RowNumber, frames: [Frame], taps: u8) {
   require board.rows[row].drums.all(each => each.pushes <= taps)
   require frames.sum() >= 12_500_000 + 40_000 * Int(taps)
 
-  // Its drums spell its departure, with the time and the platform that it had.
+  // Its drums spell its departure. With names up, that has the time and the platform that it had.
   claim board.rows[row].phase == :arrived
-  claim every i, flap in board.rows[row].departure.line() { board.rows[row].drums[i].top() == flap }
-  claim board.rows[row].departure.service == (old board).rows[row].departure.service
+  claim every i, flap in board.rows[row].line() { board.rows[row].drums[i].top() == flap }
+  claim if (old board).listing is :names(_) {
+    board.rows[row].departure?.service == (old board).rows[row].departure?.service
+  }
 
-  // If it was disturbed, that's the nearest destination of the whole list.
+  // If it was disturbed, that's the nearest of the whole list or timetable.
   claim if (old board).rows[row].phase == :disturbed {
-    board.rows[row].has_chosen_among((old board).destinations)
+    board.rows[row].has_chosen_among((old board).listing)
   }
 
   // A row takes one tick to choose.

@@ -8,7 +8,7 @@ test "whatever is done to a board, it comes to rest on words from its list" (
   frame: Frame,
 ) {
   set_time_limit(120s)
-  var handled = Board(routes.trains, 0)
+  var handled = Board(:names(routes.trains), 0)
   for (cell, touch, pause) in touches {
     handled.touch(cell, touch)
     _ = handled.advance(F64(pause) / 1000.0)
@@ -18,5 +18,7 @@ test "whatever is done to a board, it comes to rest on words from its list" (
   taps = u8(handled.rows.flat_map(row => row.drums.map(drum => drum.pushes)).max() else 0)
   play(edit handled, 0, List.filled(1 + (12_500_000 + 40_000 * Int(taps)) / frame, frame), taps)
   expect handled.is_at_rest()
-  expect handled.rows.all(row => routes.trains.has(row.departure.destination))
+  expect handled.rows.all(
+    row => row.departure is some(shown) and routes.trains.has(shown.destination)
+  )
 }

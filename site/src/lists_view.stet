@@ -10,7 +10,7 @@ import ./station
 const longest_link = 8000
 
 fn post_picked() {
-  if lists.picked() is some(destinations) { station.post_list(destinations) }
+  if lists.picked() is some(destinations) { station.post_list(:names(destinations)) }
 }
 
 action copy_link() {
@@ -55,8 +55,9 @@ pub view Lists() {
 }
 
 view Names(destinations: Destinations) {
-  live on_board =
-    station.board.rows.filter(row => row.phase != :disturbed).map(row => row.departure.destination)
+  live on_board = station.board.rows
+    .filter(row => row.phase != :disturbed)
+    .filter_map(row => row.departure?.destination)
 
   <ol class="names" aria-label="The list, in order">
     for i, destination in destinations key i {
@@ -82,7 +83,7 @@ view SharedList(destinations: Destinations) {
 
 view OwnList() {
   live count = lists.reading.destinations.size
-  live is_posted = lists.reading.destinations == station.board.destinations
+  live is_posted = station.board.listing is :names(posted) and posted == lists.reading.destinations
   live notes = lists.reading.notes
 
   <form on.submit={post_picked()}>

@@ -3,9 +3,10 @@
 must only panic explicitly
 
 import ./choice { Start, is_nearest }
-import ./departure { Column, Departure, Destination, Destinations }
+import ./departure { Column, Departure }
 import ./drum { Drum }
 import ./flaps { Flap }
+import ./listing { Listing }
 
 // A row waits for 0.6 seconds after it's touched, so that there's time to tap another of its drums.
 const patience_ticks = 150
@@ -20,23 +21,24 @@ pub data Clack { column: Int, speed: F64 }
 
 pub type Row {
   pub readonly drums: List<Drum>,
-  // What the row spells or is hunting for. A disturbed row is about to replace the destination.
-  pub readonly departure: Departure,
+  // What the row spells or is hunting for, or none for a blank. A disturbed row is about to replace
+  // it.
+  pub readonly departure: Departure?,
   pub readonly phase: Phase,
   // Where the drums were when the row chose its destination. It's none if that was posted.
   pub readonly chosen_from: Start? = none,
   ticks_to_wait: Int = 0,
 }
   claim @drums.size == departure.width and 0 <= @ticks_to_wait <= patience_ticks
-  claim if @phase == :arrived { spells(@drums, @departure.line()) }
+  claim if @phase == :arrived { spells(@drums, @line()) }
   // Nothing that's done to a row turns a drum back, or makes it skip a flap.
   claim every method { has_only_advanced(old @drums, @drums) }
   // A disturbed row gets its destination from `tick`, and in no other way.
   claim every method except [tick] {
     if old @phase == :disturbed { @phase == :disturbed }
   }
-  // However it's handled, and whatever it chooses, it keeps its time and its platform.
-  claim every method except [post] { @departure.service == old @departure.service }
+  // However it's handled, it keeps its departure until it chooses or is given another.
+  claim every method except [post, tick] { @departure == old @departure }
 
 spec fn has_only_advanced(before: [Drum], now: [Drum]) -> Bool {
   every i in 0..departure.width {
@@ -53,29 +55,31 @@ fn spells(drums: [Drum], line: [Flap]) -> Bool {
 }
 
 // The row sets off for the departure from wherever its drums are.
-pub fn Row.new(take drums: List<Drum>, take first: Departure) -> Row {
+pub fn Row.new(take drums: List<Drum>, take first: Departure?) -> Row {
   require drums.size == departure.width
 
   Row { drums, departure: first, phase: :hunting }
 }
 
+// The flap that each drum has to show.
+pub fn Row.line(self) -> List<Flap> { departure.line_of(@departure) }
+
 pub fn Row.start(self) -> Start {
-  claim result.service == @departure.service
   claim every i, each in @drums { result.shown[i] == each.top() }
 
-  Start { shown: @drums.map(each => each.top()), service: @departure.service }
+  Start { shown: @drums.map(each => each.top()) }
 }
 
-// Its destination is the nearest in this list to where its drums were when it chose.
-pub spec fn Row.has_chosen_among(self, destinations: [Destination]) -> Bool {
+// Its departure is the nearest that this listing offers, to where its drums were when it chose.
+pub spec fn Row.has_chosen_among(self, listing: Listing) -> Bool {
   @chosen_from is some(start)
-    and start.service == @departure.service
-    and any i, chosen in destinations {
-      @departure.destination == chosen and is_nearest(start, destinations, i)
+    and @departure is some(taken)
+    and any i, chosen in listing.options(taken) {
+      taken == chosen and is_nearest(start, listing.options(taken), i)
     }
 }
 
-pub fn Row.flips_to_go(self) -> Int { @start().flips_to(@departure.destination) }
+pub fn Row.flips_to_go(self) -> Int { flaps.total_flips(@start().shown, @line()) }
 
 pub fn Row.is_held(self) -> Bool {
   claim result == any each in @drums { each.grip is :pressing | :lifting }
@@ -87,8 +91,7 @@ pub fn Row.is_held(self) -> Bool {
 pub spec fn Row.arrives_within(self, ticks: Int) -> Bool {
   not @is_held() and match @phase {
     :disturbed => @slows_within(ticks - 1 - drum.longest_hunt)
-    :hunting => ticks >= 1
-      and every i, flap in @departure.line() { @drums[i].ticks_to_reach(flap) <= ticks }
+    :hunting => ticks >= 1 and every i, flap in @line() { @drums[i].ticks_to_reach(flap) <= ticks }
     :arrived => true
   }
 }
@@ -100,7 +103,7 @@ spec fn Row.slows_within(self, ticks: Int) -> Bool {
 pub fn Row.is_at_rest(self) -> Bool {
   // At rest, the two halves of every character match, and they spell the row's departure.
   claim if result {
-    every i, flap in @departure.line() { @drums[i].top() == flap and @drums[i].bottom() == flap }
+    every i, flap in @line() { @drums[i].top() == flap and @drums[i].bottom() == flap }
   }
 
   // A row that has arrived is at rest just when nothing in it is held, bent or moving.
@@ -141,9 +144,9 @@ pub fn Row.flutter(edit self, column: Column, speed: F64) {
   @drums[column].flutter(speed)
 }
 
-// The station gives the row a departure. A disturbed row takes the time and the platform, but still
-// makes its own choice of destination.
-pub fn Row.post(edit self, take posted: Departure) {
+// The station gives the row a departure. A disturbed row still makes its own choice, which among
+// names is at this time and platform.
+pub fn Row.post(edit self, take posted: Departure?) {
   claim @departure == old posted and @chosen_from is none
 
   @departure = posted
@@ -152,10 +155,15 @@ pub fn Row.post(edit self, take posted: Departure) {
 }
 
 // Lets one tick go by, and adds the flaps that landed to `clacks`.
-pub fn Row.tick(edit self, destinations: Destinations, edit clacks: List<Clack>) {
+pub fn Row.tick(edit self, listing: Listing, edit clacks: List<Clack>) {
+  require listing is :timetable(_) or @departure is not none
+
+  // Whichever name it chooses, it keeps its time and its platform.
+  claim if listing is :names(_) { @departure?.service == (old @departure)?.service }
+
   // A disturbed row chooses the nearest destination to where its drums are at that moment.
   claim if old @phase == :disturbed and @phase != :disturbed {
-    @chosen_from == some(@start()) and @has_chosen_among(destinations)
+    @chosen_from == some(@start()) and @has_chosen_among(listing)
   } else {
     @chosen_from == old @chosen_from and @departure == old @departure
   }
@@ -178,7 +186,7 @@ pub fn Row.tick(edit self, destinations: Destinations, edit clacks: List<Clack>)
 
   // It keeps to its choice, and a drum that has reached its letter stays there.
   claim if old @phase != :disturbed {
-    @departure == old @departure and every i, flap in @departure.line() {
+    @departure == old @departure and every i, flap in @line() {
       if (old @drums)[i].top() == flap { @drums[i].flips == (old @drums)[i].flips }
     }
   }
@@ -186,7 +194,7 @@ pub fn Row.tick(edit self, destinations: Destinations, edit clacks: List<Clack>)
   // Each flip that it then makes is one of those that it counted, so it makes no more than the
   // fewest.
   claim if old @phase != :disturbed {
-    every i, flap in @departure.line() {
+    every i, flap in @line() {
       flips_on_reaching(@drums[i], flap) == flips_on_reaching((old @drums)[i], flap)
     }
   }
@@ -196,14 +204,15 @@ pub fn Row.tick(edit self, destinations: Destinations, edit clacks: List<Clack>)
 
   if @phase == :disturbed and @ticks_to_wait == 0 and @drums.all(each => each.is_slow()) {
     start = @start()
-    @departure.destination = destinations[choice.nearest(start, destinations)]
+    options = listing.options(@departure)
+    @departure = options[choice.nearest(start, options)]
     @chosen_from = start
     @phase = :hunting
     return
   }
 
   @ticks_to_wait = max(0, @ticks_to_wait - 1)
-  line = @departure.line()
+  line = @line()
   turn(edit @drums, line, @phase != :disturbed, edit clacks)
   if @phase == :hunting and spells(@drums, line) { @phase = :arrived }
 }

@@ -1,4 +1,4 @@
-import ./departure { Destination, Platform, Service }
+import ./departure { Destination, Destinations, Platform, Service }
 
 const noon = Service { time: 12 * 60, platform: Platform.numbered(4) }
 const cities: Destinations = ["ROME", "OSLO", "NICE", "SAN GIOVANNI"].map(Destination.named)
@@ -15,7 +15,9 @@ fn showing(name: Str) -> Row {
 
 fn run(edit row: Row, seconds: F64, destinations: Destinations = cities) {
   var clacks = List<Clack>()
-  for _ in 0..(seconds / drum.tick_seconds).to_int_clamped() { row.tick(destinations, edit clacks) }
+  for _ in 0..(seconds / drum.tick_seconds).to_int_clamped() {
+    row.tick(:names(destinations), edit clacks)
+  }
 }
 
 fn reading(row: Row) -> Text { flaps.text(row.start().shown) }
@@ -39,8 +41,8 @@ test "a row that's pushed toward another destination goes on to it" {
   run(edit row, 0.7)
 
   // From OJDF it's 3 + 5 + 9 + 39 flips to ROME, and 0 + 9 + 8 + 9 to OSLO.
-  expect row.chosen_from?.flips_to(Destination.named("ROME")) == 56
-  expect row.departure.destination.name() == "OSLO"
+  expect row.chosen_from?.flips_to(Departure { service: noon, destination: cities[0] }) == 56
+  expect row.departure?.destination.name() == "OSLO"
   run(edit row, 3.0)
   expect reading(row) == "1200OSLO         4"
 }

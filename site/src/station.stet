@@ -1,8 +1,9 @@
 // The board that's on the page, the clock that drives it, and the hands that are on it.
 import ./board { Board, Cell, RowNumber }
-import ./departure { Destinations }
+import ./departure
 import ./hand { Hand }
 import ./layout { Layout }
+import ./listing { Listing }
 import ./lists
 import ./outline { Point }
 import ./row { Touch }
@@ -12,7 +13,7 @@ import ./sound
 // were.
 const riffle_speed = 30.0
 
-pub var board = calmed(Board(lists.at_opening(), local_minute()))
+pub var board = calmed(Board(:names(lists.at_opening()), local_minute()))
 pub var arrangement = fitting_layout()
 
 // There's a hand for each pointer that's down, by the pointer's id.
@@ -56,8 +57,8 @@ task animate {
   }
 }
 
-pub fn post_list(destinations: Destinations) {
-  if destinations != @board.destinations { @board.post_list(destinations) }
+pub fn post_list(listing: Listing) {
+  if listing != @board.listing { @board.post_list(listing, local_minute()) }
 }
 
 pub fn focus_on(cell: Cell) { @board.focus = cell }
