@@ -1,6 +1,6 @@
 import ./departure { Destination }
 import ./routes
-import ./samples { timetable_a, timetable_b }
+import ./samples { blank, timetable_a, timetable_b }
 import ./typed_timetable { read_timetable }
 
 fn board_of(names: [Str]) -> Board {
@@ -113,8 +113,6 @@ fn board_with(typed: Str) -> Board {
   _ = board.advance(5.0)
   board
 }
-
-const blank = " ".repeat(18)
 
 test "a short timetable leaves rows blank, and a departure that has left goes to the back" {
   var board = board_with(timetable_b)

@@ -42,3 +42,16 @@ pub fn drawn(tab: BrowserTab, row: Int) -> Text {
 }
 
 pub fn remarks(tab: BrowserTab) -> List<Text> { tab.texts(css(".remark text")) }
+
+pub fn all_drawn(tab: BrowserTab) -> List<Text> { [0, 1, 2, 3, 4].map(row => drawn(tab, row)) }
+
+pub const timetable_field = "Your departures, one on each line"
+
+// Puts a timetable up, and waits for the board to spell it.
+pub fn post_timetable(tab: BrowserTab, typed: Str) {
+  tab.click("Timetable")
+  tab.type(timetable_field, "")
+  tab.paste(timetable_field, typed)
+  tab.click("Put on the board")
+  wait(4s)
+}

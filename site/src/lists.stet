@@ -3,64 +3,87 @@ import browser
 import json { Json }
 import router
 import storage
-import ./departure { Destinations }
+import ./departure { Departures, Destinations }
+import ./listing { Listing }
 import ./routes { Route }
 import ./typed_list { read_list }
+import ./typed_timetable { read_timetable }
 
 data Saved { route: Route = :trains, typed: Text = "" }
 Saved is Json
 
 // A list that came by a link is kept apart from the visitor's own, and is never saved over it.
-pub type Source = route(Route) | shared(Destinations)
+pub type Source = route(Route) | timetable | shared(Destinations)
 
 pub fn Source.label(self) -> Text {
   match self {
     :route(route) => route.label
+    :timetable => "Timetable"
     :shared(_) => "Shared"
   }
 }
 
 live saved = storage.slot("lists", Saved {})
 
-const every_route: List<Source> = Route.all.map(route => Source.route(route))
+// These have slots of their own, so that nothing that saves the lists can save over them. That
+// includes a window that has been open since before the page had timetables.
+live saved_timetable = storage.slot("timetable", Text())
+live is_timetable_picked = storage.slot("is_timetable_picked", false)
+
+const usual_sources: List<Source> = Route.all.map(route => Source.route(route)) + [Source.timetable]
 
 var linked = linked_list()
 
-pub live sources = if @linked is some(shared) { [shared] + every_route } else { every_route }
+pub live sources = if @linked is some(shared) { [shared] + usual_sources } else { usual_sources }
 
 // This starts from what was saved, but doesn't follow it, so another tab can't change this one's
 // board.
-pub var source = @linked else Source.route(@saved.value.route)
+pub var source = @linked else saved_source()
 
-// This does follow it, or an edit here would undo what has been typed in another tab.
-pub live typed = @saved.value.typed
-
-pub live reading = read_list(@typed)
-
-// It's none if the visitor's own list is picked, and has no names yet.
-pub fn picked() -> Destinations? {
-  match @source {
-    :route(:own) => Destinations.of(@reading.destinations)
-    :route(route) => routes.built_in(route)
-    :shared(destinations) => destinations
-  }
+fn saved_source() -> Source {
+  if @is_timetable_picked.value { :timetable } else { :route(@saved.value.route) }
 }
 
-pub fn at_opening() -> Destinations { picked() else routes.trains }
+// These do follow it, or an edit here would undo what has been typed in another tab.
+pub live typed = @saved.value.typed
+pub live timetable_text = @saved_timetable.value
+
+pub live reading = read_list(@typed)
+pub live timetable_reading = read_timetable(@timetable_text)
+
+// It's none if the visitor's own list or timetable is picked, and has no good line yet.
+pub live picked: Listing? = match @source {
+  :route(:own) => Destinations.of(@reading.destinations).map(names => Listing.names(names))
+  :route(route) => routes.built_in(route).map(names => Listing.names(names))
+  :timetable => Departures.of(@timetable_reading.departures).map(all => Listing.timetable(all))
+  :shared(destinations) => Listing.names(destinations)
+}
+
+pub fn at_opening() -> Listing { @picked else Listing.names(routes.trains) }
 
 // The address has a link's names just while they're picked, so that a reload shows the same list.
 pub fn pick(source: Source) {
   @source = source
   match source {
-    :route(route) => {
-      @saved.change(it => it.route = route)
-      if router.query("to") is not none { router.replace("?") }
-    }
-    :shared(destinations) => router.replace("?to={destinations.map(each => each.name()).join(",")}")
+    :route(route) => @saved.change(it => it.route = route)
+    :timetable => {}
+    :shared(destinations) =>
+      return router.replace("?to={destinations.map(each => each.name()).join(",")}")
   }
+
+  @is_timetable_picked.set(source == :timetable)
+  if router.query("to") is not none { router.replace("?") }
 }
 
-pub fn set_typed(text: Str) { @saved.set(Saved { route: :own, typed: text }) }
+pub fn set_typed(text: Str) {
+  @saved.set(Saved { route: :own, typed: text })
+  @is_timetable_picked.set(false)
+}
+
+pub fn set_timetable(text: Str) {
+  @saved_timetable.set(text)
+  @is_timetable_picked.set(true)
+}
 
 pub fn add_to_own(destinations: Destinations) {
   @saved.change(it => it.typed = typed_list.extended(it.typed, destinations))

@@ -10,7 +10,7 @@ import ./station
 const longest_link = 8000
 
 fn post_picked() {
-  if lists.picked() is some(destinations) { station.post_list(:names(destinations)) }
+  if lists.picked is some(listing) { station.post_list(listing) }
 }
 
 action copy_link() {
@@ -44,6 +44,7 @@ pub view Lists() {
     <tabs.Panel id="lists">
       match lists.source {
         :shared(destinations) => <SharedList destinations={destinations}/>
+        :timetable => <OwnTimetable/>
         :route(route) => if routes.built_in(route) is some(destinations) {
           <Names destinations={destinations}/>
         } else {
@@ -82,11 +83,10 @@ view SharedList(destinations: Destinations) {
 }
 
 view OwnList() {
-  live count = lists.reading.destinations.size
-  live is_posted = station.board.listing is :names(posted) and posted == lists.reading.destinations
-  live notes = lists.reading.notes
+  live amount = lists.reading.destinations.size.with_noun("name", "names")
+  live notes = lists.reading.notes.map(note => note.sentence())
 
-  <form on.submit={post_picked()}>
+  <TypedForm prompt="Type some places, people or plans." amount={@amount} notes={@notes}>
     <textarea
       aria-label="Your destinations, one on each line"
       placeholder="One on each line, up to 12 letters long"
@@ -95,11 +95,43 @@ view OwnList() {
       value={lists.typed}
       on.input={lists.set_typed(value)}
     ></textarea>
+  </TypedForm>
+}
+
+view OwnTimetable() {
+  live amount = lists.timetable_reading.departures.size.with_noun("departure", "departures")
+  live notes = lists.timetable_reading.notes.map(note => note.sentence())
+
+  <TypedForm prompt="Type your trip, or your station's trains." amount={@amount} notes={@notes}>
+    <small id="parts" class="muted">
+      "On each line: a time, a name, and if you like a platform, and +minutes late or “cancelled”."
+    </small>
+    <textarea
+      aria-label="Your departures, one on each line"
+      aria-describedby="parts"
+      placeholder="09:45, Paris Nord, 4, +10"
+      rows="6"
+      spellcheck="false"
+      value={lists.timetable_text}
+      on.input={lists.set_timetable(value)}
+    ></textarea>
+  </TypedForm>
+}
+
+// The buttons and the notes under the field that's picked. `amount` is such as "2 names".
+view TypedForm(prompt: Str, amount: Str, notes: [Text], children: view()) {
+  live is_empty = lists.picked is none
+  live is_posted = lists.picked is some(listing) and listing == station.board.listing
+
+  <form on.submit={post_picked()}>
+    children()
     <div class="row">
-      <button class="primary small" disabled={@count == 0 or @is_posted}>"Put on the board"</button>
-      <button type="button" class="small" disabled={@count == 0} on.click={copy_link()}>
-        "Copy a link"
-      </button>
+      <button class="primary small" disabled={@is_empty or @is_posted}>"Put on the board"</button>
+      if lists.source != :timetable {
+        <button type="button" class="small" disabled={@is_empty} on.click={copy_link()}>
+          "Copy a link"
+        </button>
+      }
     </div>
     // A long paste could have a note for every line, so they scroll, by the keys too.
     <div
@@ -107,23 +139,18 @@ view OwnList() {
       role="status"
       aria-label="Notes"
       aria-atomic="false"
-      tabindex={if not @notes.is_empty() { 0 }}
+      tabindex={if not notes.is_empty() { 0 }}
     >
-      <p>{progress(@count, @is_posted)}</p>
-      for i, note in @notes key i { <p class="note">{note.sentence()}</p> }
+      <p>
+        if @is_empty {
+          "{prompt} Until then, the board keeps its list."
+        } else if @is_posted {
+          "The board is choosing from your {amount}."
+        } else {
+          "{amount}, not on the board yet."
+        }
+      </p>
+      for i, note in notes key i { <p class="note">{note}</p> }
     </div>
   </form>
-}
-
-fn progress(count: Int, is_posted: Bool) -> Text {
-  if count == 0 {
-    return "Type some places, people or plans. Until then, the board keeps its list."
-  }
-
-  names = count.with_noun("name", "names")
-  if is_posted {
-    "The board is choosing from your {names}."
-  } else {
-    "{names}, not on the board yet."
-  }
 }

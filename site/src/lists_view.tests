@@ -1,5 +1,6 @@
 import test_tabs { BrowserTab, css, open_blank_tab, wait }
-import ./helpers { Silence, drawn, open_board, remarks }
+import ./helpers { Silence, all_drawn, drawn, open_board, post_timetable, remarks, timetable_field }
+import ./samples { blank, rows_of_a, rows_of_b, timetable_a, timetable_b }
 import ./speaker { Speaker }
 
 with test_tabs, Speaker = Silence {}
@@ -312,4 +313,102 @@ test "a link of 8,000 characters is copied, and one of 8,001 isn't" {
   tab.paste(field, "B")
   tab.click("Copy a link")
   expect tab.copied()?.size == 8000 and tab.is_visible(too_long)
+}
+
+test "a timetable goes up when it's posted, and is still there after a reload" {
+  typed = timetable_a.replace(",", each(",", "\t"))
+  tab = open_board()
+  post_timetable(tab, typed)
+  expect all_drawn(tab) == rows_of_a
+  expect notes(tab) == ["The board is choosing from your 6 departures."] and tab.is_disabled(post)
+  tab.reload()
+  wait(4s)
+  expect all_drawn(tab) == rows_of_a and tab.value(timetable_field) == typed
+}
+
+test "a timetable goes up when its tab is picked, and a list brings back the made-up times" {
+  tab = open_board()
+  post_timetable(tab, timetable_b)
+  tab.click("Trains")
+  wait(4s)
+  expect drawn(tab, 4) == "0922ST. PANCRAS  7"
+  tab.reload()
+  wait(4s)
+  expect drawn(tab, 4) == "0922ST. PANCRAS  7"
+  tab.click("Timetable")
+  wait(4s)
+  expect all_drawn(tab) == rows_of_b
+}
+
+test "with no good line, the board keeps what it has" {
+  tab = open_board()
+  post_timetable(tab, timetable_b)
+  tab.type(timetable_field, "09:45 Paris 4")
+  expect tab.is_disabled(post)
+  tab.click("Your own")
+  tab.click("Timetable")
+  wait(4s)
+  expect all_drawn(tab) == rows_of_b
+}
+
+test "each line of a timetable that's left out has a note with its number and the reason" {
+  tab = open_board()
+  lines = [
+    "24:00, Bath", "9:5, Bath", "09:45 Paris 4", "10:00, 東京", "10:00, Bath, 123",
+    "10:00, Bath, 1, +0", "10:00, Bath, 1, late", "10:00, Bath", "10:00, bath, , +5",
+  ]
+  post_timetable(tab, lines.join("\n"))
+  expect all_drawn(tab) == ["1000BATH          ", blank, blank, blank, blank]
+  expect remarks(tab)[0] == "ON TIME"
+  expect notes(tab)[1..] == [
+    "Line 1: “24:00, Bath” is left out, since its time isn't H:MM or HH:MM, from 0:00 to 23:59.",
+    "Line 2: “9:5, Bath” is left out, since its time isn't H:MM or HH:MM, from 0:00 to 23:59.",
+    "Line 3: “09:45 Paris 4” is left out, since it needs two to four parts, split by commas or tabs.",
+    "Line 4: “10:00, 東京” is left out, since none of its name is on the flaps.",
+    "Line 5: “10:00, Bath, 123” is left out, since its platform isn't one or two of A to Z and 0 to 9.",
+    "Line 6: “10:00, Bath, 1, +0” is left out, since its remark isn't +1 to +180, or “cancelled”.",
+    "Line 7: “10:00, Bath, 1, late” is left out, since its remark isn't +1 to +180, or “cancelled”.",
+    "Line 9: “10:00, bath, , +5” is left out, since line 8 has its time, name and platform.",
+  ]
+}
+
+test "a list that the page saved before it had timetables still opens, and leaves one alone" {
+  older = `{"route":"own","typed":"Oslo"}`
+  tab = open_blank_tab()
+  tab.store(:local, "lists", older)
+  tab.visit("/")
+  wait(4s)
+  expect drawn(tab, 0) == "0900OSLO         1"
+  post_timetable(tab, timetable_b)
+  tab.store(:local, "lists", older.replace("Oslo", "Rome"))
+  tab.reload()
+  expect tab.value(timetable_field) == timetable_b
+}
+
+test "a row that's held while the tab changes chooses from what's now on the board" {
+  set_time_limit(120s)
+  tab = open_board()
+  before = drawn(tab, 1)
+  tab.hover(css("#drum-1-4"))
+  tab.pointer_down()
+
+  // The mouse is taken, so the keys work the tabs.
+  tab.press_in("Trains", "end")
+  tab.paste(timetable_field, timetable_b)
+  tab.press_in(post, "enter")
+  wait(4s)
+  expect remarks(tab)[1] == "HELD" and drawn(tab, 0) == rows_of_b[0]
+  tab.pointer_up()
+  wait(5s)
+  expect rows_of_b[..3].has(drawn(tab, 1))
+
+  tab.hover(css("#drum-1-4"))
+  tab.pointer_down()
+  tab.press_in("Timetable", "home")
+  expect remarks(tab)[1] == "HELD"
+  tab.pointer_up()
+  wait(5s)
+  expect routes.trains
+    .map(train => before[..4] + train.name().pad_end(12) + before[16..])
+    .has(drawn(tab, 1))
 }

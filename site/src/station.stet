@@ -13,7 +13,7 @@ import ./sound
 // were.
 const riffle_speed = 30.0
 
-pub var board = calmed(Board(:names(lists.at_opening()), local_minute()))
+pub var board = calmed(Board(lists.at_opening(), local_minute()))
 pub var arrangement = fitting_layout()
 
 // There's a hand for each pointer that's down, by the pointer's id.
