@@ -27,7 +27,11 @@ svg:focus-visible .cursor { visibility: visible }
 .figure { color: var(--amber) }
 .colon { stroke: var(--amber); stroke-width: 7; stroke-linecap: round }
 
-.remark { color: #62c98b }
+.remark.on-time { color: #62c98b }
+.remark.boarding { color: #6cc4ff }
+.remark.expected { color: #d0a6ff }
+.remark.cancelled { color: #ff4f6d }
+.remark.unlit { color: #2a2d33 }
 .remark.disturbed { color: #ff8a66 }
 .remark.hunting { color: var(--amber) }
 .lamp { fill: currentColor }

@@ -5,6 +5,7 @@ import ./drum_view { DrumFace }
 import ./keys
 import ./layout { Place }
 import ./outline { Point }
+import ./own_timetable { Status }
 import ./row { Row }
 import ./station
 
@@ -54,6 +55,8 @@ fn point_of(event: PointerEvent) -> Point {
 }
 
 view RowOfDrums(number: RowNumber, shown: Row) {
+  live lamp = lamp_of(shown)
+
   <g id="row-{number}">
     for column in 0..departure.width {
       <g
@@ -69,26 +72,58 @@ view RowOfDrums(number: RowNumber, shown: Row) {
       d="M0 -11v0M0 11v0"
       transform={moved_to(station.arrangement.colon(number))}
     />
-    <g class="remark {shown.phase.name}" transform={moved_to(station.arrangement.lamp(number))}>
+    <g class="remark {@lamp.kind}" transform={moved_to(station.arrangement.lamp(number))}>
       <circle class="glow" r="13"/>
       <circle class="lamp" r="7"/>
-      <text x="22" y="6">{remark(shown)}</text>
+      <text x="22" y="6">{@lamp.words}</text>
     </g>
   </g>
 }
 
 fn moved_to(place: Place) -> Text { "translate({place.at.x} {place.at.y}) scale({place.scale})" }
 
-fn remark(shown: Row) -> Text {
+// A made-up departure is always on time, and a blank row has no status.
+fn status_of(shown: Row) -> Status? {
+  leaving = try shown.departure
+  if station.is_timetable_up {
+    own_timetable.status(leaving, station.minute)
+  } else {
+    Status.on_time
+  }
+}
+
+// `kind` is the class that gives it its color.
+data Lamp { kind: Literal, words: Text }
+
+fn lamp_of(shown: Row) -> Lamp {
   match shown.phase {
-    :disturbed => if shown.is_held() { "HELD" } else { "COASTING" }
-    :hunting => "{shown.flips_to_go()} TO GO"
-    :arrived => "ON TIME"
+    :disturbed => Lamp {
+      kind: "disturbed",
+      words: if shown.is_held() { "HELD" } else { "COASTING" },
+    }
+    :hunting => Lamp { kind: "hunting", words: "{shown.flips_to_go()} TO GO" }
+    :arrived => match status_of(shown) {
+      none => Lamp { kind: "unlit", words: "" }
+      some(:cancelled) => Lamp { kind: "cancelled", words: "CANCELLED" }
+      some(:boarding) => Lamp { kind: "boarding", words: "BOARDING" }
+      some(:expected(time)) => Lamp { kind: "expected", words: "EXP {departure.clock(time)}" }
+      some(:on_time) => Lamp { kind: "on-time", words: "ON TIME" }
+    }
   }
 }
 
 fn spoken(shown: Row) -> Text {
   if shown.phase != :arrived { return "Turning" }
-  Departure { service, destination, .. } = shown.departure else return "Blank"
-  "{service.clock()} to {destination.name()}, platform {service.platform.name()}"
+  leaving = shown.departure else return "Blank"
+  platform = leaving.service.platform.name()
+  var words = "{leaving.service.clock()} to {leaving.destination.name()}"
+  if not platform.is_empty() { words += ", platform {platform}" }
+  if not station.is_timetable_up { return words }
+
+  match own_timetable.status(leaving, station.minute) {
+    :cancelled => "{words}, cancelled"
+    :boarding => "{words}, boarding"
+    :expected(time) => "{words}, expected {departure.clock(time)}"
+    :on_time => "{words}, on time"
+  }
 }

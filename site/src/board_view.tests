@@ -1,8 +1,9 @@
 import test_tabs { BrowserTab, css, open_blank_tab, wait }
 import ./flaps
-import ./helpers { Silence, drawn, halves, open_board, remarks }
+import ./helpers { Silence, all_drawn, drawn, halves, open_board, post_timetable, remarks }
 import ./lettering
 import ./routes
+import ./samples { rows_of_a, timetable_a, timetable_b }
 import ./speaker { Speaker }
 
 with test_tabs, Speaker = Silence {}
@@ -236,4 +237,89 @@ test "on a small phone that's on its side, the whole board fits the screen" {
   tab.visit("/")
   expect tab.bounding_box(css(".cabinet")).height < 375.0
   expect tab.bounding_box(css("#drum-0-4")).width > 24.0
+}
+
+fn lamp_classes(tab: BrowserTab) -> List<Text> {
+  [0, 1, 2, 3, 4].filter_map(
+    row => tab.attribute(css("#row-{row} .remark"), "class")?.replace("remark ", "")
+  )
+}
+
+fn read_out(tab: BrowserTab) -> List<Text> { tab.texts(css("[aria-label=Departures] li")) }
+
+test "a timetable's lamps each have their words and their color, and are read out" {
+  tab = open_board()
+  post_timetable(tab, timetable_a)
+  expect remarks(tab) == ["BOARDING", "EXP 09:15", "ON TIME", "CANCELLED", "ON TIME"]
+  expect lamp_classes(tab) == ["boarding", "expected", "on-time", "cancelled", "on-time"]
+  expect read_out(tab) == [
+    "09:03 to ZURICH HB, platform 11, boarding",
+    "08:50 to OSLO, platform 2B, expected 09:15",
+    "09:15 to ROMA, platform 1, on time",
+    "09:30 to WIEN, cancelled",
+    "09:45 to PARIS NORD, platform 4, on time",
+  ]
+}
+
+test "spare rows have dark lamps, and a remark that's added changes just the lamp" {
+  tab = open_board()
+  post_timetable(tab, timetable_b)
+  expect lamp_classes(tab) == ["on-time", "on-time", "on-time", "unlit", "unlit"]
+  expect read_out(tab)[3..] == ["Blank", "Blank"]
+  post_timetable(tab, "{timetable_b}, cancelled")
+  expect remarks(tab) == ["ON TIME", "ON TIME", "CANCELLED", "", ""]
+}
+
+test "a timetable that's left up follows the clock, past midnight" {
+  set_time_limit(120s)
+  tab = open_board()
+  post_timetable(tab, timetable_a)
+  tab.set_frame_rate(10)
+  lisboa = "2350LISBOA       7"
+
+  wait(3m + 42s)  // 09:03:50
+  expect all_drawn(tab) == rows_of_a
+  wait(25s)  // 09:04:15
+  expect all_drawn(tab)[..4] == rows_of_a[1..] and drawn(tab, 4) == lisboa
+  expect remarks(tab)[4] == "EXP 00:10"
+  wait(5m + 35s)  // 09:09:50
+  expect remarks(tab)[..2] == ["EXP 09:15", "ON TIME"]
+  wait(25s)  // 09:10:15
+  expect remarks(tab)[..2] == ["BOARDING", "BOARDING"]
+  wait(14h + 54m)  // 00:04:15
+  expect drawn(tab, 0) == lisboa and all_drawn(tab)[1..] == rows_of_a[..4]
+  expect remarks(tab) == ["EXP 00:10", "ON TIME", "EXP 09:15", "ON TIME", "CANCELLED"]
+}
+
+test "a held flap keeps a departure on the board, but the lamps go on" {
+  set_time_limit(120s)
+  tab = open_board()
+  post_timetable(tab, "9:00, Oslo\n9:06, Roma")
+  tab.focus(picture)
+  tab.key_down("l")
+  tab.set_frame_rate(2)
+  wait(1m)
+  expect remarks(tab)[..2] == ["HELD", "BOARDING"] and drawn(tab, 1).starts_with("0906ROMA")
+  tab.set_frame_rate(10)
+  tab.key_up("l")
+  wait(7s)
+  expect drawn(tab, 0).starts_with("0906ROMA") and remarks(tab)[..2] == ["BOARDING", "ON TIME"]
+}
+
+test "every lamp's words fit on a phone, whichever way it's held" {
+  set_time_limit(120s)
+  (width, height) = each((320, 640), (667, 375))
+  tab = open_board()
+  tab.resize(width, height)
+  post_timetable(tab, timetable_a)
+  expect not tab.overflows_horizontally(css("html"))
+
+  frame = tab.bounding_box(picture)
+  others = tab.bounding_boxes(css("#board .well, #board .heading"))
+  lamps = tab.bounding_boxes(css(".remark text"))
+  expect lamps.size == 5
+  for words in lamps {
+    expect words.x + words.width < frame.x + frame.width
+    expect not others.any(other => other.overlaps(words))
+  }
 }

@@ -16,11 +16,15 @@ const riffle_speed = 30.0
 pub var board = calmed(Board(lists.at_opening(), local_minute()))
 pub var arrangement = fitting_layout()
 
+// The lamps follow this even while the board is too busy to move on.
+pub var minute = local_minute()
+
 // There's a hand for each pointer that's down, by the pointer's id.
 var hands = Map<Int, Hand>()
 var hovered: Cell? = none
 
 live is_at_rest = @board.is_at_rest()
+pub live is_timetable_up = @board.listing is :timetable(_)
 
 // The time, as the timetable counts it.
 fn local_minute() -> Int {
@@ -30,7 +34,8 @@ fn local_minute() -> Int {
 task keep_time {
   loop {
     was_at_rest = @is_at_rest
-    @board.keep_time(local_minute())
+    @minute = local_minute()
+    @board.keep_time(@minute)
     if was_at_rest and not @is_at_rest { @board = calmed(@board) }
     await sleep(2s)
   }
