@@ -157,6 +157,13 @@ pub fn Board.keep_time(edit self, now: Int) {
   @minute = now
 }
 
+// Undoes the rows' choices from a timetable. A choice among names stands.
+pub fn Board.roll_back(edit self) {
+  claim if not old @is_at_rest() or @listing is :names(_) { identical(self, old self) }
+
+  if @listing is :timetable(_) and @is_at_rest() { put_right(edit @rows, lineup(@listing, @minute)) }
+}
+
 // A row that's already right is left alone, so that its lamp doesn't blink.
 fn put_right(edit rows: List<Row>, posted: [Departure]) {
   for number, edit each in rows {

@@ -41,6 +41,14 @@ task keep_time {
   }
 }
 
+task roll_back {
+  run while @is_at_rest
+
+  await sleep(10s)
+  @board.roll_back()
+  if not @is_at_rest { @board = calmed(@board) }
+}
+
 // For a visitor who has asked for less motion, what they didn't start themselves happens at once.
 fn calmed(take moving: Board) -> Board {
   if Window.matches_media("(prefers-reduced-motion: reduce)") { _ = moving.advance(5.0) }

@@ -1,0 +1,83 @@
+import test_tabs { BrowserTab, becomes_true, css, open_blank_tab, wait }
+import ./helpers { Silence, all_drawn, drawn, open_board, post_timetable, remarks }
+import ./samples { blank, rows_of_b, timetable_b }
+import ./speaker { Speaker }
+
+with test_tabs, Speaker = Silence {}
+
+fn press_keys(tab: BrowserTab, keys: Str) {
+  tab.focus(css("#board"))
+  for key in keys.words() { tab.press(key) }
+}
+
+fn is_moving(tab: BrowserTab) -> Bool {
+  tab.count(css("#board .loose .plate, .remark.disturbed, .remark.hunting")) > 0
+}
+
+fn wait_for_rest(tab: BrowserTab) { expect becomes_true(15s, () => not is_moving(tab)) }
+
+test "a tapped time chooses the earlier of two nearest departures, for ten seconds" {
+  (typed, chosen) = each(
+    (timetable_b, "1001BATH         2"),
+    ("10:00, Bath, 1\n10:02, Bath, 1\n10:01, Bath, 2", "1002BATH         1"),
+  )
+  tab = open_board()
+  post_timetable(tab, typed)
+  press_keys(tab, "left space")
+  wait_for_rest(tab)
+  wait(9500ms)
+  expect drawn(tab, 0) == chosen and not is_moving(tab)
+
+  // Only the row that's wrong is set going.
+  always(() => remarks(tab)[1..] == ["ON TIME", "ON TIME", "", ""], () => wait(1s))
+  expect is_moving(tab)
+  wait(4s)
+  expect drawn(tab, 0) == "1000BATH         1"
+}
+
+test "a blank row's choice stands while another row is held, and for ten seconds after" {
+  set_time_limit(120s)
+  tab = open_board()
+  post_timetable(tab, timetable_b)
+  tab.set_frame_rate(10)
+  press_keys(tab, "down down down down space")
+  wait_for_rest(tab)
+  expect drawn(tab, 4) == "1000BATH         1" and remarks(tab)[4] == "ON TIME"
+
+  wait(5s)
+  press_keys(tab, "up up up")
+  tab.key_down("l")
+  always(() => remarks(tab)[4] == "ON TIME", () => wait(1m))
+  expect remarks(tab)[1] == "HELD"
+  tab.key_up("l")
+  wait(10s)
+  expect drawn(tab, 4) == "1000BATH         1"
+  wait(6s)
+  expect all_drawn(tab) == rows_of_b
+}
+
+test "with reduced motion, the board goes back with no rolling" {
+  set_time_limit(120s)
+  tab = open_blank_tab()
+  tab.set_reduced_motion(true)
+  tab.visit("/")
+  tab.set_frame_rate(10)
+  post_timetable(tab, timetable_b)
+
+  // It does so each time, though the page never sees it leave its rest.
+  for _ in 0..2 {
+    press_keys(tab, "down down down down space")
+    wait_for_rest(tab)
+    wait(9s)
+    expect drawn(tab, 4) == "1000BATH         1"
+    always(() => not is_moving(tab), () => wait(2s))
+    expect drawn(tab, 4) == blank
+  }
+}
+
+test "a choice among names isn't rolled back" {
+  tab = open_board("/?to=A,B")
+  press_keys(tab, "space")
+  wait(30s)
+  expect drawn(tab, 0) == "0900B            1"
+}
