@@ -18,5 +18,10 @@ li {
 .track { border-radius: 3px; background: #ffffff0d }
 .track span { display: block; height: 0.5rem; border-radius: 3px; background: #5b626d }
 
+/* A whole departure leaves a phone no room for a bar beside it, so that goes underneath. */
+.whole li { grid-template-columns: 1fr auto; row-gap: 0 }
+.whole .track { grid-area: 2 / 1 / auto / -1 }
+.whole .track span { height: 0.3rem }
+
 .chosen { color: var(--amber) }
 .chosen .track span { background: var(--amber) }

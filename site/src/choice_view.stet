@@ -1,5 +1,6 @@
 // Shows how the row that's in focus makes its choice.
 import ./choice { Start }
+import ./departure { Departure }
 import ./row { Row }
 import ./station
 
@@ -18,10 +19,15 @@ pub view Choice() {
   <section class="panel choice">
     <h2>"How row {@number + 1} chooses"</h2>
     <p role="status">{summary(@shown)}</p>
-    <ol aria-label="Nearest destinations">
+    <ol
+      class.whole={station.is_timetable_up}
+      aria-label={
+        if station.is_timetable_up { "Nearest departures" } else { "Nearest destinations" }
+      }
+    >
       for place, quote in @leaders key place {
-        <li class.chosen={place == 0 and @shown.phase != :disturbed}>
-          <span class="name">"{quote.option.destination.name()} "</span>
+        <li class.chosen={place == 0 and @shown.phase != :disturbed and @current is not none}>
+          <span class="name">"{label(quote.option)} "</span>
           <span class="track">
             <span style.width="{100 * quote.flips / max(@longest, 1)}%"></span>
           </span>
@@ -30,9 +36,15 @@ pub view Choice() {
       }
     </ol>
     <small class="muted">
-      "Drums only turn forward. A tie goes to the earlier name in the list."
+      "Drums only turn forward. A tie goes to the earlier "
+      if station.is_timetable_up { "line of the timetable." } else { "name in the list." }
     </small>
   </section>
+}
+
+// Among names, the time and the platform are the same for all, and so are left out.
+fn label(option: Departure) -> Text {
+  if station.is_timetable_up { option.words() } else { option.destination.name() }
 }
 
 fn nearest_few(ranking: [choice.Quote]) -> List<choice.Quote> {
@@ -48,7 +60,7 @@ fn judged_from(shown: Row) -> Start {
 fn summary(shown: Row) -> Text {
   if shown.phase == :disturbed { return "When it slows, it will take whichever is nearest." }
   taken = shown.departure else return "It's blank. Disturb it, and it picks a departure."
-  name = taken.destination.name()
+  name = label(taken)
   start = shown.chosen_from else return "It was given {name}. Disturb it, and it picks its own."
   "It chose {name}, {start.flips_to(taken).with_noun("flip", "flips")} away."
 }

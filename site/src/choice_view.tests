@@ -1,5 +1,6 @@
 import test_tabs { BrowserTab, css, wait }
-import ./helpers { Silence, drawn, open_board }
+import ./helpers { Silence, drawn, open_board, post_timetable }
+import ./samples { timetable_b }
 import ./speaker { Speaker }
 
 with test_tabs, Speaker = Silence {}
@@ -48,4 +49,34 @@ test "the counts follow the drums, and then stay as they were at the choice" {
   expect said(tab)[1] == "It chose AMSTERDAM, 85 flips away."
   expect listed(tab) == counts
   expect drawn(tab, 1) == "0906AMSTERDAM    6"
+}
+
+test "a timetable's choices have their times and platforms" {
+  tab = open_board()
+  post_timetable(tab, timetable_b)
+  tab.press_in(css("#board"), "left")
+  tab.press("space")
+  wait(2s)
+  expect said(tab)[1] == "It chose 10:01 BATH 2, 1 flip away."
+  expect listed(tab) == ["10:01 BATH 2 1 flip", "10:02 BATH 1 1 flip", "10:00 BATH 1 39 flips"]
+}
+
+test "a blank row has its counts, but has chosen none of them" {
+  tab = open_board()
+  post_timetable(tab, "0:00, A")
+  tab.press_in(css("#board"), "down")
+  expect said(tab)[1] == "It's blank. Disturb it, and it picks a departure."
+
+  // Each 0 is 27 flips from a blank.
+  expect listed(tab) == ["00:00 A 109 flips"] and tab.count(css(".chosen")) == 0
+}
+
+test "a long departure and its bar fit a small phone's panel" {
+  set_time_limit(120s)
+  tab = open_board()
+  tab.resize(320, 640)
+  post_timetable(tab, "10:00, Wolverhampton, 10")
+  (room, flips) = (tab.bounding_box(css(".choice h2")), tab.bounding_box(css(".choice .flips")))
+  expect flips.x + flips.width <= room.x + room.width
+  expect tab.bounding_box(css(".choice .track")).width > 100.0
 }

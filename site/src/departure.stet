@@ -65,6 +65,11 @@ pub data Departure { service: Service, destination: Destination, remark: Remark 
 
 pub type Departures = List<Departure> where it.size > 0
 
+// Such as "09:45 PARIS NORD 4".
+pub fn Departure.words(self) -> Text {
+  "{@service.clock()} {@destination.name()} {@service.platform.name()}".trim()
+}
+
 // The flaps for 0 to 9 come after the blank and the 26 letters.
 spec fn figure_on(flap: Flap) -> Int { flap - 27 }
 
