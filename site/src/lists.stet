@@ -12,8 +12,8 @@ import ./typed_timetable { read_timetable }
 data Saved { route: Route = :trains, typed: Text = "" }
 Saved is Json
 
-// A list that came by a link is kept apart from the visitor's own, and is never saved over it.
-pub type Source = route(Route) | timetable | shared(Destinations)
+// What came by a link is kept apart from the visitor's own, and is never saved over it.
+pub type Source = route(Route) | timetable | shared(Listing)
 
 pub fn Source.label(self) -> Text {
   match self {
@@ -32,7 +32,7 @@ live is_timetable_picked = storage.slot("is_timetable_picked", false)
 
 const usual_sources: List<Source> = Route.all.map(route => Source.route(route)) + [Source.timetable]
 
-var linked = linked_list()
+var linked = linked_list() else linked_timetable()
 
 pub live sources = if @linked is some(shared) { [shared] + usual_sources } else { usual_sources }
 
@@ -56,23 +56,22 @@ pub live picked: Listing? = match @source {
   :route(:own) => Destinations.of(@reading.destinations).map(names => Listing.names(names))
   :route(route) => routes.built_in(route).map(names => Listing.names(names))
   :timetable => Departures.of(@timetable_reading.departures).map(all => Listing.timetable(all))
-  :shared(destinations) => Listing.names(destinations)
+  :shared(listing) => listing
 }
 
 pub fn at_opening() -> Listing { @picked else Listing.names(routes.trains) }
 
-// The address has a link's names just while they're picked, so that a reload shows the same list.
+// The address has what a link brought just while that's picked, so that a reload shows the same.
 pub fn pick(source: Source) {
   @source = source
   match source {
     :route(route) => @saved.change(it => it.route = route)
     :timetable => {}
-    :shared(destinations) =>
-      return router.replace("?to={destinations.map(each => each.name()).join(",")}")
+    :shared(listing) => return router.replace(query_of(listing))
   }
 
   @is_timetable_picked.set(source == :timetable)
-  if router.query("to") is not none { router.replace("?") }
+  if (router.query("to") else router.query("timetable")) is not none { router.replace("?") }
 }
 
 pub fn set_typed(text: Str) {
@@ -85,18 +84,42 @@ pub fn set_timetable(text: Str) {
   @is_timetable_picked.set(true)
 }
 
-pub fn add_to_own(destinations: Destinations) {
-  @saved.change(it => it.typed = typed_list.extended(it.typed, destinations))
-  pick(:route(:own))
+pub fn add_to_own(listing: Listing) {
+  match listing {
+    :names(names) => {
+      @saved.change(it => it.typed = typed_list.extended(it.typed, names))
+      pick(:route(:own))
+    }
+    :timetable(departures) => {
+      @saved_timetable.change(it => it = typed_timetable.extended(it, departures))
+      pick(:timetable)
+    }
+  }
 }
 
-// A link has the names with commas between them, since no flap has a comma.
-pub fn link() -> Text {
-  names = @reading.destinations.map(each => each.name().percent_encode()).join(",")
-  "{window.location.origin}{window.location.pathname}?to={names}"
+pub fn link(listing: Listing) -> Text { "{window.location.origin}{window.location.pathname}{query_of(listing)}" }
+
+const unescaped = ascii_set_where(c => c is 'A'..='Z' | 'a'..='z' | '0'..='9' | '-' | ':' | ',')
+
+// Commas go between names, and semicolons between departures, since no flap has either.
+fn query_of(listing: Listing) -> Href {
+  query = match listing {
+    :names(names) => "to=" + names.map(each => each.name().percent_encode()).join(",")
+    :timetable(departures) => {
+      lines = departures.map(each => typed_timetable.written(each, comma: ","))
+      "timetable=" + lines.map(line => line.percent_encode(keep: unescaped)).join(";")
+    }
+  }
+
+  safe_href("?{query}") else panic("an escaped query is always safe")
 }
 
 fn linked_list() -> Source? {
   lines = (try router.query("to")).replace(",", "\n")
-  Source.shared(try Destinations.of(read_list(lines).destinations))
+  Source.shared(:names(try Destinations.of(read_list(lines).destinations)))
+}
+
+fn linked_timetable() -> Source? {
+  lines = (try router.query("timetable")).replace(";", "\n")
+  Source.shared(:timetable(try Departures.of(read_timetable(lines).departures)))
 }

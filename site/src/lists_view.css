@@ -14,6 +14,7 @@
   list-style: none;
 }
 
+.lines { flex-direction: column }
 .names li { margin: 0 }
 .names .showing { color: var(--amber) }
 

@@ -1,10 +1,12 @@
 // Picks the list that the rows choose from, and takes a typed one.
 import widgets/tabs
 import widgets/toasts
-import ./departure { Destinations }
+import ./departure { Departures, Destinations }
+import ./listing { Listing }
 import ./lists
 import ./routes
 import ./station
+import ./typed_timetable
 
 // A host may refuse an address with more characters than this.
 const longest_link = 8000
@@ -16,11 +18,13 @@ fn post_picked() {
 action copy_link() {
   skip if running
 
-  link = lists.link()
+  listing = lists.picked else return
+  noun = if listing is :names(_) { "list" } else { "timetable" }
+  link = lists.link(listing)
   if link.char_count() > longest_link {
-    toasts.show("Your list is too long to share, so nothing was copied.", kind: :error)
+    toasts.show("Your {noun} is too long to share, so nothing was copied.", kind: :error)
   } else if await Clipboard.write(link) {
-    toasts.show("Copied a link that puts your list on a friend's board.", kind: :success)
+    toasts.show("Copied a link that puts your {noun} on a friend's board.", kind: :success)
   } else {
     toasts.show("This browser wouldn't copy the link.", kind: :error)
   }
@@ -43,7 +47,7 @@ pub view Lists() {
     </tabs.Tabs>
     <tabs.Panel id="lists">
       match lists.source {
-        :shared(destinations) => <SharedList destinations={destinations}/>
+        :shared(listing) => <Shared listing={listing}/>
         :timetable => <OwnTimetable/>
         :route(route) => if routes.built_in(route) is some(destinations) {
           <Names destinations={destinations}/>
@@ -67,19 +71,33 @@ view Names(destinations: Destinations) {
   </ol>
 }
 
-view SharedList(destinations: Destinations) {
+view Shared(listing: Listing) {
   <div class="shared">
     <button
       class="small"
       on.click={
-        lists.add_to_own(destinations)
+        lists.add_to_own(listing)
         post_picked()
       }
     >
-      "Add to your own"
+      if listing is :names(_) { "Add to your own" } else { "Add to your timetable" }
     </button>
-    <Names destinations={destinations}/>
+    match listing {
+      :names(destinations) => <Names destinations={destinations}/>
+      :timetable(departures) => <Lines departures={departures}/>
+    }
   </div>
+}
+
+view Lines(departures: Departures) {
+  live on_board =
+    station.board.rows.filter(row => row.phase != :disturbed).filter_map(row => row.departure)
+
+  <ol class="names lines" aria-label="The timetable, in typed order">
+    for i, each in departures key i {
+      <li class.showing={@on_board.has(each)}>{typed_timetable.written(each)}</li>
+    }
+  </ol>
 }
 
 view OwnList() {
@@ -127,11 +145,9 @@ view TypedForm(prompt: Str, amount: Str, notes: [Text], children: view()) {
     children()
     <div class="row">
       <button class="primary small" disabled={@is_empty or @is_posted}>"Put on the board"</button>
-      if lists.source != :timetable {
-        <button type="button" class="small" disabled={@is_empty} on.click={copy_link()}>
-          "Copy a link"
-        </button>
-      }
+      <button type="button" class="small" disabled={@is_empty} on.click={copy_link()}>
+        "Copy a link"
+      </button>
     </div>
     // A long paste could have a note for every line, so they scroll, by the keys too.
     <div

@@ -1,4 +1,4 @@
-import test_tabs { BrowserTab, css, open_blank_tab, wait }
+import test_tabs { BrowserTab, css, open_blank_tab, open_tab, wait }
 import ./helpers { Silence, all_drawn, drawn, open_board, post_timetable, remarks, timetable_field }
 import ./samples { blank, rows_of_a, rows_of_b, timetable_a, timetable_b }
 import ./speaker { Speaker }
@@ -411,4 +411,62 @@ test "a row that's held while the tab changes chooses from what's now on the boa
   expect routes.trains
     .map(train => before[..4] + train.name().pad_end(12) + before[16..])
     .has(drawn(tab, 1))
+}
+
+test "a timetable's link opens under Shared, and a button adds what the visitor's own lacks" {
+  set_time_limit(120s)
+  sender = open_board()
+  post_timetable(sender, timetable_a)
+  sender.click("Copy a link")
+
+  tab = open_tab("/", browser: "friend")
+  tab.set_frame_rate(10)
+  post_own(tab, "Oslo")
+  post_timetable(tab, timetable_b)
+  tab.visit("/?{(sender.copied() else "").cut('?').1 else ""}")
+  wait(4s)
+  expect all_drawn(tab) == rows_of_a
+  expect remarks(tab) == ["BOARDING", "EXP 09:15", "ON TIME", "CANCELLED", "ON TIME"]
+  expect tab.texts(css(".names li:not(.showing)")) == ["23:50, LISBOA, 7, +20"]
+
+  tab.click("Your own")
+  expect tab.value(field) == "Oslo"
+  tab.click("Timetable")
+  expect tab.value(timetable_field) == timetable_b
+
+  tab.click("Shared")
+  tab.reload()
+  tab.click("Add to your timetable")
+  expect notes(tab) == ["The board is choosing from your 9 departures."]
+  tab.reload()
+  expect tab.value(timetable_field) == """
+    {timetable_b}
+    09:45, PARIS NORD, 4
+    09:03, ZURICH HB, 11
+    08:50, OSLO, 2B, +25
+    09:30, WIEN, , cancelled
+    23:50, LISBOA, 7, +20
+    09:15, ROMA, 1
+
+    """
+
+  tab.visit("/?to=Paris,Rome")
+  wait(4s)
+  expect all_drawn(tab)[..2] == ["0900PARIS        1", "0906ROME         6"]
+}
+
+test "a timetable's link is escaped, and one with no good line is ignored" {
+  tab = open_board("/?timetable=24:00,Bath;;")
+  expect names(tab)[0] == "AMSTERDAM" and tab.count(css("[role=tab]")) == 5
+  post_timetable(tab, "9:45, King's X, , +5\nnonsense\n0:00, A")
+  tab.click("Copy a link")
+  expect tab.copied()?.ends_with("/?timetable=09:45,KING%27S%20X,,%2B5;00:00,A") == true
+}
+
+test "a timetable that's too long to share isn't copied, but still goes on the board" {
+  tab = open_board()
+  post_timetable(tab, List.filled_by(1440, time => "{departure.clock(time)}, Bath\n").join(""))
+  tab.click("Copy a link")
+  expect tab.copied() is none and tab.is_visible(too_long.replace("list", "timetable"))
+  expect drawn(tab, 4) == "0904BATH          "
 }

@@ -50,7 +50,11 @@ pub fn extended(typed: Str, names: [Destination]) -> Text {
   claim result.starts_with(typed)
 
   present = Set.of(read_list(typed).destinations)
-  added = names.filter(each => not present.has(each)).map(each => "{each.name()}\n").join("")
+  with_lines(typed, names.filter(each => not present.has(each)).map(each => each.name()))
+}
+
+pub fn with_lines(typed: Str, lines: [Text]) -> Text {
+  added = lines.map(line => "{line}\n").join("")
   if added.is_empty() or typed.is_empty() or typed.ends_with("\n") {
     typed + added
   } else {

@@ -1,4 +1,4 @@
-// Turns a timetable that someone has typed into departures.
+// Turns a timetable that someone has typed into departures, and departures back into lines.
 import unicode
 import ./departure { Delay, Departure, Destination, MinuteOfDay, Platform, Remark, Service }
 import ./flaps
@@ -89,6 +89,28 @@ fn read_remark(part: Str) -> Remark? {
   if part.equals_no_case_ascii("cancelled") { return Remark.cancelled }
   minutes = try part.strip_prefix("+")
   Remark.late(try Delay.of(try minutes.parse_digits(10)))
+}
+
+// A line that reads back as this departure. Empty parts at its end are left off.
+pub fn written(leaving: Departure, comma: Str = ", ") -> Text {
+  Departure { service, destination, remark } = leaving
+  var parts: List<Text> = [service.clock(), destination.name(), service.platform.name()]
+  match remark {
+    :late(minutes) => parts.push("+{minutes}")
+    :cancelled => parts.push("cancelled")
+    :on_time => parts.retain(part => not part.is_empty())
+  }
+
+  parts.join(comma)
+}
+
+// Adds a line for each of these departures that the timetable doesn't have yet.
+pub fn extended(typed: Str, departures: [Departure]) -> Text {
+  claim result.starts_with(typed)
+
+  present = Set.of(read_timetable(typed).departures.map(on_drums))
+  lacking = departures.filter(each => not present.has(on_drums(each)))
+  typed_list.with_lines(typed, lacking.map(each => written(each)))
 }
 
 pub fn Note.sentence(self) -> Text {

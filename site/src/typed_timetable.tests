@@ -87,3 +87,26 @@ test "each line that isn't blank is kept, or has a note that it's left out" (
   expect reading.departures.size + reading.notes.count(note => note is not :renamed(_, _))
     == typed.lines().count(line => not unicode.trim(line).is_empty())
 }
+
+// So few lines can be made of these that many are repeats, and some don't fit.
+fn typed_from(picks: [(u8, u8, u8, u8)]) -> Text {
+  times = ["0:00", "23:59", "24:00"]
+  names = ["Łódź", "St. John's Wood", "Cancelled", "San Giovann i"]
+  platforms = ["", "0", "2b"]
+  remarks = ["", "+1", "+180", "Cancelled"]
+  lines = picks.map(
+    ((t, n, p, r)) => [times[t % 3], names[n % 4], platforms[p % 3], remarks[r % 4]].join(",")
+  )
+  lines.join("\n")
+}
+
+test "added departures read back as themselves, after those that were typed, with no new note" (
+  mine: List<(u8, u8, u8, u8)>,
+  theirs: List<(u8, u8, u8, u8)>,
+) {
+  (typed, other) = (typed_from(mine), typed_from(theirs))
+  after = read_timetable(extended(typed, read_timetable(other).departures))
+  expect after.departures == read_timetable("{typed}\n{other}").departures
+  expect after.notes == read_timetable(typed).notes
+  expect extended(typed, read_timetable(typed).departures) == typed
+}
