@@ -161,7 +161,9 @@ pub fn Board.keep_time(edit self, now: Int) {
 pub fn Board.roll_back(edit self) {
   claim if not old @is_at_rest() or @listing is :names(_) { identical(self, old self) }
 
-  if @listing is :timetable(_) and @is_at_rest() { put_right(edit @rows, lineup(@listing, @minute)) }
+  if @listing is :timetable(_) and @is_at_rest() {
+    put_right(edit @rows, lineup(@listing, @minute))
+  }
 }
 
 // A row that's already right is left alone, so that its lamp doesn't blink.

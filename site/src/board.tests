@@ -1,6 +1,6 @@
 import ./departure { Destination }
 import ./routes
-import ./samples { blank, timetable_a, timetable_b }
+import ./samples { blank, rows_of_b, timetable_a, timetable_b }
 import ./typed_timetable { read_timetable }
 
 fn board_of(names: [Str]) -> Board {
@@ -139,4 +139,44 @@ test "names that follow a timetable get the made-up times of that moment" {
   board.post_list(:names(routes.trains), 7)
   _ = board.advance(5.0)
   expect reading(board)[0] == "0010AMSTERDAM   11" and reading(board)[3] == "0025LISBOA      12"
+}
+
+type Event =
+  | touch(Cell, Touch)
+  | trains
+  | timetable_a
+  | timetable_b
+  | minutes(u8)
+  | pause(u8)
+  | roll_back
+
+test "whatever came before, a timetable's rows rest on its departures, and then roll back" (
+  events: List<Event>,
+) {
+  set_time_limit(120s)
+  var board = board_of(seven), now = 9 * 60
+  for event in events {
+    match event {
+      :touch(cell, touch) => board.touch(cell, touch)
+      :trains => board.post_list(:names(routes.trains), now)
+      :timetable_a => board.post_list(timetable_of(timetable_a), now)
+      :timetable_b => board.post_list(timetable_of(timetable_b), now)
+      :minutes(count) => now += count
+      :pause(length) => _ = board.advance(F64(length) / 100.0)
+      :roll_back => board.roll_back()
+    }
+
+    board.keep_time(now)
+  }
+
+  board.post_list(timetable_of(timetable_b), 9 * 60)
+  for event in events {
+    if event is :touch(cell, _) { board.touch(cell, :let_go) }
+  }
+
+  _ = board.advance(10.0)
+  expect board.is_at_rest() and reading(board).all(line => rows_of_b.has(line))
+  board.roll_back()
+  _ = board.advance(5.0)
+  expect reading(board) == rows_of_b
 }

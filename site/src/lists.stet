@@ -97,7 +97,9 @@ pub fn add_to_own(listing: Listing) {
   }
 }
 
-pub fn link(listing: Listing) -> Text { "{window.location.origin}{window.location.pathname}{query_of(listing)}" }
+pub fn link(listing: Listing) -> Text {
+  "{window.location.origin}{window.location.pathname}{query_of(listing)}"
+}
 
 const unescaped = ascii_set_where(c => c is 'A'..='Z' | 'a'..='z' | '0'..='9' | '-' | ':' | ',')
 

@@ -1,13 +1,13 @@
 import random
 import test_tabs { BrowserTab, open_tab }
-import ./helpers { Silence }
+import ./helpers { Silence, timetable_field }
 import ./speaker { Speaker }
 
 with test_tabs, Speaker = Silence {}
 
 const field = "Your destinations, one on each line"
 
-type Step = add_name | pick | reload | follow_link
+type Step = add_name | add_departure | pick | reload | follow_link | add_from_link
 
 // This doesn't look at the drums, so it needs few frames.
 fn open_window() -> BrowserTab {
@@ -21,12 +21,17 @@ fn own_names(tab: BrowserTab) -> List<Text> {
   tab.value(field).words().list().map(name => copy name)
 }
 
+fn own_timetable(tab: BrowserTab) -> Text {
+  tab.click("Timetable")
+  tab.value(timetable_field)
+}
+
 // Pages are slow to open, so this draws a few long sessions and not many short ones.
-test "whatever is done in two tabs, the visitor's list has every name that they added" {
+test "whatever is done in two tabs, the visitor's two fields have all that they added" {
   set_time_limit(240s)
-  var dice = random.new(each(1, 2, 3)), added = List<Text>()
+  var dice = random.new(each(1, 2, 3)), added = List<Text>(), lines = ""
   tabs = [open_window(), open_window()]
-  for _ in 0..30 {
+  for step in 0..45 {
     tab = tabs[dice.below(2)]
     match Step.all[dice.below(Step.all.size)] {
       :add_name => {
@@ -34,11 +39,44 @@ test "whatever is done in two tabs, the visitor's list has every name that they 
         added.push("N{added.size}")
         tab.type(field, added.join("\n"))
       }
-      :pick => tab.click(Route.all[dice.below(Route.all.size)].label)
+      :add_departure => {
+        expect own_timetable(tab) == lines
+        tab.type(timetable_field, "")
+        lines += "9:00, n{step}\n"
+        tab.paste(timetable_field, lines)
+      }
+      :add_from_link => {
+        tab.visit("/?timetable=9:00,L{step}")
+        tab.click("Add to your timetable")
+        lines += "09:00, L{step}\n"
+      }
+      :pick => tab.click(usual_sources[dice.below(usual_sources.size)].label())
       :reload => tab.reload()
       :follow_link => tab.visit("/?to=Oslo,Rome")
     }
   }
 
-  for tab in [tabs[0], tabs[1], open_window()] { expect own_names(tab) == added }
+  for tab in [tabs[0], tabs[1], open_window()] {
+    expect own_names(tab) == added and own_timetable(tab) == lines
+  }
+}
+
+test "a window that hasn't yet heard of another's timetable doesn't save over it" {
+  tab = open_window()
+  tab.visit("/?timetable=9:00,Oslo")
+  tab.store(:local, "timetable", `"8:00, Mine"`, is_heard: false)
+  tab.click("Your own")
+  tab.type(field, "Rome")
+  for label in ["Timetable", "Shared", "Add to your timetable"] { tab.click(label) }
+  expect tab.value(timetable_field) == "8:00, Mine\n09:00, OSLO\n"
+}
+
+test "a timetable that there's no room to save stays on the page, even as a link is added" {
+  tab = open_window()
+  tab.visit("/?timetable=9:00,Oslo")
+  tab.click("Timetable")
+  tab.set_storage_full(true)
+  tab.type(timetable_field, "8:00, Mine")
+  for label in ["Ferries", "Shared", "Add to your timetable"] { tab.click(label) }
+  expect tab.value(timetable_field) == "8:00, Mine\n09:00, OSLO\n"
 }
