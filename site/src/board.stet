@@ -52,6 +52,20 @@ spec fn belongs(shown: Departure?, listing: Listing, service: Service) -> Bool {
   }
 }
 
+spec fn made_up(now: Int, row_number: Int) -> Service {
+  timetable.service(timetable.next_service(now) + row_number)
+}
+
+// If a timetable is up, the rows have its next departures in order, and any that are spare are
+// blank.
+spec fn has_next_five(rows: [Row], listing: Listing, now: Int) -> Bool {
+  if listing is :timetable(departures) {
+    every number, each in rows {
+      each.departure == own_timetable.next_to_leave(departures, now, row_count).get(number)
+    }
+  }
+}
+
 spec fn have_chosen_or_wait(before: [Row], now: [Row]) -> Bool {
   every row in 0..row_count {
     if before[row].phase == :disturbed {
@@ -76,7 +90,8 @@ spec fn has_not_gone_back(before: [Row], now: [Row]) -> Bool {
 
 // A blank board, which sets off to show the listing.
 pub fn Board.new(take listing: Listing, now: Int) -> Board {
-  claim result.listing == old listing
+  claim result.listing == old listing and result.minute == now
+  claim has_next_five(result.rows, result.listing, now)
 
   posted = lineup(listing, now)
   rows = List.filled_by(row_count, number => Row(blank_drums(number), posted.get(number)))
@@ -87,14 +102,11 @@ pub fn Board.new(take listing: Listing, now: Int) -> Board {
 fn lineup(listing: Listing, now: Int) -> List<Departure> {
   match listing {
     :names(names) => List.filled_by(row_count, number => {
-      Departure { service: made_up(now, number), destination: names[number % names.size] }
+      service = timetable.service(timetable.next_service(now) + number)
+      Departure { service, destination: names[number % names.size] }
     })
     :timetable(departures) => own_timetable.next_to_leave(departures, now, row_count)
   }
-}
-
-fn made_up(now: Int, row_number: Int) -> Service {
-  timetable.service(timetable.next_service(now) + row_number)
 }
 
 fn blank_drums(row_number: Int) -> List<Drum> {
@@ -131,6 +143,8 @@ pub fn Board.touch(edit self, cell: Cell, touch: Touch) {
 // Changes the listing, and gives each row a departure from it.
 pub fn Board.post_list(edit self, take listing: Listing, now: Int) {
   claim @listing == old listing
+  claim has_next_five(@rows, @listing, now)
+  claim if old @listing is :timetable(_) or @listing is :timetable(_) { @minute == now }
 
   keeps_times = @listing is :names(_) and listing is :names(_)
   if not keeps_times { @minute = now }
@@ -142,12 +156,16 @@ pub fn Board.post_list(edit self, take listing: Listing, now: Int) {
 // When a service has left, the others move up and a new one comes in at the bottom. That waits
 // until the board is at rest, so that it never takes a row out of someone's hands.
 pub fn Board.keep_time(edit self, now: Int) {
-  claim if not old @is_at_rest() { identical(self, old self) }
+  claim if not old @is_at_rest() { identical(self, old self) } else { @minute == now }
+  claim if lineup(@listing, @minute) != lineup(@listing, old @minute) {
+    has_next_five(@rows, @listing, now)
+  }
 
   if now == @minute or not @is_at_rest() { return }
 
   match @listing {
-    :names(names) => move_up(edit @rows, names, @minute, now)
+    :names(names) =>
+      move_up(edit @rows, names, timetable.next_service(@minute), timetable.next_service(now))
     :timetable(_) => {
       posted = lineup(@listing, now)
       if posted != lineup(@listing, @minute) { put_right(edit @rows, posted) }
@@ -160,6 +178,7 @@ pub fn Board.keep_time(edit self, now: Int) {
 // Undoes the rows' choices from a timetable. A choice among names stands.
 pub fn Board.roll_back(edit self) {
   claim if not old @is_at_rest() or @listing is :names(_) { identical(self, old self) }
+  claim if old @is_at_rest() { has_next_five(@rows, @listing, old @minute) }
 
   if @listing is :timetable(_) and @is_at_rest() {
     put_right(edit @rows, lineup(@listing, @minute))
@@ -168,13 +187,22 @@ pub fn Board.roll_back(edit self) {
 
 // A row that's already right is left alone, so that its lamp doesn't blink.
 fn put_right(edit rows: List<Row>, posted: [Departure]) {
+  claim every number, each in rows { each.departure == posted.get(number) }
+
   for number, edit each in rows {
     if each.departure != posted.get(number) { each.post(posted.get(number)) }
   }
 }
 
-fn move_up(edit rows: List<Row>, names: Destinations, before: Int, now: Int) {
-  (first, next) = (timetable.next_service(before), timetable.next_service(now))
+// The top row goes from the made-up service that has the number `first` to the one that has `next`.
+fn move_up(edit rows: List<Row>, names: Destinations, first: Int, next: Int) {
+  claim if next == first { identical(rows, old rows) }
+  claim if next != first {
+    every number, each in rows {
+      each.chosen_from is none and each.departure?.service == timetable.service(next + number)
+    }
+  }
+
   if next == first { return }
 
   // If the clock has been put back, none has left, and only the times change.
@@ -183,7 +211,7 @@ fn move_up(edit rows: List<Row>, names: Destinations, before: Int, now: Int) {
   while shown.size < row_count { shown.push(newcomer(names, shown, next + shown.size)) }
 
   for number, edit each in rows {
-    each.post(Departure { service: made_up(now, number), destination: shown[number] })
+    each.post(Departure { service: timetable.service(next + number), destination: shown[number] })
   }
 }
 

@@ -91,10 +91,3 @@ pub fn Departure.line(self) -> List<Flap> {
   figures = [time / 600, time / 60 % 10, time % 60 / 10, time % 10].map(flaps.digit)
   figures + @destination.letters + [platform.left, platform.right]
 }
-
-// A row that has no departure is blank.
-pub fn line_of(shown: Departure?) -> List<Flap> {
-  claim result.size == width
-
-  if shown is some(each) { each.line() } else { List.filled(width, flaps.blank) }
-}

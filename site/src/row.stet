@@ -62,7 +62,13 @@ pub fn Row.new(take drums: List<Drum>, take first: Departure?) -> Row {
 }
 
 // The flap that each drum has to show.
-pub fn Row.line(self) -> List<Flap> { departure.line_of(@departure) }
+pub fn Row.line(self) -> List<Flap> {
+  claim result.size == departure.width
+  claim if @departure is some(shown) { result == shown.line() }
+  claim if @departure is none { result.all(flap => flap == flaps.blank) }
+
+  @departure?.line() else List.filled(departure.width, flaps.blank)
+}
 
 pub fn Row.start(self) -> Start {
   claim every i, each in @drums { result.shown[i] == each.top() }

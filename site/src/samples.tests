@@ -25,4 +25,10 @@ pub const rows_of_a: List<Text> = [
   "0945PARIS NORD   4",
 ]
 
-pub const rows_of_b: List<Text> = ["1000BATH         1", "1001BATH         2", "1002BATH         1", blank, blank]
+pub const rows_of_b: List<Text> = [
+  "1000BATH         1",
+  "1001BATH         2",
+  "1002BATH         1",
+  blank,
+  blank,
+]

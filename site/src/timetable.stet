@@ -8,7 +8,10 @@ const minutes_apart = 5
 fn leaves_at(number: Int) -> Int { number * minutes_apart + (number * number).floor_mod(7) % 4 }
 
 pub fn service(number: Int) -> Service {
-  Service { time: leaves_at(number).floor_mod(24 * 60), platform: Platform.numbered(1 + (number * 5).floor_mod(14)) }
+  Service {
+    time: leaves_at(number).floor_mod(24 * 60),
+    platform: Platform.numbered(1 + (number * 5).floor_mod(14)),
+  }
 }
 
 // The first service that hasn't left. One stays on the board until its minute is over.
