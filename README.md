@@ -67,6 +67,7 @@ Where the ticket left room:
   tomorrow's. A made-up departure is always ON TIME.
 - A link's departure that differs from one of the visitor's only in its remark isn't added.
 - Blank lines count in a line's number, and empty parts count toward its four. `+05` is `+5`.
+- A link looks like `?timetable=09:45,PARIS%20NORD,4;10:00,BATH`, and holds some 350 such lines.
 
 ## The rules
 
@@ -74,40 +75,48 @@ These are **proved**, of the board's model:
 
 - **Drums only go forward.** Each step of a drum or a row leaves a drum on its character, or moves it
   on to the next. No touch, new list or passing minute winds one back.
-- **A disturbed row chooses the destination that needs the fewest total flips,** out of the board's
-  whole list. They're counted from where its drums are at that moment, and a tie goes to the earlier
-  name. A row can't stop being disturbed in any other way.
+- **A disturbed row chooses the name or the departure that needs the fewest total flips,** out of the
+  board's whole list or timetable. They're counted over all 18 drums, from where those are at that
+  moment, and a tie goes to the earlier one. A row can't stop being disturbed in any other way.
 - **It chooses once it has slowed,** and never while a drum is held, is turning at 5 flaps a second or
   more, or has a tap to catch up with.
 - **A row that's left alone finds its way back to words.** From any state in which it isn't held, it
-  spells a destination within 12.5 seconds, plus 40 ms for each tap that a drum has to catch up with
-  (up to 255). That holds for any mix of frames from 1 to 100 ms long. The limit is generous. That
-  a drum runs down in 2.2 seconds, and goes round in 3, is only tested.
-- **A row keeps its time and its platform** when it's touched, when it chooses and when the list
-  changes. Only the timetable changes them, and the row's six figures are those of the time and the
-  platform.
+  spells its departure (or is blank, if it's spare) within 12.5 seconds, plus 40 ms for each tap that a
+  drum has to catch up with (up to 255). That holds for any mix of frames from 1 to 100 ms long. The
+  limit is generous. That a drum runs down in 2.2 seconds, and goes round in 3, is only tested.
+- **With names up, a row keeps its time and its platform** when it's touched, when it chooses and when
+  other names go up. They're the made-up ones, even after a timetable, and only the clock changes
+  them. A row's six figures are those of its time and its platform.
+- **With a timetable up, a row at rest is blank or has the whole of one of its departures:** the time,
+  name, platform and remark, with nothing mixed or made up.
+- **A timetable's rows are given the next five to leave,** by time plus delay, with ties in typed order,
+  none taken twice, and the spare rows blank. That's so when it's put up, when the board rolls back,
+  and when a board at rest finds that the five have changed.
+- **A departure's status** is CANCELLED just when it's cancelled, and otherwise BOARDING just when it
+  leaves within five minutes. A late one is never ON TIME, and its EXP is its time plus its delay.
 - **A hunting row makes just the flips that it counted.** Until it's touched or given another
   departure, it keeps to its choice, and a drum that has reached its letter stays there.
-- **At rest, the top and bottom halves of every character match,** they spell the row's departure, and
-  nothing in the row moves until it's touched, stirred or given a departure.
+- **At rest, the top and bottom halves of every character match,** they spell the row's departure or
+  its blank, and nothing in the row moves until it's touched, stirred or given a departure.
 - A touch disturbs its own row and no other, and so does a drag up or down. A hand that lets go frees
   its drum. Which drums a sweep or a key touches is only tested.
-- The timetable changes nothing unless the whole board is at rest.
+- The board neither moves on nor rolls back unless all of it is at rest. Names never roll back.
 
 Two things about the page are proved too:
 
 - The layout that's chosen, at the window's full width, is no taller than the window. That's for a
   window of 480 pixels or more across, and up to 2.5 times as wide as it's tall. Drawing it is tested.
-- The text that's made by adding a link's names begins with all that was typed. That the names are
-  added, and that it's saved, is tested.
+- The text that's made by adding a link's names or departures begins with all that was typed. That
+  they're added, and that it's saved, is tested.
 
 **Where the proofs stop:**
 
 - A half is a flap's number in the proofs. What it looks like, and where it's drawn, is tested.
 - "Finds its way back" ends when the last drum reaches its letter. That the last flaps then stop
   bouncing, and so that the row is at rest, is tested.
-- They begin at the `Board`. That the page gives it the whole list that's on show, keeps the same
-  board, feeds it frames, and lets go for a pointer that has gone, is tested.
+- They begin at the `Board`. That the page gives it the whole list or timetable that's on show, keeps
+  the same board, feeds it frames and the time, rolls it back after ten seconds, and lets go for a
+  pointer that has gone, is tested.
 - They're about calls that return. The flaps, drums, rows and the choice are proved to pass their own
   range checks, short of a counter overflowing. Elsewhere such checks are made **at run time**, as are
   those that a motor's pace is from 0.5 to 1.5, and that a frame is from 0 to 60 seconds long.
@@ -118,8 +127,11 @@ These are **only tested**:
   of all 40 that were checked by eye. In Chromium, they measure each resting half against its hinge,
   and the drums' order. No test looks at pixels, so a style that changed only a color or a fill would
   get past them.
-- Which character each flap stands for, turning a name into flaps, and which time, platform and
-  destination the timetable or a new list gives a row.
+- Which character each flap stands for, turning a name into flaps, the made-up times and platforms,
+  and which name the clock or a new list gives a row.
+- Reading a timetable's lines, leaving out repeats, and the notes. Which status a row's lamp shows,
+  its words, that they fit a phone, and what's read out. The lamps' colors were checked by eye.
+- That no link or other window loses what's typed, and the limit on a link's length.
 - The 0.6 seconds that a row waits, how flaps fall and bounce, the gestures and keys, the two lower
   panels, typed lists, links, saving, the phone's layout, and when sound is played.
 
@@ -151,13 +163,13 @@ Nobody has listened to the sound, or tried the page on a real touch screen or wi
 ## The code
 
 All of it is in site/src, with each file's tests beside it. The tests read drawings with ink.tests,
-and the characters' pictures are in specimen.tests.
+and the characters' pictures are in specimen.tests. Two shared timetables are in samples.tests.
 
 | Part | Files |
 |-|-|
-| The rules, with no vars or views | `flaps`, `leaf`, `drum`, `departure`, `choice`, `row`, `board`, `timetable` |
+| The rules, with no vars or views | `flaps`, `leaf`, `drum`, `departure`, `listing`, `choice`, `row`, `board`, `timetable` (the made-up one), `own_timetable` |
 | Only for proofs | `left_alone`, which claims that a row finds words, and `proofs/drum` |
-| Input, also plain functions | `hand`, `typed_list` |
+| Input, also plain functions | `hand`, `typed_list`, `typed_timetable` |
 | Shapes and sounds | `outline`, `lettering`, `pose`, `layout`, `clatter` |
 | State | `station`, `lists`, `routes`, `sound`, `speaker` |
 | Views | `app`, `board_view`, `drum_view`, `keys`, `lists_view`, `choice_view`, `cutaway` |

@@ -41,6 +41,7 @@ task keep_time {
   }
 }
 
+// The wait starts again whenever anything on the board moves.
 task roll_back {
   run while @is_at_rest
 
