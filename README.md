@@ -21,6 +21,7 @@ been tried only in Chromium.
 | Spin a drum | Swipe down, or drag down slowly to wind it | S |
 | Lift a flap, and let it fall | Drag up, and let go | Hold L |
 | Pick a drum | Touch it | The arrows |
+| Put a row back | Press "Put row 1 back" | U |
 
 Under the board, you can pick a list of destinations, or type your own list or timetable and copy a
 link to it. Two more panels show the flips to the nearest destinations, and the last drum you touched
@@ -28,6 +29,38 @@ from the side.
 
 **A link has at most 8,000 characters,** counting the whole address. If it would have more, the page
 copies nothing and says that the list or the timetable is too long to share.
+
+## Putting a row back
+
+The button and the U key act on the row that the panel of choices is showing. It clatters round to
+what it last spelled before it was disturbed: the same time, name, platform and remark, or a blank.
+That counts as being given it, and it rolls even with reduced motion.
+
+- Each row has its own undo, of one step. It has no time limit, and isn't saved over a reload.
+- Several touches count as one if the row didn't finish spelling anything between them.
+- A row has nothing to put back if it hasn't been disturbed, if it has been put back and not
+  disturbed since, or if it's already spelling the same thing again.
+- Whenever a row can't be put back, the button is disabled and the key does nothing.
+- It moves no other row, uses up no other row's undo, and changes nothing that's typed or saved.
+
+**Three of the board's rules come before the undo.** The ticket doesn't name them, so they stand
+until the owner says otherwise:
+
+- Only its own choice ends a row's being disturbed. So a row that's held or coasting can't be put
+  back until it has chosen. It can be from then on, without waiting for it to stop.
+- With names up, only the clock changes a row's time and platform. So once the top train has left
+  and the rest have moved up, no row can be put back to what it spelled before that.
+- A row shows only what's on the board's list or timetable, and names never leave it blank. So after
+  a change of either, a row can be put back only if what it spelled is still there, remark and all.
+  The undo is kept meanwhile, and works again if the old list comes back.
+
+What this ticket left open:
+
+- Only what a row finished spelling counts. One that's disturbed before its first words has nothing
+  to put back, and one that's disturbed on its way back remembers what it had just left.
+- Once a row has finished spelling the same thing again, its undo is gone, whatever it's given next.
+- A timetable's rolling back or moving on leaves the undo alone. A row that's put back to something
+  other than its place in the next five, even a blank, rolls back after ten seconds as a choice does.
 
 ## Your own timetable
 
