@@ -19,6 +19,9 @@ pub type Touch = push | spin(speed: F64) | press(strain: F64) | lift(angle: F64)
 // The sound of a flap landing.
 pub data Clack { column: Int, speed: F64 }
 
+// What a row has finished spelling. It has no departure if that was a blank.
+pub data Spelling { departure: Departure? }
+
 pub type Row {
   pub readonly drums: List<Drum>,
   // What the row spells or is hunting for, or none for a blank. A disturbed row is about to replace
@@ -27,6 +30,10 @@ pub type Row {
   pub readonly phase: Phase,
   // Where the drums were when the row chose its destination. It's none if that was posted.
   pub readonly chosen_from: Start? = none,
+  // It's none until the row first arrives.
+  pub readonly last_spelled: Spelling? = none,
+  // What it last spelled before it was disturbed, until it's put back or has spelled that again.
+  pub readonly undo: Spelling? = none,
   ticks_to_wait: Int = 0,
 }
   claim @drums.size == departure.width and 0 <= @ticks_to_wait <= patience_ticks
@@ -131,6 +138,7 @@ pub fn Row.touch(edit self, column: Column, touch: Touch) {
   claim if touch == :let_go { @drums[column].grip == :free }
 
   @phase = :disturbed
+  @undo = @last_spelled
   @ticks_to_wait = patience_ticks
   edit touched = @drums[column]
   match touch {
@@ -220,7 +228,11 @@ pub fn Row.tick(edit self, listing: Listing, edit clacks: List<Clack>) {
   @ticks_to_wait = max(0, @ticks_to_wait - 1)
   line = @line()
   turn(edit @drums, line, @phase != :disturbed, edit clacks)
-  if @phase == :hunting and spells(@drums, line) { @phase = :arrived }
+  if @phase == :hunting and spells(@drums, line) {
+    @phase = :arrived
+    @last_spelled = Spelling { departure: @departure }
+    if @undo == @last_spelled { @undo = none }
+  }
 }
 
 fn turn(edit drums: List<Drum>, line: [Flap], is_motor_on: Bool, edit clacks: List<Clack>) {

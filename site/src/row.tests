@@ -114,3 +114,42 @@ test "however it's handled, a row ends on the nearest destination, by the fewest
   expect row.is_at_rest() and reading(row) == expected
   expect flips_made(row) - before == walked(shown, expected)
 }
+
+fn remembered(row: Row) -> Text? { row.undo?.departure?.destination.name() }
+
+// Four taps take NICE to OSLO.
+fn tap_name(edit row: Row) {
+  for column in first..first + 4 { row.touch(column, :push) }
+}
+
+test "a row remembers what it last finished spelling before it was disturbed" {
+  var row = showing("NICE")
+  row.flutter(first, 8.0)
+  expect row.undo is none
+  tap_name(edit row)
+  run(edit row, 0.7)
+  expect row.phase == :hunting and remembered(row) == "NICE"
+
+  // It never finished OSLO, so the two touches count as one.
+  row.touch(0, :let_go)
+  run(edit row, 4.0)
+  expect reading(row) == "1200OSLO         4" and remembered(row) == "NICE"
+  row.touch(first, :push)
+  expect remembered(row) == "OSLO"
+}
+
+test "a row that comes round to the same words has nothing to remember" {
+  var row = showing("ROME")
+  row.touch(first, :push)
+  run(edit row, 5.0)
+  expect reading(row) == "1200ROME         4" and row.undo is none
+}
+
+test "a row that's disturbed before its first words has nothing to remember" {
+  posted = Departure { service: noon, destination: cities[3] }
+  var row = Row(List.filled(departure.width, Drum(flaps.blank)), posted)
+  run(edit row, 0.5)
+  row.touch(first, :push)
+  run(edit row, 5.0)
+  expect row.is_at_rest() and row.undo is none
+}
