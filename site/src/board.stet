@@ -140,6 +140,10 @@ pub fn Board.touch(edit self, cell: Cell, touch: Touch) {
   @rows[cell.row].touch(cell.column, touch)
 }
 
+pub fn Board.can_put_back(self, row: RowNumber) -> Bool { @rows[row].can_put_back(@listing) }
+
+pub fn Board.put_back(edit self, row: RowNumber) { @rows[row].put_back(@listing) }
+
 // Changes the listing, and gives each row a departure from it.
 pub fn Board.post_list(edit self, take listing: Listing, now: Int) {
   claim @listing == old listing

@@ -141,8 +141,131 @@ test "names that follow a timetable get the made-up times of that moment" {
   expect reading(board)[0] == "0010AMSTERDAM   11" and reading(board)[3] == "0025LISBOA      12"
 }
 
+// Row 2 has gone from OSLO to LYON.
+fn board_with_an_undo() -> Board {
+  var board = board_of(seven)
+  steer(edit board, 1, Destination.named("LYON"))
+  _ = board.advance(5.0)
+  board
+}
+
+// What a row comes to rest on if it's put back, or none if it can't be.
+fn reading_put_back(edit board: Board, row: RowNumber) -> Text? {
+  before = copy board
+  board.put_back(row)
+  if not before.can_put_back(row) {
+    expect board.rows == before.rows
+    return none
+  }
+
+  _ = board.advance(5.0)
+  reading(board)[row]
+}
+
+test "a row can be put back once, however long it has waited" {
+  var board = board_with_an_undo()
+  for _ in 0..3 { _ = board.advance(60.0) }
+  expect reading_put_back(edit board, 0) is none
+  expect reading_put_back(edit board, 1) == "0006OSLO         6"
+  expect reading_put_back(edit board, 1) is none
+}
+
+test "a row can't be put back while it's held or coasting, but can as soon as it has chosen" {
+  var board = board_of(seven)
+  cell = Cell { row: 1, column: 0 }
+  steer(edit board, 1, Destination.named("LYON"))
+  board.touch(cell, :lift(2.0))
+  _ = board.advance(5.0)
+  expect reading_put_back(edit board, 1) is none
+  board.touch(cell, :let_go)
+  board.touch(cell, :push)
+  expect reading_put_back(edit board, 1) is none
+  _ = board.advance(1.0)
+  expect board.rows[1].phase == :hunting
+  expect reading_put_back(edit board, 1) == "0006OSLO         6"
+}
+
+test "a row that's disturbed on its way back remembers what it had just left" {
+  var board = board_with_an_undo()
+  board.put_back(1)
+  _ = board.advance(0.2)
+  steer(edit board, 1, Destination.named("GRAZ"))
+  _ = board.advance(8.0)
+  expect reading(board)[1] == "0006GRAZ         6"
+  expect reading_put_back(edit board, 1) == "0006LYON         6"
+}
+
+test "once names have moved up, no row goes back to an old time" {
+  var board = board_with_an_undo()
+  expect reading_at(edit board, 1)[..2] == ["0006LYON         6", "0010NICE        11"]
+  for row in 0..row_count { expect reading_put_back(edit board, row) is none }
+}
+
+test "a row goes back to a name only while that's on the list" {
+  var board = board_with_an_undo()
+  for listing in [Listing.names(routes.ferries), timetable_of(timetable_b)] {
+    board.post_list(listing, 0)
+    _ = board.advance(5.0)
+    expect reading_put_back(edit board, 1) is none
+  }
+
+  board.post_list(:names(["OSLO", "BERN"].map(Destination.named)), 0)
+  expect reading_put_back(edit board, 1) == "0006OSLO         6"
+}
+
+test "a row goes back to a departure only while the timetable has it, with the same remark" {
+  var board = board_with(timetable_b)
+  board.touch(Cell { row: 0, column: 3 }, :push)
+  _ = board.advance(5.0)
+  board.post_list(timetable_of("9:30, Wien\n10:00, Bath, 1, cancelled"), 9 * 60)
+  expect reading_put_back(edit board, 0) is none
+  board.post_list(timetable_of("9:30, Wien\n10:00, Bath, 1"), 9 * 60)
+  expect reading_put_back(edit board, 0) == "1000BATH         1"
+}
+
+test "a row doesn't go back to a blank among names" {
+  var board = board_with(timetable_b)
+  board.touch(Cell { row: 4, column: 4 }, :push)
+  _ = board.advance(5.0)
+  expect board.can_put_back(4)
+  board.post_list(:names(routes.trains), 9 * 60)
+  expect reading_put_back(edit board, 4) is none
+}
+
+test "an undo outlasts a timetable's rolling back and moving on" {
+  var board = board_with(timetable_a)
+  steer(edit board, 0, Destination.named("LISBOA"))
+  _ = board.advance(6.0)
+
+  // The time is tapped on too, from 23:50 to 09:50, or LISBOA would still be the nearest.
+  steer(edit board, 0, Destination.named("ROMA"))
+  for _ in 0..38 { board.touch(Cell { row: 0, column: 0 }, :push) }
+  for _ in 0..6 { board.touch(Cell { row: 0, column: 1 }, :push) }
+  _ = board.advance(6.0)
+  expect reading(board)[0] == "0915ROMA         1"
+
+  board.roll_back()
+  _ = board.advance(5.0)
+  expect reading(board)[0] == "0903ZURICH HB   11"
+  expect reading_at(edit board, 9 * 60 + 4)[0] == "0850OSLO        2B"
+  expect reading_put_back(edit board, 0) == "2350LISBOA       7"
+  expect board.rows[0].departure?.remark == some(:late(20))
+}
+
+test "an undo that a roll back has made needless doesn't return when the board moves on" {
+  var board = board_with(timetable_a)
+  steer(edit board, 0, Destination.named("LISBOA"))
+  _ = board.advance(6.0)
+  board.roll_back()
+  expect not board.can_put_back(0)
+  _ = board.advance(5.0)
+  expect reading_at(edit board, 9 * 60 + 4)[0] == "0850OSLO        2B"
+  expect reading_put_back(edit board, 0) is none
+}
+
 type Event =
   | touch(Cell, Touch)
+  | put_back(RowNumber)
   | trains
   | timetable_a
   | timetable_b
@@ -158,6 +281,7 @@ test "whatever came before, a timetable's rows rest on its departures, and then 
   for event in events {
     match event {
       :touch(cell, touch) => board.touch(cell, touch)
+      :put_back(row) => board.put_back(row)
       :trains => board.post_list(:names(routes.trains), now)
       :timetable_a => board.post_list(timetable_of(timetable_a), now)
       :timetable_b => board.post_list(timetable_of(timetable_b), now)

@@ -24,3 +24,16 @@ pub fn Listing.options(self, current: Departure?) -> Departures {
     }
   }
 }
+
+// Whether a row may go from one to the other. Among names it keeps its time and its platform, and
+// is never blank.
+pub fn Listing.allows(self, wanted: Departure?, in_place_of: Departure?) -> Bool {
+  shown = wanted else return self is :timetable(_)
+  match self {
+    :timetable(departures) => departures.has(shown)
+    :names(names) =>
+      in_place_of is some(kept)
+        and shown == Departure { ..kept, destination: shown.destination }
+        and names.has(shown.destination)
+  }
+}

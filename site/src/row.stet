@@ -45,7 +45,7 @@ pub type Row {
     if old @phase == :disturbed { @phase == :disturbed }
   }
   // However it's handled, it keeps its departure until it chooses or is given another.
-  claim every method except [post, tick] { @departure == old @departure }
+  claim every method except [post, put_back, tick] { @departure == old @departure }
 
 spec fn has_only_advanced(before: [Drum], now: [Drum]) -> Bool {
   every i in 0..departure.width {
@@ -166,6 +166,20 @@ pub fn Row.post(edit self, take posted: Departure?) {
   @departure = posted
   @chosen_from = none
   if @phase == :arrived { @phase = :hunting }
+}
+
+// A disturbed row has to make its choice first. And the list or the times may have changed since,
+// so that what it spelled has no place on the board.
+pub fn Row.can_put_back(self, listing: Listing) -> Bool {
+  earlier = @undo else return false
+  @phase != :disturbed
+    and earlier.departure != @departure
+    and listing.allows(earlier.departure, in_place_of: @departure)
+}
+
+// Gives the row what it last spelled before it was disturbed, if it can have that.
+pub fn Row.put_back(edit self, listing: Listing) {
+  if @can_put_back(listing) and @undo.take() is some(earlier) { @post(earlier.departure) }
 }
 
 // Lets one tick go by, and adds the flaps that landed to `clacks`.
