@@ -50,6 +50,10 @@ view Masthead() {
         <Icon name={icons.hand}/>
         "Riffle them all"
       </button>
+      <button disabled={not station.can_put_back} on.click={station.put_back()}>
+        <Icon name={icons.undo_2}/>
+        "Put row {station.board.focus.row + 1} back"
+      </button>
       <sound.Switch/>
     </div>
   </header>

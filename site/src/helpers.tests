@@ -1,5 +1,5 @@
 // What the page tests share.
-import test_tabs { BrowserTab, css, open_tab, wait }
+import test_tabs { BrowserTab, becomes_true, css, open_tab, wait }
 import ./clatter { Voice }
 import ./departure
 import ./ink { Ink, picture }
@@ -55,3 +55,14 @@ pub fn post_timetable(tab: BrowserTab, typed: Str) {
   tab.click("Put on the board")
   wait(4s)
 }
+
+pub fn press_keys(tab: BrowserTab, keys: Str) {
+  tab.focus(css("#board"))
+  for key in keys.words() { tab.press(key) }
+}
+
+pub fn is_moving(tab: BrowserTab) -> Bool {
+  tab.count(css("#board .loose .plate, .remark.disturbed, .remark.hunting")) > 0
+}
+
+pub fn wait_for_rest(tab: BrowserTab) { expect becomes_true(15s, () => not is_moving(tab)) }

@@ -19,6 +19,7 @@ pub fn press(event: KeyEvent) {
     "s" | "S" => station.touch(focus, :spin(35.0))
     "l" | "L" => if not event.repeat { raise_flap(focus) }
     "Enter" => station.riffle_row(focus.row)
+    "u" | "U" => station.put_back()
     else => return
   }
 
@@ -62,6 +63,7 @@ pub view Help() {
     <span><kbd>"Space"</kbd> " flips it. "</span>
     <span><kbd>"S"</kbd> " spins it. "</span>
     <span>"Holding " <kbd>"L"</kbd> " lifts its flap. "</span>
-    <span><kbd>"Enter"</kbd> " riffles its row."</span>
+    <span><kbd>"Enter"</kbd> " riffles its row. "</span>
+    <span><kbd>"U"</kbd> " puts the row back."</span>
   </p>
 }

@@ -31,9 +31,8 @@ pub fn Listing.allows(self, wanted: Departure?, in_place_of: Departure?) -> Bool
   shown = wanted else return self is :timetable(_)
   match self {
     :timetable(departures) => departures.has(shown)
-    :names(names) =>
-      in_place_of is some(kept)
-        and shown == Departure { ..kept, destination: shown.destination }
-        and names.has(shown.destination)
+    :names(names) => in_place_of is some(kept)
+      and shown == Departure { ..kept, destination: shown.destination }
+      and names.has(shown.destination)
   }
 }

@@ -25,6 +25,7 @@ var hovered: Cell? = none
 
 live is_at_rest = @board.is_at_rest()
 pub live is_timetable_up = @board.listing is :timetable(_)
+pub live can_put_back = @board.can_put_back(@board.focus.row)
 
 // The time, as the timetable counts it.
 fn local_minute() -> Int {
@@ -78,6 +79,8 @@ pub fn post_list(listing: Listing) {
 pub fn focus_on(cell: Cell) { @board.focus = cell }
 
 pub fn touch(cell: Cell, touch: Touch) { @board.touch(cell, touch) }
+
+pub fn put_back() { @board.put_back(@board.focus.row) }
 
 // Sweeps along a row as a hand would.
 pub action riffle_row(row: RowNumber, delay: Duration = 0s) {

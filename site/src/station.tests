@@ -1,20 +1,12 @@
-import test_tabs { BrowserTab, becomes_true, css, open_blank_tab, wait }
-import ./helpers { Silence, all_drawn, drawn, open_board, post_timetable, remarks }
+import test_tabs { open_blank_tab, wait }
+import ./helpers {
+  Silence, all_drawn, drawn, is_moving, open_board, post_timetable, press_keys, remarks,
+  wait_for_rest,
+}
 import ./samples { blank, rows_of_b, timetable_b }
 import ./speaker { Speaker }
 
 with test_tabs, Speaker = Silence {}
-
-fn press_keys(tab: BrowserTab, keys: Str) {
-  tab.focus(css("#board"))
-  for key in keys.words() { tab.press(key) }
-}
-
-fn is_moving(tab: BrowserTab) -> Bool {
-  tab.count(css("#board .loose .plate, .remark.disturbed, .remark.hunting")) > 0
-}
-
-fn wait_for_rest(tab: BrowserTab) { expect becomes_true(15s, () => not is_moving(tab)) }
 
 test "a tapped time chooses the earlier of two nearest departures, for ten seconds" {
   (typed, chosen) = each(

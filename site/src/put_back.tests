@@ -1,0 +1,240 @@
+// Putting a row back, on the page.
+import test_tabs { BrowserTab, css, open_blank_tab, wait }
+import ./helpers {
+  Silence, all_drawn, drawn, is_moving, open_board, post_timetable, press_keys, remarks,
+  timetable_field, wait_for_rest,
+}
+import ./samples { blank }
+import ./speaker { Speaker }
+
+with test_tabs, Speaker = Silence {}
+
+const three_names = "/?to=Bali,Cali,Dali"
+const two_baths = "10:00, Bath, 1, +10\n10:01, Bath, 2, cancelled"
+
+// Rows and drums count from 1 here, as they do on the page. A name begins at drum 5.
+fn tap(tab: BrowserTab, row: Int, drum: Int) {
+  tab.click(css("#drum-{row - 1}-{drum - 1}"))
+  wait_for_rest(tab)
+}
+
+fn press_and_rest(tab: BrowserTab, keys: Str) {
+  press_keys(tab, keys)
+  wait_for_rest(tab)
+}
+
+fn expect_no_undo(tab: BrowserTab, row: Int) {
+  expect tab.is_disabled("Put row {row} back")
+  always(
+    () => not is_moving(tab),
+    () => {
+      press_keys(tab, "u")
+      wait(300ms)
+    },
+  )
+}
+
+fn panel(tab: BrowserTab) -> Text { tab.texts(css(".choice p"))[0] }
+
+test "the button sends one drum round by 39 flips, and then has nothing more to do" {
+  set_time_limit(120s)
+  tab = open_board(three_names)
+  before = all_drawn(tab)
+  expect_no_undo(tab, 1)
+  tap(tab, 1, 5)
+  expect drawn(tab, 0) == "0900CALI         1"
+
+  tab.click("Put row 1 back")
+  expect remarks(tab) == ["39 TO GO", "ON TIME", "ON TIME", "ON TIME", "ON TIME"]
+  always(
+    () => tab.count(css("#board .loose .plate")) == tab.count(css("#drum-0-4 .loose .plate")),
+    () => wait_for_rest(tab),
+  )
+
+  expect all_drawn(tab) == before and before[0] == "0900BALI         1"
+  expect panel(tab) == "It was given BALI. Disturb it, and it picks its own."
+  expect_no_undo(tab, 1)
+}
+
+test "U in either case goes back one step, after any wait" {
+  set_time_limit(120s)
+  tab = open_board(three_names)
+  for _ in 0..2 { press_and_rest(tab, "space") }
+  expect drawn(tab, 0) == "0900DALI         1"
+  wait(30s)
+  press_keys(tab, "ctrl+u")
+  expect not is_moving(tab)
+  press_and_rest(tab, each("u", "shift+u"))
+  expect drawn(tab, 0) == "0900CALI         1"
+  expect_no_undo(tab, 1)
+}
+
+test "each row has its own undo, and the button follows the panel" {
+  set_time_limit(120s)
+  tab = open_board(three_names)
+  tap(tab, 1, 5)
+  tap(tab, 2, 5)
+  expect drawn(tab, 1) == "0906DALI         6"
+  expect tab.is_visible("How row 2 chooses")
+  tab.click("Put row 2 back")
+  wait_for_rest(tab)
+  expect drawn(tab, 0) == "0900CALI         1" and drawn(tab, 1) == "0906CALI         6"
+  press_and_rest(tab, "up u")
+  expect drawn(tab, 0) == "0900BALI         1"
+}
+
+test "touches with nothing spelled between them count as one, and the same words are no change" {
+  set_time_limit(120s)
+  tab = open_board(three_names)
+  press_keys(tab, "down down space")
+  wait(1s)
+  expect remarks(tab)[2].ends_with("TO GO")
+  press_and_rest(tab, "right space")
+  expect drawn(tab, 2) == "0910BALI        11"
+  press_and_rest(tab, "u")
+  expect drawn(tab, 2) == "0910DALI        11"
+
+  always(() => tab.is_disabled("Put row 3 back"), () => press_and_rest(tab, "space"))
+  expect drawn(tab, 2) == "0910DALI        11"
+  expect_no_undo(tab, 3)
+}
+
+test "a timetable's row gets its time, its platform and its remark back" {
+  tab = open_board()
+  post_timetable(tab, two_baths)
+  expect drawn(tab, 1) == "1000BATH         1" and remarks(tab)[1] == "EXP 10:10"
+  press_and_rest(tab, "down left space")
+  expect drawn(tab, 1) == "1001BATH         2" and remarks(tab)[1] == "CANCELLED"
+  wait(1s)
+  press_keys(tab, "u")
+  wait(5s)
+  expect drawn(tab, 1) == "1000BATH         1" and remarks(tab)[1] == "EXP 10:10"
+  expect panel(tab) == "It was given 10:00 BATH 1. Disturb it, and it picks its own."
+}
+
+test "a blank row goes back to blank, and has no undo once it has rolled back by itself" {
+  set_time_limit(120s)
+  tab = open_board()
+  post_timetable(tab, two_baths)
+  press_and_rest(tab, "down down down down space")
+  expect drawn(tab, 4) == "1000BATH         1"
+  wait(1s)
+  press_keys(tab, "u")
+  wait(5s)
+  expect drawn(tab, 4) == blank and tab.count(css("#row-4 .remark.unlit")) == 1
+  expect panel(tab) == "It's blank. Disturb it, and it picks a departure."
+
+  press_and_rest(tab, "space")
+  expect not tab.is_disabled("Put row 5 back")
+  wait(15s)
+  expect drawn(tab, 4) == blank
+  expect_no_undo(tab, 5)
+}
+
+test "after they're all riffled, each row can be put back" {
+  set_time_limit(120s)
+  tab = open_board()
+  before = all_drawn(tab)
+  tab.click("Riffle them all")
+  wait(1s)
+  wait_for_rest(tab)
+  expect all_drawn(tab) != before
+  for _ in 0..5 { press_and_rest(tab, "u down") }
+  expect all_drawn(tab) == [
+    "0900AMSTERDAM    1",
+    "0906VENEZIA      6",
+    "0910KOBENHAVN   11",
+    "0917LISBOA       2",
+    "0922ST. PANCRAS  7",
+  ]
+}
+
+test "the button is disabled while a row coasts, and works as soon as it has chosen" {
+  tab = open_board(three_names)
+  press_keys(tab, "down down space u")
+  expect remarks(tab)[2] == "COASTING" and tab.is_disabled("Put row 3 back")
+  wait(1s)
+  expect panel(tab) == "It chose BALI, 37 flips away."
+  tab.click("Put row 3 back")
+  wait_for_rest(tab)
+  expect drawn(tab, 2) == "0910DALI        11"
+}
+
+test "the button is disabled by a list without that name, and once the rows have moved up" {
+  set_time_limit(120s)
+  tab = open_board(three_names)
+  press_and_rest(tab, "space")
+  tab.click("Ferries")
+  wait_for_rest(tab)
+  expect_no_undo(tab, 1)
+  tab.click("Shared")
+  wait_for_rest(tab)
+
+  press_and_rest(tab, "down space")
+  expect not tab.is_disabled("Put row 2 back")
+  wait(1m)
+  expect drawn(tab, 0) == "0906DALI         6"
+  expect_no_undo(tab, 2)
+}
+
+test "a timetable's row that's put back out of its turn rolls back ten seconds later" {
+  set_time_limit(120s)
+  tab = open_board()
+  post_timetable(tab, "10:00, Bath, 1\n10:01, Bath, 1\n10:02, Bath, 1")
+  press_and_rest(tab, "left space")
+  press_and_rest(tab, "space")
+  wait(8s)
+  press_and_rest(tab, "u")
+  wait(9s)
+  expect drawn(tab, 0) == "1001BATH         1" and not is_moving(tab)
+  wait(5s)
+  expect drawn(tab, 0) == "1000BATH         1"
+}
+
+test "with reduced motion, a row still rolls when it's put back" {
+  set_time_limit(120s)
+  tab = open_blank_tab()
+  tab.set_reduced_motion(true)
+  tab.visit(three_names)
+  tab.set_frame_rate(10)
+  press_and_rest(tab, "space")
+  tab.click("Put row 1 back")
+
+  // That's long enough for the clock to be looked at again.
+  always(() => remarks(tab)[0].ends_with("TO GO"), () => wait(2100ms))
+  wait_for_rest(tab)
+  expect drawn(tab, 0) == "0900BALI         1"
+}
+
+fn all_saved(tab: BrowserTab) -> List<(Text, Text?)> {
+  tab.stored_keys(:local).map(key => (key, tab.stored(:local, key)))
+}
+
+test "putting a row back changes nothing that's typed or saved, and a reload forgets the undo" {
+  set_time_limit(120s)
+  tab = open_board()
+  post_timetable(tab, two_baths)
+  unposted = "{two_baths}\n11:00, Wells"
+  tab.type(timetable_field, unposted)
+  (saved, address) = (all_saved(tab), tab.address())
+  expect not saved.is_empty()
+
+  press_and_rest(tab, "down left space")
+  press_and_rest(tab, "u")
+  expect drawn(tab, 1) == "1000BATH         1" and drawn(tab, 2) == blank
+  expect tab.value(timetable_field) == unposted
+  expect all_saved(tab) == saved and tab.address() == address
+
+  press_and_rest(tab, "space")
+  expect not tab.is_disabled("Put row 2 back")
+  tab.reload()
+  wait_for_rest(tab)
+  press_keys(tab, "down")
+  expect_no_undo(tab, 2)
+}
+
+test "U is listed with the other keys" {
+  tab = open_board()
+  press_keys(tab, "down")
+  expect tab.texts(css("#keys span")).last() == "U puts the row back."
+}
