@@ -33,6 +33,9 @@ body {
   gap: 0.6rem 1.5rem;
 }
 
+/* A row's number mustn't change a button's width, or the board could move under a finger. */
+.hall > header button { font-variant-numeric: tabular-nums }
+
 h1 {
   color: var(--amber);
   font-size: clamp(1.15rem, 4.6vw, 1.6rem);
@@ -43,6 +46,18 @@ h1 {
 h1 span { color: var(--cream); font-weight: 400 }
 hgroup p { color: #b6bcc6 }
 hgroup b { color: var(--cream); font-weight: 600 }
+
+/* At these widths, the buttons would otherwise take another line and push the board off the screen. */
+@media (width < 29rem), (56rem <= width < 77rem) {
+  .hall > header .row { gap: 0.35rem }
+  .hall > header button { min-width: 2.75rem; padding-inline: 0.5rem; font-size: min(1em, 4.8vw) }
+  .hall > header button:not(.sound) svg { display: none }
+  .hall > header .sound span { display: none }
+}
+
+@media (56rem <= width < 77rem) {
+  hgroup p { font-size: 0.92em }
+}
 
 .panels { display: flex; flex-wrap: wrap; gap: 1rem }
 

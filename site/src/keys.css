@@ -2,7 +2,7 @@
 .keys {
   position: absolute;
   z-index: 1;
-  inset: auto 0 -1.3rem;
+  inset: calc(100% - 0.5rem) 0 auto;
   display: flex;
   flex-wrap: wrap;
   justify-content: center;

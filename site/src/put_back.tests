@@ -238,3 +238,36 @@ test "U is listed with the other keys" {
   press_keys(tab, "down")
   expect tab.texts(css("#keys span")).last() == "U puts the row back."
 }
+
+// Each screen is just tall enough for the page down to the board's foot, as it was with two
+// buttons.
+test "the button is beside the others, and pushes the board off no screen" {
+  set_time_limit(120s)
+  (is_touch, screens) = each(
+    (true, [(280, 526), (320, 573), (390, 611), (440, 672), (1040, 480), (1200, 539)]),
+    (false, [(320, 552), (390, 592), (667, 382), (910, 430), (1050, 481), (1280, 566)]),
+  )
+  tab = open_blank_tab()
+  if is_touch { tab.add_touch_screen() }
+  tab.visit("/")
+  for (width, height) in screens {
+    tab.resize(width, height)
+    (cabinet, button) = (tab.bounding_box(css(".cabinet")), tab.bounding_box("Put row 1 back"))
+    expect cabinet.y + cabinet.height <= F64(height)
+    expect not tab.overflows_horizontally(css("html"))
+    for other in ["Riffle them all", "Sound"] {
+      expect tab.bounding_box(other).y == button.y and not tab.bounding_box(other).overlaps(button)
+    }
+  }
+}
+
+test "however many lines the keys take, they don't cover the last row's drums" {
+  set_time_limit(120s)
+  tab = open_board()
+  press_keys(tab, "down")
+  for (width, height) in [(320, 640), (760, 500), (1280, 720)] {
+    tab.resize(width, height)
+    drum = tab.bounding_box(css("#drum-4-9 .well"))
+    expect tab.bounding_box(css("#keys")).y >= drum.y + drum.height
+  }
+}

@@ -17,7 +17,8 @@ pub fn play(clacks: [Clack]) {
 
 pub view Switch() {
   <button
-    class="ghost"
+    class="ghost sound"
+    aria-label="Sound"
     aria-pressed={@is_on.value}
     on.click={
       @is_on.set(not @is_on.value)
@@ -25,6 +26,6 @@ pub view Switch() {
     }
   >
     <Icon name={if @is_on.value { icons.volume_2 } else { icons.volume_x }}/>
-    "Sound"
+    <span>"Sound"</span>
   </button>
 }
