@@ -1,10 +1,10 @@
 // The whole board: its rows, and the list that they choose from.
-import ./departure { Column, Departure, Destination, Destinations, Service }
+import ./departure { Column, Departure, Destination, Destinations, Remark, Service }
 import ./drum { Drum }
 import ./flaps
 import ./listing { Listing }
 import ./own_timetable
-import ./row { Clack, Row, Touch }
+import ./row { Clack, Row, Spelling, Touch }
 import ./timetable
 
 pub const row_count = 5
@@ -140,9 +140,44 @@ pub fn Board.touch(edit self, cell: Cell, touch: Touch) {
   @rows[cell.row].touch(cell.column, touch)
 }
 
-pub fn Board.can_put_back(self, row: RowNumber) -> Bool { @rows[row].can_put_back(@listing) }
+pub fn Board.can_put_back(self, row: RowNumber) -> Bool {
+  // It's refused only if there's nothing to put back, or if that would break one of the board's
+  // rules.
+  claim result
+    == (@rows[row].undo is some(earlier)
+      and earlier.departure != @rows[row].departure
+      and @rows[row].phase != :disturbed
+      and belongs(earlier.departure, @listing, made_up(@minute, row))
+      and is_listed(earlier.departure, @listing, @rows[row].departure?.remark))
 
-pub fn Board.put_back(edit self, row: RowNumber) { @rows[row].put_back(@listing) }
+  @rows[row].can_put_back(@listing)
+}
+
+// With names up, it's one of them, and brings no remark along from a timetable.
+spec fn is_listed(shown: Departure?, listing: Listing, remark: Remark?) -> Bool {
+  if listing is :names(names) {
+    shown is some(each) and names.has(each.destination) and remark == each.remark
+  }
+}
+
+pub fn Board.put_back(edit self, row: RowNumber) {
+  // The row is given the whole of what it remembers, and that uses up its undo.
+  claim if old @can_put_back(row) {
+    (old @rows)[row].undo == Spelling { departure: @rows[row].departure }
+      and @rows[row].phase == :hunting
+      and @rows[row].chosen_from is none
+  } else {
+    identical(self, old self)
+  }
+
+  claim if old @can_put_back(row) { @rows[row].undo is none }
+
+  // Every other row keeps its drums and its undo, and this one's drums have yet to move.
+  claim every other, each in @rows { other == row or identical(each, (old @rows)[other]) }
+  claim identical(@rows[row].drums, (old @rows)[row].drums)
+
+  @rows[row].put_back(@listing)
+}
 
 // Changes the listing, and gives each row a departure from it.
 pub fn Board.post_list(edit self, take listing: Listing, now: Int) {

@@ -46,6 +46,11 @@ pub type Row {
   }
   // However it's handled, it keeps its departure until it chooses or is given another.
   claim every method except [post, put_back, tick] { @departure == old @departure }
+  // What it last spelled is what it had when it last arrived, and only time brings it there.
+  claim if @phase == :arrived { @last_spelled == Spelling { departure: @departure } }
+  claim every method except [tick] { @last_spelled == old @last_spelled }
+  // Neither a new departure nor a draft makes an undo, or takes one away.
+  claim every method except [touch, put_back, tick] { @undo == old @undo }
 
 spec fn has_only_advanced(before: [Drum], now: [Drum]) -> Bool {
   every i in 0..departure.width {
@@ -64,6 +69,8 @@ fn spells(drums: [Drum], line: [Flap]) -> Bool {
 // The row sets off for the departure from wherever its drums are.
 pub fn Row.new(take drums: List<Drum>, take first: Departure?) -> Row {
   require drums.size == departure.width
+
+  claim result.last_spelled is none and result.undo is none
 
   Row { drums, departure: first, phase: :hunting }
 }
@@ -136,6 +143,7 @@ pub fn Row.touch(edit self, column: Column, touch: Touch) {
   claim @phase == :disturbed and @ticks_to_wait == patience_ticks
   claim every i, each in @drums { i == column or identical(each, (old @drums)[i]) }
   claim if touch == :let_go { @drums[column].grip == :free }
+  claim @undo == old @last_spelled
 
   @phase = :disturbed
   @undo = @last_spelled
@@ -225,6 +233,15 @@ pub fn Row.tick(edit self, listing: Listing, edit clacks: List<Clack>) {
     every i, flap in @line() {
       flips_on_reaching(@drums[i], flap) == flips_on_reaching((old @drums)[i], flap)
     }
+  }
+
+  // It remembers only what it finishes, and time takes its undo only when it has spelled that
+  // again.
+  claim @phase == :arrived or @last_spelled == old @last_spelled
+  claim if old @phase == :hunting and @phase == :arrived and old @undo == @last_spelled {
+    @undo is none
+  } else {
+    @undo == old @undo
   }
 
   // At rest it stays just as it is, so the page can stop asking for frames.
