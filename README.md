@@ -114,12 +114,13 @@ These are **proved**, of the board's model:
 - **It chooses once it has slowed,** and never while a drum is held, is turning at 5 flaps a second or
   more, or has a tap to catch up with.
 - **A row that's left alone finds its way back to words.** From any state in which it isn't held, it
-  spells its departure (or is blank, if it's spare) within 12.5 seconds, plus 40 ms for each tap that a
-  drum has to catch up with (up to 255). That holds for any mix of frames from 1 to 100 ms long. The
-  limit is generous. That a drum runs down in 2.2 seconds, and goes round in 3, is only tested.
-- **With names up, a row keeps its time and its platform** when it's touched, when it chooses and when
-  other names go up. They're the made-up ones, even after a timetable, and only the clock changes
-  them. A row's six figures are those of its time and its platform.
+  spells its departure (or is blank, if it's spare or was put back to a blank) within 12.5 seconds,
+  plus 40 ms for each tap that a drum has to catch up with (up to 255). That holds for any mix of
+  frames from 1 to 100 ms long. The limit is generous. That a drum runs down in 2.2 seconds, and goes
+  round in 3, is only tested.
+- **With names up, a row keeps its time and its platform** when it's touched, when it chooses, when
+  it's put back and when other names go up. They're the made-up ones, even after a timetable, and only
+  the clock changes them. A row's six figures are those of its time and its platform.
 - **With a timetable up, a row at rest is blank or has the whole of one of its departures:** the time,
   name, platform and remark, with nothing mixed or made up.
 - **A timetable's rows are given the next five to leave,** by time plus delay, with ties in typed order,
@@ -131,6 +132,11 @@ These are **proved**, of the board's model:
   departure, it keeps to its choice, and a drum that has reached its letter stays there.
 - **At rest, the top and bottom halves of every character match,** they spell the row's departure or
   its blank, and nothing in the row moves until it's touched, stirred or given a departure.
+- **A row that's put back is given the whole of what it last finished spelling before it was touched.**
+  That uses up its undo, which it otherwise loses only to a later touch, or by spelling the same again.
+  It's refused just when there's nothing to put back, or for one of the three rules under "Putting
+  a row back", and then nothing changes.
+- **Putting a row back leaves every other row just as it was,** with its drums and its undo.
 - A touch disturbs its own row and no other, and so does a drag up or down. A hand that lets go frees
   its drum. Which drums a sweep or a key touches is only tested.
 - The board neither moves on nor rolls back unless all of it is at rest. Names never roll back.
@@ -164,6 +170,9 @@ These are **only tested**:
   and which name the clock or a new list gives a row.
 - Reading a timetable's lines, leaving out repeats, and the notes. Which status a row's lamp shows,
   its words, that they fit a phone, and what's read out. The lamps' colors were checked by eye.
+- That the button and U put back the row that the panel shows, that the button is disabled when they
+  can't, and that they change nothing typed or saved. That the buttons fit, and push the board no
+  lower than it was, is tested in just one font.
 - That no link or other window loses what's typed, and the limit on a link's length.
 - The 0.6 seconds that a row waits, how flaps fall and bounce, the gestures and keys, the two lower
   panels, typed lists, links, saving, the phone's layout, and when sound is played.
@@ -179,8 +188,8 @@ Nobody has listened to the sound, or tried the page on a real touch screen or wi
 - The time and the platform are drums too. With a list of names they go back to what they were, and so
   add the same number of flips to every destination.
 - A row that isn't disturbed can be *given* a destination. That happens when the page opens, when the
-  list changes, and when the top train leaves and the rest move up. A list of names gets made-up times
-  and platforms, which follow the visitor's clock.
+  list changes, when it's put back, and when the top train leaves and the rest move up. A list of
+  names gets made-up times and platforms, which follow the visitor's clock.
 - Lifting a flap shows the letter before, but doesn't turn the drum. A mouse that passes over the
   board stirs the flaps, but doesn't disturb a row.
 - Typed names are put in capitals, lose their accents, and count once if they're repeated. The page
@@ -190,13 +199,15 @@ Nobody has listened to the sound, or tried the page on a real touch screen or wi
 - A link's list has a tab of its own, and isn't saved. A button adds its names to the visitor's list.
 - A window under 700 pixels wide puts each row on two lines, if it's tall enough for that or is under
   480 wide. A swipe on the board never scrolls the page.
+- Where the three buttons would take another line, two lose their icons and "Sound" keeps only its own.
 - With reduced motion, the opening and the departures happen at once. What you start still moves.
 - At speed, only the three loose flaps of a drum that stick out furthest are drawn.
 
 ## The code
 
 All of it is in site/src, with each file's tests beside it. The tests read drawings with ink.tests,
-and the characters' pictures are in specimen.tests. Two shared timetables are in samples.tests.
+and the characters' pictures are in specimen.tests. Two shared timetables are in samples.tests, and
+the page's tests of the undo are in put_back.tests.
 
 | Part | Files |
 |-|-|
