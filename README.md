@@ -104,23 +104,30 @@ Where the ticket left room:
 
 ## The rules
 
-These are **proved**, of the board's model:
+These are **proved**, of the code that works the board. A row is *disturbed* from when it's touched
+until it chooses. It then *hunts*, turning its drums until they spell its choice.
 
-- **Drums only go forward.** Each step of a drum or a row leaves a drum on its character, or moves it
-  on to the next. No touch, new list or passing minute winds one back.
+- **Drums only go forward.** At each step, a drum stays on its character or moves on to the next. No
+  touch, new list or passing minute winds one back.
 - **A disturbed row chooses the name or the departure that needs the fewest total flips,** out of the
   board's whole list or timetable. They're counted over all 18 drums, from where those are at that
   moment, and a tie goes to the earlier one. A row can't stop being disturbed in any other way.
 - **It chooses once it has slowed,** and never while a drum is held, is turning at 5 flaps a second or
   more, or has a tap to catch up with.
-- **A row that's left alone finds its way back to words.** From any state in which it isn't held, it
-  spells its departure (or is blank, if it's spare or was put back to a blank) within 12.5 seconds,
-  plus 40 ms for each tap that a drum has to catch up with (up to 255). That holds for any mix of
-  frames from 1 to 100 ms long. The limit is generous. That a drum runs down in 2.2 seconds, and goes
-  round in 3, is only tested.
-- **With names up, a row keeps its time and its platform** when it's touched, when it chooses, when
-  it's put back and when other names go up. They're the made-up ones, even after a timetable, and only
-  the clock changes them. A row's six figures are those of its time and its platform.
+- **A hunting row makes just the flips that it counted.** Until it's touched or given another
+  departure, it keeps to its choice, and a drum that has reached its letter stays there.
+- **A row that's let go and left alone finds its way back to words,** or to its blank, within 12.5
+  seconds at 10 to 1,000 frames a second. Add 40 ms for each tap that a drum has to catch up with, up
+  to 255. That it's really quicker, with 2.2 seconds for a drum to run down and 3 to go round, is only
+  tested.
+- **At rest, the top and bottom halves of every character match,** and spell the row's departure or
+  its blank. Nothing in the row moves until it's touched, stirred by a passing mouse, or given a
+  departure.
+- **A touch disturbs its own row and no other,** however far it's dragged up or down. Letting go frees
+  the drum.
+- **The board moves on or rolls back only when all of it is at rest.** Names never roll back.
+- **With names up, only the clock changes a row's time and platform.** Touching it, putting it back and
+  putting up other names don't. Its drums spell the made-up ones, even after a timetable has been up.
 - **With a timetable up, a row at rest is blank or has the whole of one of its departures:** the time,
   name, platform and remark, with nothing mixed or made up.
 - **A timetable's rows are given the next five to leave,** by time plus delay, with ties in typed order,
@@ -128,37 +135,34 @@ These are **proved**, of the board's model:
   and when a board at rest finds that the five have changed.
 - **A departure's status** is CANCELLED just when it's cancelled, and otherwise BOARDING just when it
   leaves within five minutes. A late one is never ON TIME, and its EXP is its time plus its delay.
-- **A hunting row makes just the flips that it counted.** Until it's touched or given another
-  departure, it keeps to its choice, and a drum that has reached its letter stays there.
-- **At rest, the top and bottom halves of every character match,** they spell the row's departure or
-  its blank, and nothing in the row moves until it's touched, stirred or given a departure.
-- **A row that's put back is given the whole of what it last finished spelling before it was touched.**
-  That uses up its undo, which it otherwise loses only to a later touch, or by spelling the same again.
-  It's refused just when there's nothing to put back, or for one of the three rules under "Putting
-  a row back", and then nothing changes.
-- **Putting a row back leaves every other row just as it was,** with its drums and its undo.
-- A touch disturbs its own row and no other, and so does a drag up or down. A hand that lets go frees
-  its drum. Which drums a sweep or a key touches is only tested.
-- The board neither moves on nor rolls back unless all of it is at rest. Names never roll back.
+- **A row that's put back gets the whole of what it had last spelled before its latest touch.** Every
+  touch counts, even one that's only meant to pick the row. Putting it back uses up its undo, and leaves
+  every other row's drums and undo as they were. That an undo outlasts a new list, a roll back or the
+  board's moving on is only tested.
+- **Putting a row back is refused** just when there's nothing to put back, or by one of the three rules
+  under "Putting a row back". Then nothing changes.
 
 Two things about the page are proved too:
 
-- The layout that's chosen, at the window's full width, is no taller than the window. That's for a
-  window of 480 pixels or more across, and up to 2.5 times as wide as it's tall. Drawing it is tested.
-- The text that's made by adding a link's names or departures begins with all that was typed. That
-  they're added, and that it's saved, is tested.
+- **The board is no taller than the window,** if that's 480 pixels or more across, and up to 2.5 times
+  as wide as it's tall. This leaves out its frame and the heading above it, so you may have to scroll
+  to see all of it.
+- **Adding a link's names or departures keeps all that you'd typed,** at the start of the text. That
+  they're added, and that the text is saved, is only tested.
 
 **Where the proofs stop:**
 
-- A half is a flap's number in the proofs. What it looks like, and where it's drawn, is tested.
+- They don't cover what's drawn. They know which flap each half is on, but what it looks like, and
+  where it and the board are drawn, is only tested.
+- They don't cover how the page drives the board. It's only tested that the page finds the drum that a
+  finger, a sweep or a key is on, and lets go for a pointer that has gone. So is that it keeps the same
+  board, gives it the whole list or timetable that's on show, feeds it frames and the time, and rolls
+  it back after ten seconds.
 - "Finds its way back" ends when the last drum reaches its letter. That the last flaps then stop
-  bouncing, and so that the row is at rest, is tested.
-- They begin at the `Board`. That the page gives it the whole list or timetable that's on show, keeps
-  the same board, feeds it frames and the time, rolls it back after ten seconds, and lets go for a
-  pointer that has gone, is tested.
-- They're about calls that return. The flaps, drums, rows and the choice are proved to pass their own
-  range checks, short of a counter overflowing. Elsewhere such checks are made **at run time**, as are
-  those that a motor's pace is from 0.5 to 1.5, and that a frame is from 0 to 60 seconds long.
+  bouncing, and so that the row is at rest, is only tested.
+- They say nothing of a step that stops with an error. The flaps, drums, rows and the choice are proved
+  to keep every number in range, short of a counter overflowing. Elsewhere that's checked **at run
+  time**, as are a motor's pace (0.5 to 1.5 times the usual) and a frame's length (0 to 60 seconds).
 
 These are **only tested**:
 
