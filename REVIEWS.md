@@ -60,3 +60,60 @@ README.md names the first four. The last is in none of the documents.
   README.md allows, and the page can still be scrolled by its margin.
 
 Not tried: a real phone, another browser, a screen reader, and listening to the sound.
+
+## 2027-01-09, a second look, at b58a773
+
+No new bug was found. The code hasn't changed since the review above, so its bug is still open. This
+one tried what that one didn't, in the built site in Chromium.
+
+### For the owner to decide
+
+README.md names the first two.
+
+1. **A brush while a row is on its way back loses the place for good.** With the three names, tap row
+   1's first name drum for CALI, and again for DALI. Press U, and one second later tap its second name
+   drum. It rests on BALI. U now gives DALI, the accident that was being undone, and CALI can't be had
+   back. Should a row keep its undo until it has got there?
+2. **U is ignored just after a brush,** which is when a hand goes to it. With Trains up, sweep across
+   row 1's name, and press U half a second later. Nothing comes of it, and the row goes on to WIEN. The
+   button was disabled for 1.6 seconds, and the undo was kept. Should an early U wait its turn?
+3. **A stray tab gets a note that looks untrue.** With ⇥ for a tab, as in a spreadsheet's empty column,
+   `⇥09:45⇥Paris⇥4` gives "“09:45 Paris 4” is left out, since its time isn't H:MM or HH:MM".
+   `10:00⇥Bath⇥1⇥+5⇥` is quoted with four parts, and told that it needs two to four. `10:10,⇥York` is
+   told that none of its name is on the flaps. Leaving them out follows the rules, but the tab can't be
+   seen in the note. Should the note say that a part is empty?
+4. **A browser's crash can lose what was typed in the last minute,** though README.md says that it's
+   saved at each key. Twenty departures were typed over 30 seconds, and Chromium was crashed 10 seconds
+   later. Three came back, with no warning. After an ordinary quit, all did. `stet doc storage` names
+   this limit.
+5. **A tab that was hidden first spells out old departures.** Put up seven, among them `09:01, Bath, 1`,
+   `09:03, York, 2` and `10:30, Rye, 4`, and hide the window from 09:00 to 10:00. On coming back, the
+   top row rolls to 09:03 YORK, and shows it ON TIME for three seconds. It's right after eight.
+6. **A reload changes the board if the picked field is empty.** Pick Ferries, and then an empty "Your
+   own", which says that the board keeps its list. After a reload it shows Trains.
+
+### What else was tried, with nothing wrong
+
+- **Undo, the clock and changes of tab together.** Six random sessions of keys and buttons, 1,560 steps
+  in all, were compared with a separate model, at each frame of a sped-up clock. They had timetables
+  with delays and cancellations, half had reduced motion, and half crossed midnight. The button, the
+  lamps, 46 undos and 44 checks of the next five all agreed.
+- **A long run.** A link of 300 departures was stepped through 25 hours, a minute at a time. Every row
+  and status was right, and memory leveled off at 4 MB. A change of time zone was followed.
+- **Hands.** Five fingers at once, two on one drum, turning the phone while holding a flap, both mouse
+  buttons, Tab while L is held, and a processor slowed eight times. After 60 random lifts and drags,
+  every flap settled, and the page stopped asking for frames.
+- **Saving.** Storage that's full, for which the page warns and keeps the text. Going Back to a page
+  that has to load afresh, after another window had typed in either field. Ctrl+Z after a change of
+  tab, typing by an input method, and half of a surrogate pair.
+- **Links.** Broken escapes, both kinds in one address, a tracker's extra parameters, folders with
+  spaces and accents, an address ending in index.html, and copying on a site without HTTPS.
+- **Bad text in bulk.** With 20,000 bad lines, or one of 700,000 characters, a paste or a key took under
+  a second.
+- **Sound, measured.** Riffling every row peaked at 0.72 of full scale, so it doesn't clip. It's silent
+  before the first touch, and stays off over a reload.
+- **Looks.** In a light high-contrast theme the drums are clear, but the lamps' words and the side
+  view's letters are faint. Real names fit a phone 320 pixels wide. A timetable with twelve Ws in a name
+  makes the panel of choices spill over its edge.
+
+Not tried: a real phone, another browser, a screen reader, and listening to the sound.
