@@ -149,6 +149,58 @@ test "after they're all riffled, each row can be put back" {
   ]
 }
 
+fn lamp(row: Int) -> Text { css("#row-{row - 1} .lamp") }
+
+test "on a phone, each riffled row can be picked by its lamp and put back" {
+  set_time_limit(120s)
+  tab = open_blank_tab()
+  tab.add_touch_screen()
+  tab.resize(390, 844)
+  tab.visit("/")
+  tab.set_frame_rate(10)
+  wait_for_rest(tab)
+  before = all_drawn(tab)
+  tab.tap("Riffle them all")
+  wait(1s)
+  wait_for_rest(tab)
+  expect drawn(tab, 1) != before[1]
+
+  for row in 1..=5 {
+    tab.tap(lamp(row))
+    expect tab.is_visible("How row {row} chooses") and not is_moving(tab)
+
+    // A row may have come round to the name that it had.
+    if drawn(tab, row - 1) != before[row - 1] { tab.tap("Put row {row} back") }
+    wait_for_rest(tab)
+  }
+
+  expect all_drawn(tab) == before and before[1] == "0906VENEZIA      6"
+}
+
+test "a click on a lamp picks its row, even a blank one, and turns no drum" {
+  set_time_limit(120s)
+  tab = open_board(three_names)
+  tap(tab, 1, 5)
+  tap(tab, 2, 5)
+  always(
+    () => not is_moving(tab),
+    () => {
+      tab.click(lamp(1))
+      wait(1s)
+    },
+  )
+
+  expect tab.is_visible("How row 1 chooses")
+  tab.click("Put row 1 back")
+  wait_for_rest(tab)
+  expect drawn(tab, 0) == "0900BALI         1" and drawn(tab, 1) == "0906DALI         6"
+
+  post_timetable(tab, "10:00, Bath, 1")
+  tab.click(lamp(5))
+  expect_no_undo(tab, 5)
+  expect drawn(tab, 4) == blank
+}
+
 test "the button is disabled while a row coasts, and works as soon as it has chosen" {
   tab = open_board(three_names)
   press_keys(tab, "down down space u")
