@@ -147,3 +147,65 @@ test "from anywhere on a drum, at any pace, a level sweep spins just the drums o
     expect spinning(board, row) == if row == first.row { on_the_way } else { [] }
   }
 }
+
+type Percent = Int where 0 <= it <= 100
+
+// A point in the space that the drums leave round a row's lamp, right up to their edges.
+fn near_lamp(layout: Layout, row: board.RowNumber, across: Percent, down: Percent) -> Point {
+  (left, width, above, height) = match layout {
+    :wide => (1180.5, 191.0, 46.5, 93.0)
+    :narrow => (195.0, 448.0, 50.5, 85.0)
+  }
+
+  top = layout.lamp(row).at.y - above
+  Point { x: left + width * F64(across) / 100.0, y: top + height * F64(down) / 100.0 }
+}
+
+// That's up to ten pixels on a phone, which may take the finger onto a drum.
+type Wobble = Int where -15 <= it <= 15
+
+test "a tap anywhere round a lamp picks its row, and changes no drum and no undo" (
+  layout: Layout,
+  row: board.RowNumber,
+  across: Percent,
+  down: Percent,
+  wobbles: List<(Wobble, Wobble)>,
+  earlier: List<(Cell, u8)>,
+) {
+  set_time_limit(120s)
+  var board = resting_board(), time = 0.0
+  for (cell, gap) in earlier[..min(earlier.size, 5)] {
+    board.focus = cell
+    board.brush(cell, 30.0)
+    _ = board.advance(F64(gap) / 50.0)
+  }
+
+  (before, start) = (copy board.rows, near_lamp(layout, row, across, down))
+  var hand = Hand.put_down(edit board, layout, start, time)
+  for (x, y) in wobbles {
+    time += 16.0
+    hand.move(edit board, Point { x: start.x + F64(x), y: start.y + F64(y) }, time)
+  }
+
+  hand.lift(edit board, time)
+  expect board.focus.row == row
+  expect board.rows.map(each => each.phase) == before.map(each => each.phase)
+  expect board.rows == before
+}
+
+test "a drag that begins round a lamp spins the drums on its way, however slowly it sets off" (
+  row: board.RowNumber,
+  across: Percent,
+  stride: Stride,
+) {
+  var board = resting_board(), time = 0.0, at = near_lamp(:wide, row, across, 50)
+  end = Layout.wide.drum(Cell { row, column: 14 }).at.x
+  var hand = Hand.put_down(edit board, :wide, at, time)
+  while at.x > end {
+    at.x = max(end, at.x - F64(stride))
+    time += 16.0
+    hand.move(edit board, at, time)
+  }
+
+  expect spinning(board, row) == [14, 15, 16, 17] and board.focus == Cell { row, column: 14 }
+}
