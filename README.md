@@ -21,6 +21,7 @@ been tried only in Chromium.
 | Spin a drum | Swipe down, or drag down slowly to wind it | S |
 | Lift a flap, and let it fall | Drag up, and let go | Hold L |
 | Pick a drum | Touch it | The arrows |
+| Pick a row, and not disturb it | Tap its lamp, or the space round that | The arrows |
 | Put a row back | Press "Put row 1 back" | U |
 
 Under the board, you can pick a list of destinations, or type your own list or timetable and copy a
@@ -36,6 +37,7 @@ The button and the U key act on the row that the panel of choices is showing. It
 what it last spelled before it was disturbed: the same time, name, platform and remark, or a blank.
 That counts as being given it, and it rolls even with reduced motion.
 
+- A tap on a row's lamp picks that row, even a blank one. It turns no drum and changes no undo.
 - Each row has its own undo, of one step. It has no time limit, and isn't saved over a reload.
 - Several touches count as one if the row didn't finish spelling anything between them.
 - A row has nothing to put back if it hasn't been disturbed, if it has been put back and not
@@ -136,9 +138,10 @@ until it chooses. It then *hunts*, turning its drums until they spell its choice
 - **A departure's status** is CANCELLED just when it's cancelled, and otherwise BOARDING just when it
   leaves within five minutes. A late one is never ON TIME, and its EXP is its time plus its delay.
 - **A row that's put back gets the whole of what it had last spelled before its latest touch.** Every
-  touch counts, even one that's only meant to pick the row. Putting it back uses up its undo, and leaves
-  every other row's drums and undo as they were. That an undo outlasts a new list, a roll back or the
-  board's moving on is only tested.
+  touch of a drum counts. Putting it back uses up its undo, and leaves every other row's drums and undo
+  as they were. That an undo outlasts a new list, a roll back or the board's moving on is only tested.
+- **A tap on a lamp picks its row, and changes no drum and no undo,** even if the finger wobbles onto a
+  drum. Which lamp a point belongs to is only tested.
 - **Putting a row back is refused** just when there's nothing to put back, or by one of the three rules
   under "Putting a row back". Then nothing changes.
 
@@ -194,6 +197,9 @@ Nobody has listened to the sound, or tried the page on a real touch screen or wi
 - A row that isn't disturbed can be *given* a destination. That happens when the page opens, when the
   list changes, when it's put back, and when the top train leaves and the rest move up. A list of
   names gets made-up times and platforms, which follow the visitor's clock.
+- A lamp has all the space that the drums leave round it, which is about 215 by 42 pixels on a phone
+  390 across. Its row is picked as the finger comes down. A finger that then moves more than two fifths
+  of a drum's width is sweeping, and spins any drums that it crosses.
 - Lifting a flap shows the letter before, but doesn't turn the drum. A mouse that passes over the
   board stirs the flaps, but doesn't disturb a row.
 - Typed names are put in capitals, lose their accents, and count once if they're repeated. The page

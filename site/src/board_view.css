@@ -6,6 +6,10 @@
   box-shadow: 0 0 0 1px #3d4149, inset 0 2px 14px #000, 0 26px 50px -14px #000;
 }
 
+/* It's positioned so that the cabinet's shadow doesn't dim it. */
+.hint { position: relative; margin: -0.5rem 0 -0.25rem; color: #b6bcc6; text-align: center }
+.hint b { color: var(--cream); font-weight: 600 }
+
 svg {
   display: block;
   width: 100%;

@@ -43,6 +43,9 @@ pub view BoardPicture() {
     </svg>
     <keys.Help/>
   </div>
+
+  // This is under the board, since a longer heading would push the board off some screens.
+  <p class="hint"><b>"Tap a lamp"</b> " to pick its row without disturbing it."</p>
   <ol class="sr-only" aria-label="Departures">
     for number, each in station.board.rows key number { <li>{spoken(each)}</li> }
   </ol>

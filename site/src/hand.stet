@@ -2,7 +2,7 @@
 //
 // A tap is one flip. Dragging down winds a drum on, and letting go on the move spins it. Dragging
 // up lifts a flap. Moving sideways turns any of those into a sweep, which spins each drum that it
-// passes.
+// passes. A tap on a lamp only picks its row.
 import ./board { Board, Cell }
 import ./layout { Layout, flap_height }
 import ./outline { Point }
@@ -11,6 +11,9 @@ import ./outline { Point }
 const tap_wobble = 12.0
 const drag_per_flip = 26.0
 const sweep_step = 12.0
+
+// A tap on a lamp may wander further, since it would cost an undo if it were taken for a sweep.
+const lamp_wobble = 24.0
 
 // A hand that has been still for this long is no longer moving when it lets go.
 const pause = 90.0
@@ -27,12 +30,27 @@ pub type Hand {
   time: F64,
   // In units a second.
   velocity: Point = Point { x: 0.0, y: 0.0 },
-  // A hand that isn't holding a drum is sweeping.
+  // A hand that isn't holding a drum or tapping a lamp is sweeping.
   hold: Hold? = none,
+  // Where it came down, while it's tapping a lamp.
+  lamp_tap: Point? = none,
 }
 
 // A drum has room for one hand, so a second can only sweep.
 pub fn Hand.put_down(edit board: Board, layout: Layout, at: Point, time: F64) -> Hand {
+  // Picking a row by its lamp changes no drum and no undo.
+  claim if layout.lamp_at(at) is some(row) {
+    board.focus.row == row
+      and identical(board.rows, old board.rows)
+      and result.hold is none
+      and identical(result.lamp_tap, some(at))
+  }
+
+  if layout.lamp_at(at) is some(row) {
+    board.focus.row = row
+    return Hand { layout, at, time, lamp_tap: at }
+  }
+
   cell = layout.cell_at(at) else return Hand { layout, at, time }
   if board.drum(cell).grip != :free { return Hand { layout, at, time } }
 
@@ -42,8 +60,18 @@ pub fn Hand.put_down(edit board: Board, layout: Layout, at: Point, time: F64) ->
 }
 
 pub fn Hand.move(edit self, edit board: Board, to: Point, time: F64) {
-  from = @at
+  // A finger that wobbles on a lamp does nothing, even if that takes it onto a drum.
+  claim if old @lamp_tap is some(start) and start.distance_to(to) < lamp_wobble {
+    identical(board, old board)
+      and identical(@lamp_tap, old @lamp_tap)
+      and identical(@hold, old @hold)
+  }
+
+  from = @lamp_tap else @at
   @track(to, time)
+  if @lamp_tap is not none and from.distance_to(to) < lamp_wobble { return }
+  @lamp_tap = none
+
   edit hold = @hold else return @sweep(edit board, from, @layout.cell_at(from))
   if not is_sideways(hold.from, to) { return hold.drag(edit board, to) }
 
@@ -56,6 +84,7 @@ pub fn Hand.move(edit self, edit board: Board, to: Point, time: F64) {
 
 pub fn Hand.lift(edit self, edit board: Board, time: F64) {
   claim if old @hold is some(held) { board.drum(held.cell).grip == :free }
+  claim if old @hold is none { identical(board, old board) }
 
   hold = copy @hold else return
   @withdraw(edit board)

@@ -91,6 +91,36 @@ pub fn Layout.lamp(self, row: RowNumber) -> Place {
   }
 }
 
+// The row whose lamp is at a point. Each lamp has all the space that the drums leave round it.
+pub fn Layout.lamp_at(self, point: Point) -> RowNumber? {
+  for row in 0..board.row_count {
+    (corner, opposite) = @space_round_lamp(row)
+    if corner.x < point.x < opposite.x and corner.y < point.y < opposite.y { return row }
+  }
+
+  none
+}
+
+// Its top left and bottom right corners.
+fn Layout.space_round_lamp(self, row: RowNumber) -> (Point, Point) {
+  name_top = @drum(Cell { row, column: first_letter }).at.y - drum_height / 2.0
+  match self {
+    :wide => (
+      Point { x: @drum(Cell { row, column: departure.width - 1 }).right(), y: name_top },
+      Point { x: @width, y: name_top + @row_height },
+    )
+    :narrow => (
+      Point {
+        x: @drum(Cell { row, column: first_letter - 1 }).right(),
+        y: name_top + drum_height - @row_height,
+      },
+      Point { x: bank(self, first_platform_digit).1, y: name_top },
+    )
+  }
+}
+
+fn Place.right(self) -> F64 { @at.x + @scale * drum_width / 2.0 }
+
 pub data Heading { words: Text, place: Place }
 
 pub fn Layout.headings(self) -> List<Heading> {

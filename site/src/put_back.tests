@@ -6,6 +6,8 @@ import ./helpers {
 }
 import ./samples { blank }
 import ./speaker { Speaker }
+import ./layout
+import ./board
 
 with test_tabs, Speaker = Silence {}
 
@@ -175,6 +177,27 @@ test "on a phone, each riffled row can be picked by its lamp and put back" {
   }
 
   expect all_drawn(tab) == before and before[1] == "0906VENEZIA      6"
+}
+
+test "on a phone, the page tells of the lamps, and a finger can be well off one" {
+  set_time_limit(120s)
+  tab = open_blank_tab()
+  tab.add_touch_screen()
+  tab.resize(390, 844)
+  tab.visit("/")
+  tab.set_frame_rate(10)
+  wait_for_rest(tab)
+  expect tab.texts(css(".hint")) == ["Tap a lamp to pick its row without disturbing it."]
+  expect tab.bounding_box(css(".hint")).y < 800.0
+
+  // These are the corners of a space of 200 by 40 pixels.
+  unit = layout.Layout.narrow.width / tab.bounding_box(css("#board")).width
+  for (row, x, y) in [(2, 0.0, 0.0), (3, 200.0, 0.0), (4, 0.0, 40.0), (5, 200.0, 40.0)] {
+    middle = layout.Layout.narrow.lamp(board.RowNumber(row - 1)).at
+    tab.finger_down(css("#board"), middle.x + (x - 18.0) * unit, middle.y + (y - 24.0) * unit)
+    tab.finger_up()
+    expect tab.is_visible("How row {row} chooses") and not is_moving(tab)
+  }
 }
 
 test "a click on a lamp picks its row, even a blank one, and turns no drum" {
