@@ -455,6 +455,24 @@ test "a timetable's link opens under Shared, and a button adds what the visitor'
   expect all_drawn(tab)[..2] == ["0900PARIS        1", "0906ROME         6"]
 }
 
+test "adding a link notes each remark that differs, and leaves the visitor's lines as they were" {
+  mine = "10:00, Bath, 1\n10:30, Rye, 4, +5\n11:00, Ely, 2"
+  tab = open_board()
+  post_timetable(tab, mine)
+  tab.visit("/?timetable=10:00,BATH,1,cancelled;10:30,RYE,4;11:00,ELY,2;11:30,YORK,3")
+  tab.click("Add to your timetable")
+  wait(4s)
+  expect tab.value(timetable_field) == "{mine}\n11:30, YORK, 3\n"
+  expect remarks(tab) == ["ON TIME", "EXP 10:35", "ON TIME", "ON TIME", ""]
+  expect notes(tab)[1..] == [
+    "The link has 10:00 BATH 1 as cancelled. Your line stays as you typed it.",
+    "The link has 10:30 RYE 4 as on time. Your line stays as you typed it.",
+  ]
+
+  tab.type(timetable_field, tab.value(timetable_field).replace("Bath, 1", "Bath, 1, cancelled"))
+  expect notes(tab) == ["4 departures, not on the board yet."]
+}
+
 test "a timetable's link is escaped, and one with no good line is ignored" {
   tab = open_board("/?timetable=24:00,Bath;;")
   expect names(tab)[0] == "AMSTERDAM" and tab.count(css("[role=tab]")) == 5
