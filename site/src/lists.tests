@@ -1,5 +1,5 @@
 import random
-import test_tabs { BrowserTab, open_tab }
+import test_tabs { BrowserTab, css, open_tab }
 import ./helpers { Silence, timetable_field }
 import ./speaker { Speaker }
 
@@ -79,4 +79,42 @@ test "a timetable that there's no room to save stays on the page, even as a link
   tab.type(timetable_field, "8:00, Mine")
   for label in ["Ferries", "Shared", "Add to your timetable"] { tab.click(label) }
   expect tab.value(timetable_field) == "8:00, Mine\n09:00, OSLO\n"
+}
+
+// Each remark as it's typed, and as a note gives it.
+const remarks = [
+  ("", "on time"),
+  ("+1", "1 minute late"),
+  ("+180", "180 minutes late"),
+  ("cancelled", "cancelled"),
+]
+
+test "each of a link's departures ends up in the timetable with its remark, or has a note" {
+  set_time_limit(120s)
+  var dice = random.new(each(1, 2, 3))
+  tab = open_window()
+  for _ in 0..6 {
+    var mine = "", theirs = List<Text>(), added = "", noted = List<Text>()
+    for train in ["10:00,BATH,1", "10:00,BATH,2", "10:00,ELY,1", "10:01,BATH,1"] {
+      // The visitor may lack the train.
+      own = remarks.get(dice.below(remarks.size + 1))
+      (remark, words) = remarks[dice.below(remarks.size)]
+      line = if remark.is_empty() { "{train}" } else { "{train},{remark}" }
+      theirs.push(line.replace("+", "%2B"))
+      if own is some((own_remark, _)) {
+        mine += "{train.lower_ascii()},{own_remark}\n"
+        if own_remark != remark {
+          noted.push("The link has {train.replace(",", " ")} as {words}")
+        }
+      } else {
+        added += "{line.replace(",", ", ")}\n"
+      }
+    }
+
+    tab.store(:local, "timetable", json.encode(mine))
+    tab.visit("/?timetable={theirs.join(";")}")
+    tab.click("Add to your timetable")
+    expect tab.value(timetable_field) == mine + added
+    expect tab.texts(css(".notes .note")).map(note => copy note.cut('.').0) == noted
+  }
 }
