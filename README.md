@@ -92,6 +92,9 @@ two to four parts, split by commas or tabs, and spaces around them are ignored.
   chooses from whatever is now on the board.
 - **Links.** A timetable's link opens under "Shared", with its remarks. A button adds the departures
   that the visitor's timetable lacks. No link or other window loses what's typed in either field.
+- **A link's departure that differs only in its remark** isn't added, and the visitor's line stays as
+  it was typed. A note under the timetable names it and gives the link's remark. Those notes stay until
+  the timetable is edited, in this window or another, or until another tab is picked or a reload.
 
 Where the ticket left room:
 
@@ -100,7 +103,6 @@ Where the ticket left room:
 - With reduced motion, the board still waits ten seconds, and then changes with no rolling.
 - Lamps follow the clock even while a row is held. Once its minute is over, a departure's lamp is
   tomorrow's. A made-up departure is always ON TIME.
-- A link's departure that differs from one of the visitor's only in its remark isn't added.
 - Blank lines count in a line's number, and empty parts count toward its four. `+05` is `+5`.
 - A link looks like `?timetable=09:45,PARIS%20NORD,4;10:00,BATH`, and holds some 350 such lines.
 
@@ -145,13 +147,15 @@ until it chooses. It then *hunts*, turning its drums until they spell its choice
 - **Putting a row back is refused** just when there's nothing to put back, or by one of the three rules
   under "Putting a row back". Then nothing changes.
 
-Two things about the page are proved too:
+Three things about the page are proved too:
 
 - **The board is no taller than the window,** if that's 480 pixels or more across, and up to 2.5 times
   as wide as it's tall. This leaves out its frame and the heading above it, so you may have to scroll
   to see all of it.
 - **Adding a link's names or departures keeps all that you'd typed,** at the start of the text. That
   they're added, and that the text is saved, is only tested.
+- **Each of a link's departures that you don't have, remark and all, is picked out** to be added or to
+  get a note. Which of the two it gets, and that the page then shows it, is only tested.
 
 **Where the proofs stop:**
 

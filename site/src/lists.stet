@@ -27,7 +27,7 @@ live saved = storage.slot("lists", Saved {})
 
 // These have slots of their own, so that nothing that saves the lists can save over them. That
 // includes a window that has been open since before the page had timetables.
-live saved_timetable = storage.slot("timetable", Text())
+live saved_timetable = storage.slot("timetable", Text(), on.outside_change: @remark_notes = [])
 live is_timetable_picked = storage.slot("is_timetable_picked", false)
 
 const usual_sources: List<Source> = Route.all.map(route => Source.route(route)) + [Source.timetable]
@@ -48,6 +48,9 @@ fn saved_source() -> Source {
 pub live typed = @saved.value.typed
 pub live timetable_text = @saved_timetable.value
 
+// The remarks that the link that was just added has, and the visitor's timetable doesn't.
+pub var remark_notes: List<Text> = []
+
 pub live reading = read_list(@typed)
 pub live timetable_reading = read_timetable(@timetable_text)
 
@@ -63,6 +66,7 @@ pub fn at_opening() -> Listing { @picked else Listing.names(routes.trains) }
 
 // The address has what a link brought just while that's picked, so that a reload shows the same.
 pub fn pick(source: Source) {
+  if source != @source { @remark_notes = [] }
   @source = source
   match source {
     :route(route) => @saved.change(it => it.route = route)
@@ -80,6 +84,7 @@ pub fn set_typed(text: Str) {
 }
 
 pub fn set_timetable(text: Str) {
+  @remark_notes = []
   @saved_timetable.set(text)
   @is_timetable_picked.set(true)
 }
@@ -93,6 +98,7 @@ pub fn add_to_own(listing: Listing) {
     :timetable(departures) => {
       @saved_timetable.change(it => it = typed_timetable.extended(it, departures))
       pick(:timetable)
+      @remark_notes = typed_timetable.remark_notes(@timetable_text, departures)
     }
   }
 }

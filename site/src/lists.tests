@@ -1,5 +1,5 @@
 import random
-import test_tabs { BrowserTab, css, open_tab }
+import test_tabs { BrowserTab, css, open_tab, wait }
 import ./helpers { Silence, timetable_field }
 import ./speaker { Speaker }
 
@@ -117,4 +117,30 @@ test "each of a link's departures ends up in the timetable with its remark, or h
     expect tab.value(timetable_field) == mine + added
     expect tab.texts(css(".notes .note")).map(note => copy note.cut('.').0) == noted
   }
+}
+
+type Ending = edited | edited_elsewhere | other_tab | reloaded
+
+test "the notes on a link's remarks stay until an edit, another tab or a reload" {
+  set_time_limit(120s)
+  (tab, other) = (open_window(), open_window())
+  tab.visit("/?timetable=9:00,Oslo,,cancelled")
+
+  // The lines that count are the newest, even if this window hasn't yet heard of them.
+  tab.store(:local, "timetable", `"9:00, Oslo"`, is_heard: false)
+  tab.click("Add to your timetable")
+  for label in ["Timetable", "Copy a link", "Riffle them all"] { tab.click(label) }
+  other.click("Timetable")
+  wait(2m)
+  expect tab.texts(css(".notes .note"))
+    == ["The link has 09:00 OSLO as cancelled. Your line stays as you typed it."]
+
+  match each(Ending.all) {
+    :edited => tab.type(timetable_field, "9:00, Oslo ")
+    :edited_elsewhere => other.type(timetable_field, "9:00, Oslo, , cancelled")
+    :other_tab => for label in ["Shared", "Timetable"] { tab.click(label) }
+    :reloaded => tab.reload()
+  }
+
+  expect tab.is_visible(timetable_field) and tab.count(css(".notes .note")) == 0
 }

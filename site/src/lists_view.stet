@@ -118,7 +118,7 @@ view OwnList() {
 
 view OwnTimetable() {
   live amount = lists.timetable_reading.departures.size.with_noun("departure", "departures")
-  live notes = lists.timetable_reading.notes.map(note => note.sentence())
+  live notes = lists.remark_notes + lists.timetable_reading.notes.map(note => note.sentence())
 
   <TypedForm prompt="Type your trip, or your station's trains." amount={@amount} notes={@notes}>
     <small id="parts" class="muted">

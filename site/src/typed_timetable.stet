@@ -104,13 +104,43 @@ pub fn written(leaving: Departure, comma: Str = ", ") -> Text {
   parts.join(comma)
 }
 
+// Of a link's departures, those that a timetable lacks, and those that it has with another remark.
+data Difference { lacking: List<Departure>, remarked: List<Departure> }
+
+fn difference(mine: [Departure], theirs: [Departure]) -> Difference {
+  // None of the link's goes unmentioned, unless the visitor has the whole of it.
+  claim every each in theirs {
+    mine.has(each) or result.lacking.has(each) or result.remarked.has(each)
+  }
+
+  (whole, shown) = (Set.of(mine), Set.of(mine.map(on_drums)))
+  Difference {
+    lacking: theirs.filter(each => not shown.has(on_drums(each))),
+    remarked: theirs.filter(each => shown.has(on_drums(each)) and not whole.has(each)),
+  }
+}
+
 // Adds a line for each of these departures that the timetable doesn't have yet.
 pub fn extended(typed: Str, departures: [Departure]) -> Text {
   claim result.starts_with(typed)
 
-  present = Set.of(read_timetable(typed).departures.map(on_drums))
-  lacking = departures.filter(each => not present.has(on_drums(each)))
+  lacking = difference(read_timetable(typed).departures, departures).lacking
   typed_list.with_lines(typed, lacking.map(each => written(each)))
+}
+
+// A note for each of a link's departures that isn't added because only its remark differs.
+pub fn remark_notes(typed: Str, departures: [Departure]) -> List<Text> {
+  difference(read_timetable(typed).departures, departures).remarked.map(each => {
+    "The link has {each.words()} as {in_words(each.remark)}. Your line stays as you typed it."
+  })
+}
+
+fn in_words(remark: Remark) -> Text {
+  match remark {
+    :on_time => "on time"
+    :late(minutes) => "{minutes.with_noun("minute", "minutes")} late"
+    :cancelled => "cancelled"
+  }
 }
 
 pub fn Note.sentence(self) -> Text {
