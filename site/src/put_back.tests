@@ -252,6 +252,46 @@ test "the button is disabled by a list without that name, and once the rows have
   expect_no_undo(tab, 2)
 }
 
+// The rows whose undo the button offers, as each is picked by its lamp.
+fn rows_with_undos(tab: BrowserTab) -> List<Int> {
+  [1, 2, 3, 4, 5].filter(row => {
+    tab.click(lamp(row))
+    not tab.is_disabled("Put row {row} back")
+  })
+}
+
+test "an undo moves up with its train, and the button stays on its row" {
+  set_time_limit(120s)
+  tab = open_board(three_names)
+  wait(49s)  // 09:00:53
+  tab.click(css("#drum-1-4"))
+  wait(17s)  // 09:01:10
+  before = all_drawn(tab)
+  expect before[0] == "0906DALI         6"
+  expect_no_undo(tab, 2)
+
+  tab.click(lamp(1))
+  expect not tab.is_disabled("Put row 1 back")
+  tab.click("Put row 1 back")
+  always(() => remarks(tab)[1..].all(remark => remark == "ON TIME"), () => wait_for_rest(tab))
+  expect drawn(tab, 0) == "0906CALI         6" and all_drawn(tab)[1..] == before[1..]
+  expect_no_undo(tab, 1)
+}
+
+test "an undo outlasts several departures, and a train that leaves takes its own along" {
+  set_time_limit(120s)
+  tab = open_board(three_names)
+  for row in [1, 5] { tab.click(css("#drum-{row - 1}-4")) }
+  wait(66s)  // 09:01:10
+  expect rows_with_undos(tab) == [4]
+  wait(6m)  // 09:07:10
+  expect rows_with_undos(tab) == [3] and drawn(tab, 2) == "0922DALI         7"
+  tab.click(lamp(3))
+  tab.click("Put row 3 back")
+  wait_for_rest(tab)
+  expect drawn(tab, 2) == "0922CALI         7"
+}
+
 test "a timetable's row that's put back out of its turn rolls back ten seconds later" {
   set_time_limit(120s)
   tab = open_board()
