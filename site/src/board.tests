@@ -304,3 +304,83 @@ test "whatever came before, a timetable's rows rest on its departures, and then 
   _ = board.advance(5.0)
   expect reading(board) == rows_of_b
 }
+
+type Minutes = Int where -12 <= it <= 12
+
+type Happening =
+  | tap(RowNumber)
+  | put_back(RowNumber)
+  | moment
+  | rest
+  | clock(Minutes)
+  | other_names
+  | timetable_for(Minutes)
+
+// A model of a made-up train: the name that it last finished spelling, and the one to put back.
+data Train { spelled: Destination? = none, undo: Destination? = none }
+
+// The five trains on the board, once the clock has gone from one minute to another.
+fn remaining(trains: [Train], from: Int, to: Int) -> List<Train> {
+  gone = max(0, timetable.next_service(to) - timetable.next_service(from))
+  List.filled_by(row_count, row => trains.get(row + gone) else Train {})
+}
+
+test "whatever happens, each train can be put back to its own old name, and to no other" (
+  happenings: List<Happening>,
+) {
+  set_time_limit(120s)
+
+  // With no name in two rows at first, another train's is told from a row's own.
+  var names = ["BALI", "CALI", "DALI", "EALI", "FALI", "GALI"].map(Destination.named)
+  var others = names[2..].reversed(), board = Board(:names(names), 0), now = 0
+  var trains = List.filled(row_count, Train {})
+  for happening in [Happening.rest, :tap(1), :tap(4), :rest] + happenings {
+    minute = board.minute
+    match happening {
+      :tap(row) => {
+        board.touch(Cell { row, column: departure.time_width }, :push)
+        trains[row].undo = trains[row].spelled
+      }
+      :put_back(row) => {
+        if board.can_put_back(row) { trains[row].undo = none }
+        board.put_back(row)
+      }
+      :moment => _ = board.advance(0.7)
+      :rest => _ = board.advance(6.0)
+      :clock(minutes) => {
+        now += minutes
+        board.keep_time(now)
+      }
+      :other_names => {
+        others = replace(edit names, others)
+        board.post_list(:names(names), now)
+      }
+      :timetable_for(minutes) => {
+        board.post_list(timetable_of(timetable_b), now)
+        _ = board.advance(6.0)
+        for edit train in trains { train.spelled = none }
+        now += minutes
+        board.post_list(:names(names), now)
+      }
+    }
+
+    trains = remaining(trains, minute, board.minute)
+    for row in 0..row_count {
+      shown = board.rows[row].departure else panic("it's blank")
+      edit train = trains[row]
+      if board.rows[row].phase == :arrived {
+        train.spelled = shown.destination
+        if train.undo == train.spelled { train.undo = none }
+      }
+
+      var expected = board.rows.map(each => each.departure), tried = copy board
+      if train.undo is some(name) and names.has(name) and board.rows[row].phase != :disturbed {
+        expected[row] = Departure { ..shown, destination: name }
+      }
+
+      tried.put_back(row)
+      expect tried.rows.map(each => each.departure?.words()) == expected.map(each => each?.words())
+      expect board.can_put_back(row) == (expected[row] != shown)
+    }
+  }
+}
