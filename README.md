@@ -39,19 +39,19 @@ That counts as being given it, and it rolls even with reduced motion.
 
 - A tap on a row's lamp picks that row, even a blank one. It turns no drum and changes no undo.
 - Each row has its own undo, of one step. It has no time limit, and isn't saved over a reload.
+- With names up, an undo moves up with its train, however many leave. The train gets its old name
+  back, and keeps the time and platform that it has now. A train that leaves takes its undo with it,
+  and one that comes in has none. The button stays on the same row number.
 - Several touches count as one if the row didn't finish spelling anything between them.
 - A row has nothing to put back if it hasn't been disturbed, if it has been put back and not
   disturbed since, or if it's already spelling the same thing again.
 - Whenever a row can't be put back, the button is disabled and the key does nothing.
 - It moves no other row, uses up no other row's undo, and changes nothing that's typed or saved.
 
-**Three of the board's rules come before the undo.** The ticket doesn't name them, so they stand
-until the owner says otherwise:
+**Two of the board's rules come before the undo:**
 
 - Only its own choice ends a row's being disturbed. So a row that's held or coasting can't be put
   back until it has chosen. It can be from then on, without waiting for it to stop.
-- With names up, only the clock changes a row's time and platform. So once the top train has left
-  and the rest have moved up, no row can be put back to what it spelled before that.
 - A row shows only what's on the board's list or timetable, and names never leave it blank. So after
   a change of either, a row can be put back only if what it spelled is still there, remark and all.
   The undo is kept meanwhile, and works again if the old list comes back.
@@ -63,6 +63,11 @@ What this ticket left open:
 - Once a row has finished spelling the same thing again, its undo is gone, whatever it's given next.
 - A timetable's rolling back or moving on leaves the undo alone. A row that's put back to something
   other than its place in the next five, even a blank, rolls back after ten seconds as a choice does.
+- A row that's touched while the board is moving up can be put back to the name that its new train had
+  in the row below. If that train has only just come in, there's nothing to put back.
+- If trains leave while a timetable is up, their undos catch up when names come back. An undo from a
+  timetable stays in its row while names move up, unless a train brings its own undo into that row.
+- If the clock is put back, each train keeps its row and its undo, and gets a new time and platform.
 
 ## Your own timetable
 
@@ -141,10 +146,13 @@ until it chooses. It then *hunts*, turning its drums until they spell its choice
   leaves within five minutes. A late one is never ON TIME, and its EXP is its time plus its delay.
 - **A row that's put back gets the whole of what it had last spelled before its latest touch.** Every
   touch of a drum counts. Putting it back uses up its undo, and leaves every other row's drums and undo
-  as they were. That an undo outlasts a new list, a roll back or the board's moving on is only tested.
+  as they were. That a timetable's undo outlasts a new list, a roll back or the board's moving on is
+  only tested.
+- **A made-up train keeps its undo, and never gets another's,** whatever the clock does and whichever
+  lists go up. So too with the name that it last spelled, which a touch would make its undo.
 - **A tap on a lamp picks its row, and changes no drum and no undo,** even if the finger wobbles onto a
   drum. Which lamp a point belongs to is only tested.
-- **Putting a row back is refused** just when there's nothing to put back, or by one of the three rules
+- **Putting a row back is refused** just when there's nothing to put back, or by one of the two rules
   under "Putting a row back". Then nothing changes.
 
 Three things about the page are proved too:

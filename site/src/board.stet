@@ -1,5 +1,5 @@
 // The whole board: its rows, and the list that they choose from.
-import ./departure { Column, Departure, Destination, Destinations, Remark, Service }
+import ./departure { Column, Departure, Destination, Destinations, Service }
 import ./drum { Drum }
 import ./flaps
 import ./listing { Listing }
@@ -23,6 +23,8 @@ pub type Board {
   pub focus: Cell = Cell { row: 0, column: departure.time_width },
   // The time that the board has moved on to, in minutes since 1970 on the visitor's clock.
   pub readonly minute: Int,
+  // The same for the made-up trains, which stay where they are while a timetable is up.
+  pub readonly trains_minute: Int,
   // The time that was too short to make another tick.
   pub readonly spare_seconds: F64 = 0.0,
   // The ticks that have gone by, which only proofs count.
@@ -42,13 +44,53 @@ pub type Board {
   claim every method except [keep_time] {
     if old @listing is :names(_) and @listing is :names(_) { has_same_services(old @rows, @rows) }
   }
+  // What a row remembers from among names is of its own train, and never of another.
+  claim if @listing is :names(_) { @trains_minute == @minute }
+  claim every number, each in @rows { remembers_only(each, made_up(@trains_minute, number)) }
+  // Neither the clock nor a new list parts a train from its undo, or gives it another's.
+  claim every method except [touch, brush, put_back, advance] {
+    have_followed_trains(
+      old @rows,
+      @rows,
+      timetable.next_service(old @trains_minute),
+      timetable.next_service(@trains_minute),
+    )
+  }
 
 // A timetable's row is blank, or has the whole of one of its departures. A name has a made-up
 // service.
 spec fn belongs(shown: Departure?, listing: Listing, service: Service) -> Bool {
   match listing {
-    :names(_) => shown?.service == service
+    :names(_) => is_train(shown, service)
     :timetable(departures) => if shown is some(each) { departures.has(each) }
+  }
+}
+
+spec fn is_train(shown: Departure?, service: Service) -> Bool {
+  shown is some(each) and each.service == service and each.remark == :on_time
+}
+
+spec fn remembers_only(each: Row, service: Service) -> Bool {
+  (if each.undo is some(earlier) and earlier.is_made_up { is_train(earlier.departure, service) })
+    and if each.last_spelled is some(last) and last.is_made_up { is_train(last.departure, service) }
+}
+
+// The name that's remembered of a made-up train, if there is one.
+spec fn old_name(remembered: Spelling?) -> Destination? {
+  if remembered is some(each) and each.is_made_up { each.departure?.destination } else { none }
+}
+
+// The top row has gone from the train that has the number `first` to the one that has `next`. Those
+// that are left are remembered as they were, and nothing is remembered of those that came in.
+spec fn have_followed_trains(before: [Row], now: [Row], first: Int, next: Int) -> Bool {
+  gone = max(0, next - first)
+  every row in 0..row_count {
+    if row + gone < row_count {
+      old_name(now[row].undo) == old_name(before[row + gone].undo)
+        and old_name(now[row].last_spelled) == old_name(before[row + gone].last_spelled)
+    } else {
+      old_name(now[row].undo) is none and old_name(now[row].last_spelled) is none
+    }
   }
 }
 
@@ -95,7 +137,7 @@ pub fn Board.new(take listing: Listing, now: Int) -> Board {
 
   posted = lineup(listing, now)
   rows = List.filled_by(row_count, number => Row(blank_drums(number), posted.get(number)))
-  Board { rows, listing, minute: now }
+  Board { rows, listing, minute: now, trains_minute: now }
 }
 
 // What the rows are given, from the top: the start of a list, or a timetable's next departures.
@@ -148,22 +190,29 @@ pub fn Board.can_put_back(self, row: RowNumber) -> Bool {
       and earlier.departure != @rows[row].departure
       and @rows[row].phase != :disturbed
       and belongs(earlier.departure, @listing, made_up(@minute, row))
-      and is_listed(earlier.departure, @listing, @rows[row].departure?.remark))
+      and is_listed(earlier.departure, @listing))
+
+  // So the time that has gone by is never a reason to refuse a train its old name.
+  claim if @listing is :names(names) and old_name(@rows[row].undo) is some(name) {
+    result
+      == (names.has(name)
+        and name != @rows[row].departure?.destination
+        and @rows[row].phase != :disturbed)
+  }
 
   @rows[row].can_put_back(@listing)
 }
 
-// With names up, it's one of them, and brings no remark along from a timetable.
-spec fn is_listed(shown: Departure?, listing: Listing, remark: Remark?) -> Bool {
-  if listing is :names(names) {
-    shown is some(each) and names.has(each.destination) and remark == each.remark
-  }
+// With names up, it's one of them.
+spec fn is_listed(shown: Departure?, listing: Listing) -> Bool {
+  if listing is :names(names) { shown is some(each) and names.has(each.destination) }
 }
 
 pub fn Board.put_back(edit self, row: RowNumber) {
   // The row is given the whole of what it remembers, and that uses up its undo.
   claim if old @can_put_back(row) {
-    (old @rows)[row].undo == Spelling { departure: @rows[row].departure }
+    (old @rows)[row].undo is some(earlier)
+      and earlier.departure == @rows[row].departure
       and @rows[row].phase == :hunting
       and @rows[row].chosen_from is none
   } else {
@@ -190,6 +239,16 @@ pub fn Board.post_list(edit self, take listing: Listing, now: Int) {
   @listing = listing
   posted = lineup(@listing, @minute)
   for number, edit each in @rows { each.post(posted.get(number)) }
+
+  // Trains may have left while a timetable was up.
+  if @listing is :names(_) {
+    follow_trains(
+      edit @rows,
+      timetable.next_service(@trains_minute),
+      timetable.next_service(@minute),
+    )
+    @trains_minute = @minute
+  }
 }
 
 // When a service has left, the others move up and a new one comes in at the bottom. That waits
@@ -203,8 +262,10 @@ pub fn Board.keep_time(edit self, now: Int) {
   if now == @minute or not @is_at_rest() { return }
 
   match @listing {
-    :names(names) =>
+    :names(names) => {
       move_up(edit @rows, names, timetable.next_service(@minute), timetable.next_service(now))
+      @trains_minute = now
+    }
     :timetable(_) => {
       posted = lineup(@listing, now)
       if posted != lineup(@listing, @minute) { put_right(edit @rows, posted) }
@@ -235,22 +296,46 @@ fn put_right(edit rows: List<Row>, posted: [Departure]) {
 
 // The top row goes from the made-up service that has the number `first` to the one that has `next`.
 fn move_up(edit rows: List<Row>, names: Destinations, first: Int, next: Int) {
+  require rows.size == row_count
+
   claim if next == first { identical(rows, old rows) }
   claim if next != first {
     every number, each in rows {
-      each.chosen_from is none and each.departure?.service == timetable.service(next + number)
+      each.chosen_from is none
+        and is_train(each.departure, timetable.service(next + number))
+        and remembers_only(each, timetable.service(next + number))
     }
   }
 
+  claim have_followed_trains(old rows, rows, first, next)
+
   if next == first { return }
 
-  // If the clock has been put back, none has left, and only the times change.
-  gone = (next - first).clamp(0, row_count)
-  var shown = rows[gone..].filter_map(each => each.departure?.destination)
+  var shown = rows[rows_gone(first, next)..].filter_map(each => each.departure?.destination)
   while shown.size < row_count { shown.push(newcomer(names, shown, next + shown.size)) }
 
   for number, edit each in rows {
     each.post(Departure { service: timetable.service(next + number), destination: shown[number] })
+  }
+
+  follow_trains(edit rows, first, next)
+}
+
+// If the clock has been put back, no train has left, and only the times change.
+fn rows_gone(first: Int, next: Int) -> Int { (next - first).clamp(0, row_count) }
+
+// Moves each train's undo up with it, and what it last spelled too, since a touch on the way would
+// make that its undo.
+fn follow_trains(edit rows: List<Row>, first: Int, next: Int) {
+  require rows.size == row_count
+
+  claim have_followed_trains(old rows, rows, first, next)
+  claim every number, each in rows { remembers_only(each, timetable.service(next + number)) }
+
+  remembered = rows[rows_gone(first, next)..].map(each => (each.last_spelled, each.undo))
+  for number, edit each in rows {
+    (last_spelled, undo) = remembered.get(number) else (none, none)
+    each.take_train(last_spelled, undo, timetable.service(next + number))
   }
 }
 

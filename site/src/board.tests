@@ -195,10 +195,36 @@ test "a row that's disturbed on its way back remembers what it had just left" {
   expect reading_put_back(edit board, 1) == "0006LYON         6"
 }
 
-test "once names have moved up, no row goes back to an old time" {
+test "once names have moved up, only the row that has the train goes back" {
   var board = board_with_an_undo()
   expect reading_at(edit board, 1)[..2] == ["0006LYON         6", "0010NICE        11"]
-  for row in 0..row_count { expect reading_put_back(edit board, row) is none }
+  for row in 1..row_count { expect reading_put_back(edit board, row) is none }
+  expect reading_put_back(edit board, 0) == "0006OSLO         6"
+}
+
+test "a row that's touched as it moves up goes back to its new train's name, if that had one" {
+  var board = board_of(seven)
+  board.keep_time(1)
+  for row in [0, 4] { steer(edit board, RowNumber(row), Destination.named("LYON")) }
+  _ = board.advance(8.0)
+  expect reading(board)[0] == "0006LYON         6" and reading(board)[4] == "0025LYON        12"
+  expect reading_put_back(edit board, 0) == "0006OSLO         6"
+  expect reading_put_back(edit board, 4) is none
+}
+
+test "a timetable's undo stays in its row while names move up, even if it has a train's time" {
+  typed = "0:00, Ely\n0:06, Bath, 6\n0:07, Bath, 6"
+  var board = Board(timetable_of(typed), 0)
+  _ = board.advance(5.0)
+  board.touch(Cell { row: 1, column: 3 }, :push)
+  _ = board.advance(5.0)
+  board.post_list(:names(routes.trains), 0)
+  _ = board.advance(5.0)
+  expect reading(board)[1] == "0006VENEZIA      6"
+  expect reading_at(edit board, 1)[0] == "0006VENEZIA      6"
+  board.post_list(timetable_of(typed), 1)
+  expect reading_put_back(edit board, 0) is none
+  expect reading_put_back(edit board, 1) == "0006BATH         6"
 }
 
 test "a row goes back to a name only while that's on the list" {

@@ -235,7 +235,7 @@ test "the button is disabled while a row coasts, and works as soon as it has cho
   expect drawn(tab, 2) == "0910DALI        11"
 }
 
-test "the button is disabled by a list without that name, and once the rows have moved up" {
+test "the button is disabled by a list without that name, and once its train has moved up" {
   set_time_limit(120s)
   tab = open_board(three_names)
   press_and_rest(tab, "space")

@@ -3,7 +3,7 @@
 must only panic explicitly
 
 import ./choice { Start, is_nearest }
-import ./departure { Column, Departure }
+import ./departure { Column, Departure, Service }
 import ./drum { Drum }
 import ./flaps { Flap }
 import ./listing { Listing }
@@ -19,8 +19,9 @@ pub type Touch = push | spin(speed: F64) | press(strain: F64) | lift(angle: F64)
 // The sound of a flap landing.
 pub data Clack { column: Int, speed: F64 }
 
-// What a row has finished spelling. It has no departure if that was a blank.
-pub data Spelling { departure: Departure? }
+// What a row has finished spelling. It has no departure if that was a blank. One that was spelled
+// among names belongs to its made-up train, and a timetable's belongs to the row.
+pub data Spelling { departure: Departure?, is_made_up: Bool }
 
 pub type Row {
   pub readonly drums: List<Drum>,
@@ -30,7 +31,7 @@ pub type Row {
   pub readonly phase: Phase,
   // Where the drums were when the row chose its destination. It's none if that was posted.
   pub readonly chosen_from: Start? = none,
-  // It's none until the row first arrives.
+  // It's none until the row, or the made-up train that's in it, first arrives.
   pub readonly last_spelled: Spelling? = none,
   // What it last spelled before it was disturbed, until it's put back or has spelled that again.
   pub readonly undo: Spelling? = none,
@@ -47,10 +48,12 @@ pub type Row {
   // However it's handled, it keeps its departure until it chooses or is given another.
   claim every method except [post, put_back, tick] { @departure == old @departure }
   // What it last spelled is what it had when it last arrived, and only time brings it there.
-  claim if @phase == :arrived { @last_spelled == Spelling { departure: @departure } }
-  claim every method except [tick] { @last_spelled == old @last_spelled }
+  claim if @phase == :arrived {
+    @last_spelled is some(spelled) and spelled.departure == @departure
+  }
+  claim every method except [tick, take_train] { @last_spelled == old @last_spelled }
   // Neither a new departure nor a draft makes an undo, or takes one away.
-  claim every method except [touch, put_back, tick] { @undo == old @undo }
+  claim every method except [touch, put_back, tick, take_train] { @undo == old @undo }
 
 spec fn has_only_advanced(before: [Drum], now: [Drum]) -> Bool {
   every i in 0..departure.width {
@@ -176,8 +179,28 @@ pub fn Row.post(edit self, take posted: Departure?) {
   if @phase == :arrived { @phase = :hunting }
 }
 
-// A disturbed row has to make its choice first. And the list or the times may have changed since,
-// so that what it spelled has no place on the board.
+// The row takes over what's remembered of the made-up train that's coming into it, which now has
+// this service.
+pub fn Row.take_train(edit self, last_spelled: Spelling?, undo: Spelling?, service: Service) {
+  require @phase != :arrived
+
+  @last_spelled = handed_over(last_spelled, service) else staying(@last_spelled)
+  @undo = handed_over(undo, service) else staying(@undo)
+}
+
+fn handed_over(remembered: Spelling?, service: Service) -> Spelling? {
+  spelling = try remembered
+  if not spelling.is_made_up { return none }
+  destination = try spelling.departure?.destination
+  Spelling { ..spelling, departure: Departure { service, destination } }
+}
+
+fn staying(remembered: Spelling?) -> Spelling? {
+  if remembered?.is_made_up == true { none } else { remembered }
+}
+
+// A disturbed row has to make its choice first. And the list may have changed since, so that what
+// it spelled has no place on the board.
 pub fn Row.can_put_back(self, listing: Listing) -> Bool {
   earlier = @undo else return false
   @phase != :disturbed
@@ -237,11 +260,16 @@ pub fn Row.tick(edit self, listing: Listing, edit clacks: List<Clack>) {
 
   // It remembers only what it finishes, and time takes its undo only when it has spelled that
   // again.
-  claim @phase == :arrived or @last_spelled == old @last_spelled
-  claim if old @phase == :hunting and @phase == :arrived and old @undo == @last_spelled {
-    @undo is none
+  claim if old @phase == :hunting and @phase == :arrived {
+    @last_spelled == Spelling { departure: @departure, is_made_up: listing is :names(_) }
+      and @undo
+        == if old @undo is some(earlier) and earlier.departure == @departure {
+          none
+        } else {
+          old @undo
+        }
   } else {
-    @undo == old @undo
+    @last_spelled == old @last_spelled and @undo == old @undo
   }
 
   // At rest it stays just as it is, so the page can stop asking for frames.
@@ -261,8 +289,8 @@ pub fn Row.tick(edit self, listing: Listing, edit clacks: List<Clack>) {
   turn(edit @drums, line, @phase != :disturbed, edit clacks)
   if @phase == :hunting and spells(@drums, line) {
     @phase = :arrived
-    @last_spelled = Spelling { departure: @departure }
-    if @undo == @last_spelled { @undo = none }
+    @last_spelled = Spelling { departure: @departure, is_made_up: listing is :names(_) }
+    if @undo is some(earlier) and earlier.departure == @departure { @undo = none }
   }
 }
 
