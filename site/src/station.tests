@@ -1,4 +1,4 @@
-import test_tabs { open_blank_tab, wait }
+import test_tabs { BrowserTab, css, open_blank_tab, wait }
 import ./helpers {
   Silence, all_drawn, drawn, is_moving, open_board, post_timetable, press_keys, remarks,
   wait_for_rest,
@@ -72,4 +72,40 @@ test "a choice among names isn't rolled back" {
   press_keys(tab, "space")
   wait(30s)
   expect drawn(tab, 0) == "0900B            1"
+}
+
+const seven_trains = """
+  09:01, Bath, 1
+  09:03, York, 2
+  09:20, Ely, 3
+  09:30, Hull, 1
+  09:40, Leeds, 2
+  10:30, Rye, 4
+  10:45, Diss, 5
+  """
+
+fn top_row(tab: BrowserTab) -> Text { tab.texts(css("[aria-label=Departures] li"))[0] }
+
+test "a tab that's shown after an hour goes straight to what's next" {
+  set_time_limit(120s)
+  tab = open_board()
+  post_timetable(tab, seven_trains)
+  always(
+    () => not top_row(tab).starts_with("09:03"),
+    () => {
+      tab.hide()
+      wait(59m + 52s)  // 10:00:00
+      tab.show()
+      wait(5s)
+    },
+  )
+
+  expect not is_moving(tab)
+  expect all_drawn(tab) == [
+    "1030RYE          4",
+    "1045DISS         5",
+    "0901BATH         1",
+    "0903YORK         2",
+    "0920ELY          3",
+  ]
 }
