@@ -1,4 +1,4 @@
-import test_tabs { BrowserTab, css, open_blank_tab, wait }
+import test_tabs { BrowserTab, css, open_blank_tab, open_tab, wait }
 import ./helpers {
   Silence, all_drawn, drawn, is_moving, open_board, post_timetable, press_keys, remarks,
   wait_for_rest,
@@ -84,14 +84,17 @@ const seven_trains = """
   10:45, Diss, 5
   """
 
-fn top_row(tab: BrowserTab) -> Text { tab.texts(css("[aria-label=Departures] li"))[0] }
+// The time that each row is read out with, or "Turning".
+fn times(tab: BrowserTab) -> List<Text> {
+  tab.texts(css("[aria-label=Departures] li")).map(words => copy words.cut(' ').0)
+}
 
 test "a tab that's shown after an hour goes straight to what's next" {
   set_time_limit(120s)
   tab = open_board()
   post_timetable(tab, seven_trains)
   always(
-    () => not top_row(tab).starts_with("09:03"),
+    () => times(tab)[0] != "09:03",
     () => {
       tab.hide()
       wait(59m + 52s)  // 10:00:00
@@ -108,4 +111,44 @@ test "a tab that's shown after an hour goes straight to what's next" {
     "0903YORK         2",
     "0920ELY          3",
   ]
+}
+
+// How the board was when its tab was hidden. A timetable's choice is waiting to be rolled back.
+type Hidden = at_rest | after_a_choice | never_seen
+
+const names_link = "/?to=Bali,Cali,Dali"
+const trains_link = "/?timetable=9:00,Ely;9:01,Ely;9:03,Ely;9:08,Ely;9:20,Ely;9:30,Ely"
+
+test "whatever was up, and however long it was hidden, a board sets off at once for what's next" {
+  set_time_limit(120s)
+  (link, hidden) = (each(names_link, trains_link), each(Hidden.all))
+  away = each(20s, 2m, 11m)
+  tab = open_blank_tab()
+  if hidden == :never_seen { tab.hide() }
+  tab.visit(link)
+  tab.set_frame_rate(10)
+  wait(4s)
+  if hidden == :after_a_choice { press_keys(tab, "left space") }
+  wait(6s)
+  expect hidden == :never_seen or not is_moving(tab)
+  if (link, hidden) == (trains_link, Hidden.after_a_choice) { expect times(tab)[0] == "09:01" }
+
+  // It's shown just after one of the page's regular looks at the clock.
+  if hidden != :never_seen { tab.hide() }
+  wait(away + 100ms)
+  tab.show()
+  fresh = open_tab(link, browser: "fresh")
+  fresh.set_frame_rate(10)
+  wait(1s)
+  var spelled = List<List<Text>>()
+  for _ in 0..16 {
+    spelled.push(times(tab))
+    wait(250ms)
+  }
+
+  next = times(fresh)
+  expect not is_moving(fresh) and not is_moving(tab) and times(tab) == next
+  for rows in spelled {
+    for row, time in rows { expect time == "Turning" or time == next[row] }
+  }
 }
