@@ -171,8 +171,8 @@ Three things about the page are proved too:
   where it and the board are drawn, is only tested.
 - They don't cover how the page drives the board. It's only tested that the page finds the drum that a
   finger, a sweep or a key is on, and lets go for a pointer that has gone. So is that it keeps the same
-  board, gives it the whole list or timetable that's on show, feeds it frames and the time, and rolls
-  it back after ten seconds.
+  board, gives it the whole list or timetable that's on show, feeds it frames and the time, waits
+  while it's hidden, and rolls it back after ten seconds.
 - "Finds its way back" ends when the last drum reaches its letter. That the last flaps then stop
   bouncing, and so that the row is at rest, is only tested.
 - They say nothing of a step that stops with an error. The flaps, drums, rows and the choice are proved
@@ -222,6 +222,11 @@ Nobody has listened to the sound, or tried the page on a real touch screen or wi
 - A window under 700 pixels wide puts each row on two lines, if it's tall enough for that or is under
   480 wide. A swipe on the board never scrolls the page.
 - Where the three buttons would take another line, two lose their icons and "Sound" keeps only its own.
+- The board waits while its tab is hidden. If it was at rest, then within a second of being shown it's
+  showing or rolling toward what's next now. **One that was moving first finishes that,** so it may
+  spell a train that has gone, and moves on within two seconds of coming to rest. A timetable's choice
+  still gets its ten seconds, and time spent hidden counts toward them. A page that opens in a hidden
+  tab starts from blank when it's first shown.
 - With reduced motion, the opening and the departures happen at once. What you start still moves.
 - At speed, only the three loose flaps of a drum that stick out furthest are drawn.
 

@@ -275,13 +275,14 @@ pub fn Board.keep_time(edit self, now: Int) {
   @minute = now
 }
 
-// Undoes the rows' choices from a timetable. A choice among names stands.
-pub fn Board.roll_back(edit self) {
+// Undoes the rows' choices from a timetable, for what's next now. A choice among names stands.
+pub fn Board.roll_back(edit self, now: Int) {
   claim if not old @is_at_rest() or @listing is :names(_) { identical(self, old self) }
-  claim if old @is_at_rest() { has_next_five(@rows, @listing, old @minute) }
+  claim if old @is_at_rest() { has_next_five(@rows, @listing, now) }
 
   if @listing is :timetable(_) and @is_at_rest() {
-    put_right(edit @rows, lineup(@listing, @minute))
+    @minute = now
+    put_right(edit @rows, lineup(@listing, now))
   }
 }
 

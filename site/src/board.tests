@@ -134,6 +134,13 @@ test "a row can choose a departure that isn't among the next five, and takes all
   expect reading_at(edit board, 9 * 60 + 4)[0] == "0850OSLO        2B"
 }
 
+test "a board that rolls back after a long wait goes to what's next by then" {
+  var board = board_with(timetable_b)
+  board.roll_back(10 * 60 + 2)
+  _ = board.advance(5.0)
+  expect reading(board)[..3] == [rows_of_b[2], rows_of_b[0], rows_of_b[1]]
+}
+
 test "names that follow a timetable get the made-up times of that moment" {
   var board = board_with(timetable_b)
   board.post_list(:names(routes.trains), 7)
@@ -270,7 +277,7 @@ test "an undo outlasts a timetable's rolling back and moving on" {
   _ = board.advance(6.0)
   expect reading(board)[0] == "0915ROMA         1"
 
-  board.roll_back()
+  board.roll_back(9 * 60)
   _ = board.advance(5.0)
   expect reading(board)[0] == "0903ZURICH HB   11"
   expect reading_at(edit board, 9 * 60 + 4)[0] == "0850OSLO        2B"
@@ -282,7 +289,7 @@ test "an undo that a roll back has made needless doesn't return when the board m
   var board = board_with(timetable_a)
   steer(edit board, 0, Destination.named("LISBOA"))
   _ = board.advance(6.0)
-  board.roll_back()
+  board.roll_back(9 * 60)
   expect not board.can_put_back(0)
   _ = board.advance(5.0)
   expect reading_at(edit board, 9 * 60 + 4)[0] == "0850OSLO        2B"
@@ -313,7 +320,7 @@ test "whatever came before, a timetable's rows rest on its departures, and then 
       :timetable_b => board.post_list(timetable_of(timetable_b), now)
       :minutes(count) => now += count
       :pause(length) => _ = board.advance(F64(length) / 100.0)
-      :roll_back => board.roll_back()
+      :roll_back => board.roll_back(now)
     }
 
     board.keep_time(now)
@@ -326,7 +333,7 @@ test "whatever came before, a timetable's rows rest on its departures, and then 
 
   _ = board.advance(10.0)
   expect board.is_at_rest() and reading(board).all(line => rows_of_b.has(line))
-  board.roll_back()
+  board.roll_back(9 * 60)
   _ = board.advance(5.0)
   expect reading(board) == rows_of_b
 }

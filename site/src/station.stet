@@ -1,4 +1,5 @@
 // The board that's on the page, the clock that drives it, and the hands that are on it.
+import tab
 import ./board { Board, Cell, RowNumber }
 import ./departure
 import ./hand { Hand }
@@ -32,7 +33,11 @@ fn local_minute() -> Int {
   Clock.now().ms().floor_div(60_000) + Window.utc_offset_minutes()
 }
 
+// A hidden tab has no frames, so a board that set off there would be stuck on its way to trains
+// that will have gone. It waits instead, and looks at the clock as soon as it's shown.
 task keep_time {
+  run while tab.visible
+
   loop {
     was_at_rest = @is_at_rest
     @minute = local_minute()
@@ -47,8 +52,16 @@ task roll_back {
   run while @is_at_rest
 
   await sleep(10s)
-  @board.roll_back()
+  await until tab.visible
+  @board.roll_back(local_minute())
   if not @is_at_rest { @board = calmed(@board) }
+}
+
+// A page that opens behind another tab hasn't turned a drum yet, so it starts when it's first seen.
+task open_when_shown {
+  if tab.visible { return }
+  await until tab.visible
+  @board = calmed(Board(@board.listing, local_minute()))
 }
 
 // For a visitor who has asked for less motion, what they didn't start themselves happens at once.
