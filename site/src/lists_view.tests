@@ -473,6 +473,33 @@ test "adding a link notes each remark that differs, and leaves the visitor's lin
   expect notes(tab) == ["4 departures, not on the board yet."]
 }
 
+const nothing_shown = "Nothing in the link could be shown."
+
+test "a link's departures that are left out have notes, and a plus has to be escaped" {
+  tab = open_board("/?timetable=09:45,Paris,4,+10;10:00,Bath;10:30,Rye,4,cance")
+  expect all_drawn(tab) == ["1000BATH          ", blank, blank, blank, blank]
+  expect notes(tab) == [
+    "Line 1: “09:45,Paris,4, 10” is left out, since its remark isn't +1 to +180, or “cancelled”.",
+    "Line 3: “10:30,Rye,4,cance” is left out, since its remark isn't +1 to +180, or “cancelled”.",
+  ]
+
+  tab.visit("/?timetable=09:45,Paris,4,%2B10;10:00,Bath")
+  wait(4s)
+  expect all_drawn(tab)[..3] == ["0945PARIS        4", "1000BATH          ", blank]
+  expect remarks(tab)[0] == "EXP 09:55" and notes(tab) == [] and not tab.is_visible(nothing_shown)
+}
+
+test "a link's name that's cut has a note, and so does a link with no good line" {
+  tab = open_board("/?to=Oslo,Llanfairpwllgwyngyll")
+  expect names(tab)[..2] == ["OSLO", "LLANFAIRPWLL"]
+  expect notes(tab)
+    == ["“Llanfairpwllgwyngyll” is cut to LLANFAIRPWLL, since a row has 12 letters."]
+
+  tab.visit("/?timetable=9.45,Paris")
+  wait(30s)
+  expect names(tab)[0] == "AMSTERDAM" and tab.is_visible(nothing_shown)
+}
+
 test "a timetable's link is escaped, and one with no good line is ignored" {
   tab = open_board("/?timetable=24:00,Bath;;")
   expect names(tab)[0] == "AMSTERDAM" and tab.count(css("[role=tab]")) == 5
