@@ -144,3 +144,65 @@ test "the notes on a link's remarks stay until an edit, another tab or a reload"
 
   expect tab.is_visible(timetable_field) and tab.count(css(".notes .note")) == 0
 }
+
+// The name of a kind of link, what goes between its lines, and where they'd be typed.
+table Kind  | query: Str  | between: Str | label: Str  | field: Str {
+  names     | "to"        | ","          | "Your own"  | "Your destinations, one on each line"
+  timetable | "timetable" | ";"          | "Timetable" | "Your departures, one on each line"
+}
+
+fn lines_for(kind: Kind) -> List<Text> {
+  match kind {
+    :names => ["Oslo", "oslo", "", " ", "東京", "!", `A\B & C#`, "Llanfairpwllgwyngyll", "1+1=2%"]
+    :timetable => [
+      "9:00,Oslo", "9:00,oslo,,cancelled", "", " ", "9.45,Paris", "9:45,Paris,4, 10", "9:4",
+      "9:45,Paris,4,+10", `9:50,A\B & C#`,
+    ]
+  }
+}
+
+test "a link gets the notes that its lines would if typed, even when it's picked again and reloaded" {
+  set_time_limit(120s)
+  kind = each(Kind.all)
+  var dice = random.new(each(1, 2))
+  typist = open_window()
+  typist.click(kind.label)
+  for round in 0..8 {
+    choices = lines_for(kind)
+    lines = List.filled_by(1 + round % 4, _ => choices[dice.below(choices.size)])
+    typist.type(kind.field, "")
+    typist.paste(kind.field, lines.join("\n"))
+    notes = typist.texts(css(".notes .note"))
+    has_good_line = not typist.is_disabled("Copy a link")
+
+    query = lines.map(line => line.percent_encode()).join(kind.between)
+    tab = open_tab("/?{kind.query}={query}", browser: "friend")
+    expect tab.is_visible("Shared") == has_good_line
+    expect tab.is_visible("Nothing in the link could be shown.")
+      == (not has_good_line and not lines.all(line => line.is_blank()))
+    if has_good_line {
+      shown = tab.texts(css(".names li"))
+      expect tab.texts(css(".notes .note")) == notes
+      for label in ["Trains", "Shared"] { tab.click(label) }
+      tab.reload()
+      expect tab.texts(css(".notes .note")) == notes and tab.texts(css(".names li")) == shown
+    }
+
+    tab.close()
+  }
+}
+
+test "a link of both kinds has a note on the one that isn't shown" {
+  (query, shown, note) = each(
+    (
+      "to=Oslo&timetable=9:00,Ely",
+      "OSLO",
+      "The link's timetable is left out, since it has names too.",
+    ),
+    ("to=!&timetable=9:00,Ely", "09:00, ELY", "“!” is left out, since none of it is on the flaps."),
+  )
+  tab = open_tab("/?{query}")
+  for label in ["Trains", "Shared"] { tab.click(label) }
+  tab.reload()
+  expect tab.texts(css(".names li")) == [shown] and tab.texts(css(".notes .note")) == [note]
+}
