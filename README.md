@@ -31,6 +31,15 @@ from the side.
 **A link has at most 8,000 characters,** counting the whole address. If it would have more, the page
 copies nothing and says that the list or the timetable is too long to share.
 
+**A link gets the notes that its lines would if they were typed.** They're under "Shared". If it has
+lines but no good one, the page opens as it would with no link, and says that nothing in the link could
+be shown, until that's dismissed. An address with both names and a timetable shows the names, with a
+note that the timetable is left out.
+
+**A link that's written by hand needs `%2B` for a plus,** as in `?timetable=09:45,Paris,4,%2B10`, since
+an address reads `+` as a space. **A cut which leaves good lines can't be noticed:** a link that's cut
+off just before `,cancelled` shows that train as on time. A bare `&` or `#` cuts a link short too.
+
 ## Putting a row back
 
 The button and the U key act on the row that the panel of choices is showing. It clatters round to
@@ -192,7 +201,7 @@ These are **only tested**:
 - That the button and U put back the row that the panel shows, that the button is disabled when they
   can't, and that they change nothing typed or saved. That the buttons fit, and push the board no
   lower than it was, is tested in just one font.
-- That no link or other window loses what's typed, and the limit on a link's length.
+- That no link or other window loses what's typed, a link's notes, and the limit on its length.
 - The 0.6 seconds that a row waits, how flaps fall and bounce, the gestures and keys, the two lower
   panels, typed lists, links, saving, the phone's layout, and when sound is played.
 
@@ -219,6 +228,7 @@ Nobody has listened to the sound, or tried the page on a real touch screen or wi
 - What's typed is saved at each key, and shows in every window that has the page open. It goes on
   the board at the button, when its tab is picked, or at a reload.
 - A link's list has a tab of its own, and isn't saved. A button adds its names to the visitor's list.
+  As when it's typed, a name that's repeated in a link counts once, with no note.
 - A window under 700 pixels wide puts each row on two lines, if it's tall enough for that or is under
   480 wide. A swipe on the board never scrolls the page.
 - Where the three buttons would take another line, two lose their icons and "Sound" keeps only its own.
@@ -240,7 +250,7 @@ the page's tests of the undo are in put_back.tests.
 |-|-|
 | The rules, with no vars or views | `flaps`, `leaf`, `drum`, `departure`, `listing`, `choice`, `row`, `board`, `timetable` (the made-up one), `own_timetable` |
 | Only for proofs | `left_alone`, which claims that a row finds words, and `proofs/drum` |
-| Input, also plain functions | `hand`, `typed_list`, `typed_timetable` |
+| Input, also plain functions | `hand`, `typed_list`, `typed_timetable`, `opened_link` |
 | Shapes and sounds | `outline`, `lettering`, `pose`, `layout`, `clatter` |
 | State | `station`, `lists`, `routes`, `sound`, `speaker` |
 | Views | `app`, `board_view`, `drum_view`, `keys`, `lists_view`, `choice_view`, `cutaway` |

@@ -5,6 +5,7 @@ import router
 import storage
 import ./departure { Departures, Destinations }
 import ./listing { Listing }
+import ./opened_link { Link }
 import ./routes { Route }
 import ./typed_list { read_list }
 import ./typed_timetable { read_timetable }
@@ -32,7 +33,9 @@ live is_timetable_picked = storage.slot("is_timetable_picked", false)
 
 const usual_sources: List<Source> = Route.all.map(route => Source.route(route)) + [Source.timetable]
 
-var linked = linked_list() else linked_timetable()
+var opened = Link { to: router.query("to") else "", timetable: router.query("timetable") else "" }
+pub live link_reading = @opened.read()
+live linked = @link_reading.listing.map(listing => Source.shared(listing))
 
 pub live sources = if @linked is some(shared) { [shared] + usual_sources } else { usual_sources }
 
@@ -71,7 +74,7 @@ pub fn pick(source: Source) {
   match source {
     :route(route) => @saved.change(it => it.route = route)
     :timetable => {}
-    :shared(listing) => return router.replace(query_of(listing))
+    :shared(_) => return router.replace(opened_query())
   }
 
   @is_timetable_picked.set(source == :timetable)
@@ -122,12 +125,13 @@ fn query_of(listing: Listing) -> Href {
   safe_href("?{query}") else panic("an escaped query is always safe")
 }
 
-fn linked_list() -> Source? {
-  lines = (try router.query("to")).replace(",", "\n")
-  Source.shared(:names(try Destinations.of(read_list(lines).destinations)))
-}
+// This escapes no more than a copied link does, or the address could outgrow the limit.
+const left_as_opened = ascii_set_where(c => unescaped.has(c) or c is '.' | ';')
 
-fn linked_timetable() -> Source? {
-  lines = (try router.query("timetable")).replace(";", "\n")
-  Source.shared(:timetable(try Departures.of(read_timetable(lines).departures)))
+// It has every line that the link came with, so that a reload gives the same notes.
+fn opened_query() -> Href {
+  parts = [("to", @opened.to), ("timetable", @opened.timetable)]
+    .filter(((_, lines)) => not lines.is_empty())
+    .map(((name, lines)) => "{name}={lines.percent_encode(keep: left_as_opened)}")
+  safe_href("?{parts.join("&")}") else panic("an escaped query is always safe")
 }

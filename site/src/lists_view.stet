@@ -15,6 +15,13 @@ fn post_picked() {
   if lists.picked is some(listing) { station.post_list(listing) }
 }
 
+// With no good line there's no "Shared" to put notes under, so this stays until it's dismissed.
+task report_bad_link {
+  if lists.link_reading.listing is none and not lists.link_reading.notes.is_empty() {
+    toasts.show("Nothing in the link could be shown.", kind: :warning, duration: 0s)
+  }
+}
+
 action copy_link() {
   skip if running
 
@@ -82,6 +89,7 @@ view Shared(listing: Listing) {
     >
       if listing is :names(_) { "Add to your own" } else { "Add to your timetable" }
     </button>
+    if not lists.link_reading.notes.is_empty() { <Notes notes={lists.link_reading.notes}/> }
     match listing {
       :names(destinations) => <Names destinations={destinations}/>
       :timetable(departures) => <Lines departures={departures}/>
@@ -149,14 +157,7 @@ view TypedForm(prompt: Str, amount: Str, notes: [Text], children: view()) {
         "Copy a link"
       </button>
     </div>
-    // A long paste could have a note for every line, so they scroll, by the keys too.
-    <div
-      class="notes"
-      role="status"
-      aria-label="Notes"
-      aria-atomic="false"
-      tabindex={if not notes.is_empty() { 0 }}
-    >
+    <Notes notes={notes}>
       <p>
         if @is_empty {
           "{prompt} Until then, the board keeps its list."
@@ -166,7 +167,20 @@ view TypedForm(prompt: Str, amount: Str, notes: [Text], children: view()) {
           "{amount}, not on the board yet."
         }
       </p>
-      for i, note in notes key i { <p class="note">{note}</p> }
-    </div>
+    </Notes>
   </form>
+}
+
+// A long paste or link could have a note for every line, so they scroll, by the keys too.
+view Notes(notes: [Text], children: view()) {
+  <div
+    class="notes"
+    role="status"
+    aria-label="Notes"
+    aria-atomic="false"
+    tabindex={if not notes.is_empty() { 0 }}
+  >
+    children()
+    for i, note in notes key i { <p class="note">{note}</p> }
+  </div>
 }

@@ -124,7 +124,7 @@ test "a list that's picked after following a link outlasts a reload" {
   expect names(tab)[0] == "ATLANTIS"
 }
 
-test "a link with no names in it is ignored" {
+test "a link with no names in it leaves Trains up" {
   tab = open_board("/?to=,%21")
   expect names(tab)[0] == "AMSTERDAM" and tab.count(css(".names li")) == 32
 }
@@ -500,7 +500,7 @@ test "a link's name that's cut has a note, and so does a link with no good line"
   expect names(tab)[0] == "AMSTERDAM" and tab.is_visible(nothing_shown)
 }
 
-test "a timetable's link is escaped, and one with no good line is ignored" {
+test "a timetable's link is escaped, and one with no good line leaves Trains up" {
   tab = open_board("/?timetable=24:00,Bath;;")
   expect names(tab)[0] == "AMSTERDAM" and tab.count(css("[role=tab]")) == 5
   post_timetable(tab, "9:45, King's X, , +5\nnonsense\n0:00, A")
