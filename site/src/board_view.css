@@ -8,6 +8,7 @@
 
 /* It's positioned so that the cabinet's shadow doesn't dim it. */
 .hint { position: relative; margin: -0.5rem 0 -0.25rem; color: #b6bcc6; text-align: center }
+.cabinet:has(svg:focus-visible) + .hint { visibility: hidden }
 .hint b { color: var(--cream); font-weight: 600 }
 
 svg {

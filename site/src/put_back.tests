@@ -385,4 +385,9 @@ test "however many lines the keys take, they don't cover the last row's drums" {
     drum = tab.bounding_box(css("#drum-4-9 .well"))
     expect tab.bounding_box(css("#keys")).y >= drum.y + drum.height
   }
+
+  // They hang where the line about the lamps is, so it gives way to them.
+  expect not tab.is_visible(css(".hint"))
+  tab.focus("Riffle them all")
+  expect tab.is_visible(css(".hint"))
 }
