@@ -157,8 +157,9 @@ until it chooses. It then *hunts*, turning its drums until they spell its choice
   touch of a drum counts. Putting it back uses up its undo, and leaves every other row's drums and undo
   as they were. That a timetable's undo outlasts a new list, a roll back or the board's moving on is
   only tested.
-- **A made-up train keeps its undo, and never gets another's,** whatever the clock does and whichever
-  lists go up. So too with the name that it last spelled, which a touch would make its undo.
+- **A made-up train's undo moves up with it until it leaves, and it never gets another's.** Neither the
+  clock nor a new list takes it away. So too with the name that the train last spelled, which a touch
+  would make its undo.
 - **A tap on a lamp picks its row, and changes no drum and no undo,** even if the finger wobbles onto a
   drum. Which lamp a point belongs to is only tested.
 - **Putting a row back is refused** just when there's nothing to put back, or by one of the two rules
