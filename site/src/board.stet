@@ -404,7 +404,10 @@ pub fn Board.advance(edit self, seconds: F64) -> List<Clack> {
     decreases 16_000 - ticks
     invariant 0 <= ticks <= 16_000 and 0.0 <= @spare_seconds <= 61.0
     invariant (seconds_in(ticks) + @spare_seconds - start).abs() <= F64(ticks) * 1e-13
-    invariant are_nearer(old @rows, @rows, ticks)
+    invariant are_nearer(old @rows, @rows, ticks) and has_not_gone_back(old @rows, @rows)
+    invariant every row, before in old @rows {
+      if before.phase != :disturbed { @rows[row].phase != :disturbed }
+    }
 
     @spare_seconds -= drum.tick_seconds
     for edit each in @rows { each.tick(@listing, edit clacks) }
