@@ -241,6 +241,19 @@ Nobody has listened to the sound, or tried the page on a real touch screen or wi
 - With reduced motion, the opening and the departures happen at once. What you start still moves.
 - At speed, only the three loose flaps of a drum that stick out furthest are drawn.
 
+## Known limits
+
+- A browser's crash can lose about the last minute's typing.
+- A touch while a row is on its way back loses the place that it was going to.
+- U does nothing until a disturbed row has chosen, and an early press doesn't wait its turn.
+- A train that has just left shows tomorrow's lamp while the board is held, so it can look as if it's
+  still to come.
+- Changing a departure's remark disables the undo to it.
+- A stray tab character in a timetable's line makes an empty part, which the line's note doesn't show.
+- A reload with an empty field picked puts Trains up, whatever was on the board.
+- A light high-contrast theme has faint lamps.
+- A very wide name can overflow the panel of choices at 320 pixels.
+
 ## The code
 
 All of it is in site/src, with each file's tests beside it. The tests read drawings with ink.tests,
