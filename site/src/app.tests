@@ -1,5 +1,7 @@
 import test_tabs { BrowserTab, css, open_blank_tab, open_tab, wait }
-import ./helpers { Silence, drawn, open_board, remarks }
+import ./helpers {
+  Silence, all_drawn, drawn, open_board, open_with_reduced_motion, read_out, remarks,
+}
 import ./lettering
 import ./routes
 
@@ -13,7 +15,7 @@ test "the board clatters from blank to the next five departures" {
 
   wait(3s)
   expect tab.count(css(".loose .plate")) == 0
-  expect [0, 1, 2, 3, 4].map(row => drawn(tab, row)) == [
+  expect all_drawn(tab) == [
     "0900AMSTERDAM    1",
     "0906VENEZIA      6",
     "0910KOBENHAVN   11",
@@ -21,12 +23,12 @@ test "the board clatters from blank to the next five departures" {
     "0922ST. PANCRAS  7",
   ]
   expect remarks(tab).all(remark => remark == "ON TIME")
-  expect tab.texts(css("[aria-label=Departures] li"))[2] == "09:10 to KOBENHAVN, platform 11"
+  expect read_out(tab)[2] == "09:10 to KOBENHAVN, platform 11"
 }
 
 test "the button riffles every row, even if it's pressed twice, and they all come back to words" {
   tab = open_board()
-  before = [0, 1, 2, 3, 4].map(row => drawn(tab, row))
+  before = all_drawn(tab)
   tab.click("Riffle them all")
   wait(300ms)
   tab.click("Riffle them all")
@@ -34,7 +36,7 @@ test "the button riffles every row, even if it's pressed twice, and they all com
   expect remarks(tab).all(remark => remark == "COASTING")
 
   wait(7s)
-  after = [0, 1, 2, 3, 4].map(row => drawn(tab, row))
+  after = all_drawn(tab)
   expect after != before
   for row, line in after {
     expect routes.trains.any(train => train.name() == line[4..16].trim())
@@ -123,10 +125,7 @@ test "a row that's coasting when the tab is hidden goes on from there when it's 
 
 test "with reduced motion, what the visitor starts still takes its time" {
   set_time_limit(120s)
-  tab = open_blank_tab()
-  tab.set_reduced_motion(true)
-  tab.visit("/")
-  tab.set_frame_rate(10)
+  tab = open_with_reduced_motion()
   tab.press_in(css("#board"), "space")
 
   // By now the clock has been looked at again, and the drum still has some way to go round.

@@ -1,6 +1,8 @@
 import test_tabs { BrowserTab, css, open_blank_tab, wait }
 import ./flaps
-import ./helpers { Silence, all_drawn, drawn, halves, open_board, post_timetable, remarks }
+import ./helpers {
+  Silence, all_drawn, drawn, halves, open_board, open_phone, post_timetable, read_out, remarks,
+}
 import ./lettering
 import ./routes
 import ./samples { rows_of_a, timetable_a, timetable_b }
@@ -101,12 +103,7 @@ test "a passing mouse stirs a flap without turning it, and a right click does no
 
 test "on a phone the page fits, and a finger finds the drum that it's on" {
   set_time_limit(120s)
-  tab = open_blank_tab()
-  tab.add_touch_screen()
-  tab.resize(360, 740)
-  tab.visit("/")
-  tab.set_frame_rate(10)
-  wait(4s)
+  tab = open_phone(360, 740)
   expect not tab.overflows_horizontally(css("html"))
   expect tab.bounding_box(css("#drum-0-4")).width > 24.0
 
@@ -231,10 +228,7 @@ test "a finger keeps its flap as it moves, though the flap that it came down on 
 
 test "on a small phone that's on its side, the whole board fits the screen" {
   set_time_limit(120s)
-  tab = open_blank_tab()
-  tab.add_touch_screen()
-  tab.resize(667, 375)
-  tab.visit("/")
+  tab = open_phone(667, 375)
   expect tab.bounding_box(css(".cabinet")).height < 375.0
   expect tab.bounding_box(css("#drum-0-4")).width > 24.0
 }
@@ -244,8 +238,6 @@ fn lamp_classes(tab: BrowserTab) -> List<Text> {
     row => tab.attribute(css("#row-{row} .remark"), "class")?.replace("remark ", "")
   )
 }
-
-fn read_out(tab: BrowserTab) -> List<Text> { tab.texts(css("[aria-label=Departures] li")) }
 
 test "a timetable's lamps each have their words and their color, and are read out" {
   tab = open_board()

@@ -1,5 +1,5 @@
 // What the page tests share.
-import test_tabs { BrowserTab, becomes_true, css, open_tab, wait }
+import test_tabs { BrowserTab, becomes_true, css, open_blank_tab, open_tab, wait }
 import ./clatter { Voice }
 import ./departure
 import ./ink { Ink, picture }
@@ -19,6 +19,26 @@ pub fn open_board(address: Str = "/") -> BrowserTab {
   tab = open_tab(address)
   tab.set_frame_rate(20)
   wait(4s)
+  tab
+}
+
+// Opens the page on a touch screen of this many pixels, and waits for the board to come to rest.
+pub fn open_phone(width: Int, height: Int) -> BrowserTab {
+  tab = open_blank_tab()
+  tab.add_touch_screen()
+  tab.resize(width, height)
+  tab.visit("/")
+  tab.set_frame_rate(10)
+  wait_for_rest(tab)
+  tab
+}
+
+// Opens the page for a visitor who has asked for less motion, whose board begins at rest.
+pub fn open_with_reduced_motion(address: Str = "/") -> BrowserTab {
+  tab = open_blank_tab()
+  tab.set_reduced_motion(true)
+  tab.visit(address)
+  tab.set_frame_rate(10)
   tab
 }
 
@@ -45,14 +65,30 @@ pub fn remarks(tab: BrowserTab) -> List<Text> { tab.texts(css(".remark text")) }
 
 pub fn all_drawn(tab: BrowserTab) -> List<Text> { [0, 1, 2, 3, 4].map(row => drawn(tab, row)) }
 
+// The name that each row's drawing spells.
+pub fn names(tab: BrowserTab) -> List<Text> { all_drawn(tab).map(line => line[4..16].trim()) }
+
+// What a screen reader is told of each row.
+pub fn read_out(tab: BrowserTab) -> List<Text> { tab.texts(css("[aria-label=Departures] li")) }
+
+pub const names_field = "Your destinations, one on each line"
 pub const timetable_field = "Your departures, one on each line"
+pub const post = "Put on the board"
+
+// Puts a list up under "Your own", and waits for the board to spell it.
+pub fn post_names(tab: BrowserTab, typed: Str) {
+  tab.click("Your own")
+  tab.type(names_field, typed)
+  tab.click(post)
+  wait(4s)
+}
 
 // Puts a timetable up, and waits for the board to spell it.
 pub fn post_timetable(tab: BrowserTab, typed: Str) {
   tab.click("Timetable")
   tab.type(timetable_field, "")
   tab.paste(timetable_field, typed)
-  tab.click("Put on the board")
+  tab.click(post)
   wait(4s)
 }
 
@@ -66,3 +102,8 @@ pub fn is_moving(tab: BrowserTab) -> Bool {
 }
 
 pub fn wait_for_rest(tab: BrowserTab) { expect becomes_true(15s, () => not is_moving(tab)) }
+
+pub fn press_and_rest(tab: BrowserTab, keys: Str) {
+  press_keys(tab, keys)
+  wait_for_rest(tab)
+}

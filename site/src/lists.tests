@@ -1,11 +1,9 @@
 import random
 import test_tabs { BrowserTab, css, open_tab, wait }
-import ./helpers { Silence, timetable_field }
+import ./helpers { Silence, names_field, timetable_field }
 import ./speaker { Speaker }
 
 with test_tabs, Speaker = Silence {}
-
-const field = "Your destinations, one on each line"
 
 type Step = add_name | add_departure | pick | reload | follow_link | add_from_link
 
@@ -18,7 +16,7 @@ fn open_window() -> BrowserTab {
 
 fn own_names(tab: BrowserTab) -> List<Text> {
   tab.click("Your own")
-  tab.value(field).words().list().map(name => copy name)
+  tab.value(names_field).words().list().map(name => copy name)
 }
 
 fn own_timetable(tab: BrowserTab) -> Text {
@@ -37,7 +35,7 @@ test "whatever is done in two tabs, the visitor's two fields have all that they 
       :add_name => {
         expect own_names(tab) == added
         added.push("N{added.size}")
-        tab.type(field, added.join("\n"))
+        tab.type(names_field, added.join("\n"))
       }
       :add_departure => {
         expect own_timetable(tab) == lines
@@ -66,7 +64,7 @@ test "a window that hasn't yet heard of another's timetable doesn't save over it
   tab.visit("/?timetable=9:00,Oslo")
   tab.store(:local, "timetable", `"8:00, Mine"`, is_heard: false)
   tab.click("Your own")
-  tab.type(field, "Rome")
+  tab.type(names_field, "Rome")
   for label in ["Timetable", "Shared", "Add to your timetable"] { tab.click(label) }
   expect tab.value(timetable_field) == "8:00, Mine\n09:00, OSLO\n"
 }
@@ -147,8 +145,8 @@ test "the notes on a link's remarks stay until an edit, another tab or a reload"
 
 // The name of a kind of link, what goes between its lines, and where they'd be typed.
 table Kind  | query: Str  | between: Str | label: Str  | field: Str {
-  names     | "to"        | ","          | "Your own"  | "Your destinations, one on each line"
-  timetable | "timetable" | ";"          | "Timetable" | "Your departures, one on each line"
+  names     | "to"        | ","          | "Your own"  | names_field
+  timetable | "timetable" | ";"          | "Timetable" | timetable_field
 }
 
 fn lines_for(kind: Kind) -> List<Text> {

@@ -1,25 +1,14 @@
 import test_tabs { BrowserTab, css, open_blank_tab, open_tab, wait }
-import ./helpers { Silence, all_drawn, drawn, open_board, post_timetable, remarks, timetable_field }
+import ./helpers {
+  Silence, all_drawn, drawn, names, names_field, open_board, post, post_names, post_timetable,
+  read_out, remarks, timetable_field,
+}
 import ./samples { blank, rows_of_a, rows_of_b, timetable_a, timetable_b }
 import ./speaker { Speaker }
 
 with test_tabs, Speaker = Silence {}
 
-const field = "Your destinations, one on each line"
-const post = "Put on the board"
-
-fn names(tab: BrowserTab) -> List<Text> {
-  [0, 1, 2, 3, 4].map(row => drawn(tab, row)[4..16].trim())
-}
-
 fn notes(tab: BrowserTab) -> List<Text> { tab.texts(css(".notes p")) }
-
-fn post_own(tab: BrowserTab, typed: Str) {
-  tab.click("Your own")
-  tab.type(field, typed)
-  tab.click(post)
-  wait(4s)
-}
 
 test "a built-in list goes up on the board, and is still there after a reload" {
   tab = open_board()
@@ -36,7 +25,7 @@ test "a built-in list goes up on the board, and is still there after a reload" {
 test "a typed list goes up when it's posted, and is still there after a reload" {
   tab = open_board()
   tab.click("Your own")
-  tab.type(field, "Zürich\nSan Francisco\n東京")
+  tab.type(names_field, "Zürich\nSan Francisco\n東京")
   wait(1s)
   expect names(tab)[0] == "AMSTERDAM"
   expect notes(tab) == [
@@ -51,14 +40,14 @@ test "a typed list goes up when it's posted, and is still there after a reload" 
   expect notes(tab)[0] == "The board is choosing from your 2 names."
   tab.reload()
   wait(4s)
-  expect names(tab)[0] == "ZURICH" and tab.value(field) == "Zürich\nSan Francisco\n東京"
+  expect names(tab)[0] == "ZURICH" and tab.value(names_field) == "Zürich\nSan Francisco\n東京"
 }
 
 test "a list with no names can't be posted" {
   tab = open_board()
   tab.click("Your own")
   expect tab.is_disabled(post)
-  tab.type(field, " \n!\n?\n#\n%\n&")
+  tab.type(names_field, " \n!\n?\n#\n%\n&")
   expect tab.is_disabled(post)
   expect notes(tab)[1..] == ["!", "?", "#", "%", "&"].map(
     line => "“{line}” is left out, since none of it is on the flaps."
@@ -71,7 +60,7 @@ test "a list with no names can't be posted" {
 test "on the page, a tie goes to the name that was typed first" {
   order = each(("CA", "AC"), ("AC", "CA"))
   tab = open_board()
-  post_own(tab, "  \nAA\n{order.0}\n{order.1}")
+  post_names(tab, "  \nAA\n{order.0}\n{order.1}")
 
   // The first row is pushed on from AA to BB, which is 40 flips from both of the others.
   tab.focus(css("#board"))
@@ -84,7 +73,7 @@ test "on the page, a tie goes to the name that was typed first" {
 test "a row that's coasting while the list changes chooses from the new one" {
   tab = open_board()
   tab.click("Your own")
-  tab.type(field, "Zzz\nBosteream")
+  tab.type(names_field, "Zzz\nBosteream")
   tab.press_in(css("#board"), "space")
   tab.click(post)
   expect remarks(tab)[0] == "COASTING"
@@ -102,12 +91,12 @@ test "what can't be read in storage is ignored" {
 
 test "a link shows its list, and leaves the visitor's own list saved" {
   tab = open_board()
-  post_own(tab, "Grandma's\nLa Paz")
+  post_names(tab, "Grandma's\nLa Paz")
   tab.click("Copy a link")
   link = tab.copied() else ""
   expect link.ends_with("/?to=GRANDMA%27S,LA%20PAZ")
 
-  post_own(tab, "Mine")
+  post_names(tab, "Mine")
   tab.visit("/?{link.cut('?').1 else ""}")
   wait(4s)
   expect names(tab)[..2] == ["GRANDMA'S", "LA PAZ"]
@@ -141,19 +130,20 @@ test "a link's list can be picked again, and then outlasts a reload" {
 
 test "a link's names can be added to the visitor's own, and then both go on the board" {
   tab = open_board()
-  post_own(tab, "Mine\nrome")
+  post_names(tab, "Mine\nrome")
   tab.visit("/?to=Oslo,Rome")
   tab.click("Add to your own")
   wait(4s)
-  expect tab.value(field) == "Mine\nrome\nOSLO\n" and names(tab)[..3] == ["MINE", "ROME", "OSLO"]
+  expect tab.value(names_field) == "Mine\nrome\nOSLO\n"
+    and names(tab)[..3] == ["MINE", "ROME", "OSLO"]
 }
 
 test "an edit to a link's list outlasts a reload" {
   tab = open_board("/?to=Oslo,Rome")
   tab.click("Add to your own")
-  tab.type(field, "Bern")
+  tab.type(names_field, "Bern")
   tab.reload()
-  expect tab.value(field) == "Bern"
+  expect tab.value(names_field) == "Bern"
 }
 
 test "a row's choice stands until the list really changes" {
@@ -201,7 +191,7 @@ test "a row can choose the last name of a list that's picked" {
 test "a row can choose the last of 500 names, whether they're pasted or come by a link" {
   tab = open_board()
   tab.click("Your own")
-  tab.paste(field, List.filled_by(499, i => "Gate {i.zero_pad(3)}\n").join("") + "Gave 000")
+  tab.paste(names_field, List.filled_by(499, i => "Gate {i.zero_pad(3)}\n").join("") + "Gave 000")
   tab.click(post)
   wait(4s)
   if each(false, true) {
@@ -216,7 +206,7 @@ test "a row can choose the last of 500 names, whether they're pasted or come by 
 
 test "a link keeps the list's order, which settles ties" {
   tab = open_board()
-  post_own(tab, "Rome\nBern\nOslo")
+  post_names(tab, "Rome\nBern\nOslo")
   tab.click("Copy a link")
   expect tab.copied()?.ends_with("?to=ROME,BERN,OSLO") == true
 }
@@ -228,52 +218,52 @@ test "a disturbed row's place isn't marked, and a row isn't read out until it ha
   expect tab.texts(css(".names .showing")) == ["VENEZIA", "KOBENHAVN", "LISBOA", "ST. PANCRAS"]
   wait(1s)
   expect remarks(tab)[0].ends_with("TO GO")
-  expect tab.texts(css("[aria-label=Departures] li"))[0] == "Turning"
+  expect read_out(tab)[0] == "Turning"
 }
 
 test "a list that's typed in one tab isn't lost by typing in another" {
   (first, second) = (open_board(), open_board())
   first.click("Your own")
-  first.type(field, "Oslo\nRome")
+  first.type(names_field, "Oslo\nRome")
   second.click("Your own")
-  second.type(field, "{second.value(field)}\nBern")
+  second.type(names_field, "{second.value(names_field)}\nBern")
   first.reload()
-  expect first.value(field) == "Oslo\nRome\nBern"
+  expect first.value(names_field) == "Oslo\nRome\nBern"
 }
 
 test "what's typed in another tab shows in the field, but doesn't change this tab's board" {
   (first, second) = (open_board(), open_board())
-  post_own(first, "Oslo")
-  post_own(second, "Rome")
-  expect first.value(field) == "Rome" and notes(first) == ["1 name, not on the board yet."]
+  post_names(first, "Oslo")
+  post_names(second, "Rome")
+  expect first.value(names_field) == "Rome" and notes(first) == ["1 name, not on the board yet."]
   expect names(first)[0] == "OSLO"
 }
 
 test "what's typed stays on the page when there's no room to save it" {
   tab = open_board()
-  post_own(tab, "Mine")
+  post_names(tab, "Mine")
   tab.set_storage_full(true)
-  tab.type(field, "Mine\nMore")
+  tab.type(names_field, "Mine\nMore")
   tab.click("Ferries")
   tab.click("Your own")
-  expect tab.value(field) == "Mine\nMore"
+  expect tab.value(names_field) == "Mine\nMore"
 }
 
 test "typing after following a friend's link doesn't erase the visitor's own list" {
   tab = open_board()
-  post_own(tab, "Mine")
+  post_names(tab, "Mine")
   tab.visit("/?to=Oslo,Rome")
   tab.click("Your own")
-  tab.type(field, "{tab.value(field)}\nBern")
+  tab.type(names_field, "{tab.value(names_field)}\nBern")
   tab.visit("/")
-  expect tab.value(field) == "Mine\nBern"
+  expect tab.value(names_field) == "Mine\nBern"
 }
 
 test "the last of 200 notes can be scrolled into view" {
   set_time_limit(120s)
   tab = open_board()
   tab.click("Your own")
-  tab.paste(field, List.filled_by(200, i => "Gate {i}!\n").join(""))
+  tab.paste(names_field, List.filled_by(200, i => "Gate {i}!\n").join(""))
   expect tab.count(css(".notes .note")) == 200
   expect tab.attribute(css(".notes"), "tabindex") == "0"
 
@@ -290,7 +280,7 @@ fn long_names(count: Int) -> Text {
 test "a list of 1,000 long names isn't copied, but still goes on the board" {
   tab = open_board()
   tab.click("Your own")
-  tab.paste(field, long_names(1000))
+  tab.paste(names_field, long_names(1000))
   tab.click("Copy a link")
   expect tab.copied() is none and tab.is_visible(too_long)
   tab.click(post)
@@ -301,16 +291,19 @@ test "a list of 1,000 long names isn't copied, but still goes on the board" {
 test "a link of 8,000 characters is copied, and one of 8,001 isn't" {
   tab = open_board()
   tab.click("Your own")
-  tab.type(field, "A")
+  tab.type(names_field, "A")
   tab.click("Copy a link")
   room = 8000 - (tab.copied() else panic("nothing was copied")).size
 
   // Each long name takes 13 characters with its comma, and two short ones take up the rest.
   (count, rest) = ((room - 2) / 13, (room - 2) % 13)
-  tab.paste(field, "{"A".repeat(rest / 2)}\n{long_names(count)}B{"B".repeat(rest - rest / 2)}")
+  tab.paste(
+    names_field,
+    "{"A".repeat(rest / 2)}\n{long_names(count)}B{"B".repeat(rest - rest / 2)}",
+  )
   tab.click("Copy a link")
   expect tab.copied()?.size == 8000 and not tab.is_visible(too_long)
-  tab.paste(field, "B")
+  tab.paste(names_field, "B")
   tab.click("Copy a link")
   expect tab.copied()?.size == 8000 and tab.is_visible(too_long)
 }
@@ -421,7 +414,7 @@ test "a timetable's link opens under Shared, and a button adds what the visitor'
 
   tab = open_tab("/", browser: "friend")
   tab.set_frame_rate(10)
-  post_own(tab, "Oslo")
+  post_names(tab, "Oslo")
   post_timetable(tab, timetable_b)
   tab.visit("/?{(sender.copied() else "").cut('?').1 else ""}")
   wait(4s)
@@ -430,7 +423,7 @@ test "a timetable's link opens under Shared, and a button adds what the visitor'
   expect tab.texts(css(".names li:not(.showing)")) == ["23:50, LISBOA, 7, +20"]
 
   tab.click("Your own")
-  expect tab.value(field) == "Oslo"
+  expect tab.value(names_field) == "Oslo"
   tab.click("Timetable")
   expect tab.value(timetable_field) == timetable_b
 

@@ -1,27 +1,21 @@
 // Putting a row back, on the page.
 import test_tabs { BrowserTab, css, open_blank_tab, wait }
 import ./helpers {
-  Silence, all_drawn, drawn, is_moving, open_board, post_timetable, press_keys, remarks,
-  timetable_field, wait_for_rest,
+  Silence, all_drawn, drawn, is_moving, open_board, open_phone, open_with_reduced_motion,
+  post_timetable, press_and_rest, press_keys, remarks, timetable_field, wait_for_rest,
 }
-import ./samples { blank }
+import ./samples { blank, three_names }
 import ./speaker { Speaker }
 import ./layout
 import ./board
 
 with test_tabs, Speaker = Silence {}
 
-const three_names = "/?to=Bali,Cali,Dali"
 const two_baths = "10:00, Bath, 1, +10\n10:01, Bath, 2, cancelled"
 
 // Rows and drums count from 1 here, as they do on the page. A name begins at drum 5.
 fn tap(tab: BrowserTab, row: Int, drum: Int) {
   tab.click(css("#drum-{row - 1}-{drum - 1}"))
-  wait_for_rest(tab)
-}
-
-fn press_and_rest(tab: BrowserTab, keys: Str) {
-  press_keys(tab, keys)
   wait_for_rest(tab)
 }
 
@@ -155,12 +149,7 @@ fn lamp(row: Int) -> Text { css("#row-{row - 1} .lamp") }
 
 test "on a phone, each riffled row can be picked by its lamp and put back" {
   set_time_limit(120s)
-  tab = open_blank_tab()
-  tab.add_touch_screen()
-  tab.resize(390, 844)
-  tab.visit("/")
-  tab.set_frame_rate(10)
-  wait_for_rest(tab)
+  tab = open_phone(390, 844)
   before = all_drawn(tab)
   tab.tap("Riffle them all")
   wait(1s)
@@ -181,12 +170,7 @@ test "on a phone, each riffled row can be picked by its lamp and put back" {
 
 test "on a phone, the page tells of the lamps, and a finger can be well off one" {
   set_time_limit(120s)
-  tab = open_blank_tab()
-  tab.add_touch_screen()
-  tab.resize(390, 844)
-  tab.visit("/")
-  tab.set_frame_rate(10)
-  wait_for_rest(tab)
+  tab = open_phone(390, 844)
   expect tab.texts(css(".hint")) == ["Tap a lamp to pick its row without disturbing it."]
   expect tab.bounding_box(css(".hint")).y < 800.0
 
@@ -308,10 +292,7 @@ test "a timetable's row that's put back out of its turn rolls back ten seconds l
 
 test "with reduced motion, a row still rolls when it's put back" {
   set_time_limit(120s)
-  tab = open_blank_tab()
-  tab.set_reduced_motion(true)
-  tab.visit(three_names)
-  tab.set_frame_rate(10)
+  tab = open_with_reduced_motion(three_names)
   press_and_rest(tab, "space")
   tab.click("Put row 1 back")
 

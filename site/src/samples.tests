@@ -1,4 +1,6 @@
-// Two timetables that the tests share, and the rows that they give at 09:00.
+// A link and two timetables that the tests share, and the rows that the timetables give at 09:00.
+
+pub const three_names = "/?to=Bali,Cali,Dali"
 
 pub const timetable_a = """
   09:45, Paris Nord, 4

@@ -1,5 +1,5 @@
 import test_tabs { css, wait }
-import ./helpers { Silence, open_board }
+import ./helpers { Silence, open_board, remarks }
 
 test "a flap is heard as it lands and at each bounce" with test_tabs, Speaker = Silence {} {
   tab = open_board()
@@ -30,5 +30,5 @@ test "the browser's own audio plays a flap without an error" with test_tabs {
   tab = open_board()
   tab.click(css("#drum-0-4"))
   wait(1s)
-  expect tab.texts(css(".remark text"))[0].ends_with("TO GO")
+  expect remarks(tab)[0].ends_with("TO GO")
 }

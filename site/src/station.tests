@@ -1,9 +1,9 @@
-import test_tabs { BrowserTab, css, open_blank_tab, open_tab, wait }
+import test_tabs { BrowserTab, open_blank_tab, open_tab, wait }
 import ./helpers {
-  Silence, all_drawn, drawn, is_moving, open_board, post_timetable, press_keys, remarks,
-  wait_for_rest,
+  Silence, all_drawn, drawn, is_moving, open_board, open_with_reduced_motion, post_timetable,
+  press_and_rest, press_keys, read_out, remarks,
 }
-import ./samples { blank, rows_of_b, timetable_b }
+import ./samples { blank, rows_of_b, three_names, timetable_b }
 import ./speaker { Speaker }
 
 with test_tabs, Speaker = Silence {}
@@ -15,8 +15,7 @@ test "a tapped time chooses the earlier of two nearest departures, for ten secon
   )
   tab = open_board()
   post_timetable(tab, typed)
-  press_keys(tab, "left space")
-  wait_for_rest(tab)
+  press_and_rest(tab, "left space")
   wait(9500ms)
   expect drawn(tab, 0) == chosen and not is_moving(tab)
 
@@ -32,8 +31,7 @@ test "a blank row's choice stands while another row is held, and for ten seconds
   tab = open_board()
   post_timetable(tab, timetable_b)
   tab.set_frame_rate(10)
-  press_keys(tab, "down down down down space")
-  wait_for_rest(tab)
+  press_and_rest(tab, "down down down down space")
   expect drawn(tab, 4) == "1000BATH         1" and remarks(tab)[4] == "ON TIME"
 
   wait(5s)
@@ -50,16 +48,12 @@ test "a blank row's choice stands while another row is held, and for ten seconds
 
 test "with reduced motion, the board goes back with no rolling" {
   set_time_limit(120s)
-  tab = open_blank_tab()
-  tab.set_reduced_motion(true)
-  tab.visit("/")
-  tab.set_frame_rate(10)
+  tab = open_with_reduced_motion()
   post_timetable(tab, timetable_b)
 
   // It does so each time, though the page never sees it leave its rest.
   for _ in 0..2 {
-    press_keys(tab, "down down down down space")
-    wait_for_rest(tab)
+    press_and_rest(tab, "down down down down space")
     wait(9s)
     expect drawn(tab, 4) == "1000BATH         1"
     always(() => not is_moving(tab), () => wait(2s))
@@ -74,7 +68,7 @@ test "a choice among names isn't rolled back" {
   expect drawn(tab, 0) == "0900B            1"
 }
 
-const seven_trains = """
+const seven_departures = """
   09:01, Bath, 1
   09:03, York, 2
   09:20, Ely, 3
@@ -85,14 +79,12 @@ const seven_trains = """
   """
 
 // The time that each row is read out with, or "Turning".
-fn times(tab: BrowserTab) -> List<Text> {
-  tab.texts(css("[aria-label=Departures] li")).map(words => copy words.cut(' ').0)
-}
+fn times(tab: BrowserTab) -> List<Text> { read_out(tab).map(words => copy words.cut(' ').0) }
 
 test "a tab that's shown after an hour goes straight to what's next" {
   set_time_limit(120s)
   tab = open_board()
-  post_timetable(tab, seven_trains)
+  post_timetable(tab, seven_departures)
   always(
     () => times(tab)[0] != "09:03",
     () => {
@@ -116,12 +108,11 @@ test "a tab that's shown after an hour goes straight to what's next" {
 // How the board was when its tab was hidden. A timetable's choice is waiting to be rolled back.
 type Hidden = at_rest | after_a_choice | never_seen
 
-const names_link = "/?to=Bali,Cali,Dali"
-const trains_link = "/?timetable=9:00,Ely;9:01,Ely;9:03,Ely;9:08,Ely;9:20,Ely;9:30,Ely"
+const timetable_link = "/?timetable=9:00,Ely;9:01,Ely;9:03,Ely;9:08,Ely;9:20,Ely;9:30,Ely"
 
 test "whatever was up, and however long it was hidden, a board sets off at once for what's next" {
   set_time_limit(120s)
-  (link, hidden) = (each(names_link, trains_link), each(Hidden.all))
+  (link, hidden) = (each(three_names, timetable_link), each(Hidden.all))
   away = each(20s, 2m, 11m)
   tab = open_blank_tab()
   if hidden == :never_seen { tab.hide() }
@@ -131,7 +122,7 @@ test "whatever was up, and however long it was hidden, a board sets off at once 
   if hidden == :after_a_choice { press_keys(tab, "left space") }
   wait(6s)
   expect hidden == :never_seen or not is_moving(tab)
-  if (link, hidden) == (trains_link, Hidden.after_a_choice) { expect times(tab)[0] == "09:01" }
+  if (link, hidden) == (timetable_link, Hidden.after_a_choice) { expect times(tab)[0] == "09:01" }
 
   // It's shown just after one of the page's regular looks at the clock.
   if hidden != :never_seen { tab.hide() }
