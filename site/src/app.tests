@@ -1,6 +1,7 @@
 import test_tabs { BrowserTab, css, open_blank_tab, open_tab, wait }
 import ./helpers {
-  Silence, all_drawn, drawn, open_board, open_with_reduced_motion, read_out, remarks,
+  Silence, all_drawn, all_lamp_words, drawn, drum_at, lamp_words, open_board,
+  open_with_reduced_motion, read_out,
 }
 import ./lettering
 import ./routes
@@ -9,7 +10,7 @@ with test_tabs, Speaker = Silence {}
 
 test "the board clatters from blank to the next five departures" {
   tab = open_tab("/")
-  expect drawn(tab, 0).is_blank()
+  expect drawn(tab, 1).is_blank()
   wait(1s)
   expect tab.count(css(".loose .plate")) > 0
 
@@ -22,8 +23,8 @@ test "the board clatters from blank to the next five departures" {
     "0917LISBOA       2",
     "0922ST. PANCRAS  7",
   ]
-  expect remarks(tab).all(remark => remark == "ON TIME")
-  expect read_out(tab)[2] == "09:10 to KOBENHAVN, platform 11"
+  expect all_lamp_words(tab).all(words => words == "ON TIME")
+  expect read_out(tab, 3) == "09:10 to KOBENHAVN, platform 11"
 }
 
 test "the button riffles every row, even if it's pressed twice, and they all come back to words" {
@@ -33,7 +34,7 @@ test "the button riffles every row, even if it's pressed twice, and they all com
   wait(300ms)
   tab.click("Riffle them all")
   wait(700ms)
-  expect remarks(tab).all(remark => remark == "COASTING")
+  expect all_lamp_words(tab).all(words => words == "COASTING")
 
   wait(7s)
   after = all_drawn(tab)
@@ -49,16 +50,16 @@ test "the times are on the visitor's own clock" {
   tab.set_time_zone("Asia/Kolkata")
   tab.visit("/")
   wait(4s)
-  expect drawn(tab, 0).starts_with("143")
+  expect drawn(tab, 1).starts_with("143")
 }
 
 test "when the first train has gone, the board moves up" {
   tab = open_board()
   wait(50s)
-  expect drawn(tab, 0) == "0900AMSTERDAM    1"
+  expect drawn(tab, 1) == "0900AMSTERDAM    1"
   wait(13s)
-  expect drawn(tab, 0) == "0906VENEZIA      6" and drawn(tab, 3) == "0922ST. PANCRAS  7"
-  expect drawn(tab, 4).starts_with("0925")
+  expect drawn(tab, 1) == "0906VENEZIA      6" and drawn(tab, 4) == "0922ST. PANCRAS  7"
+  expect drawn(tab, 5).starts_with("0925")
 }
 
 test "with reduced motion, the board doesn't move by itself" {
@@ -66,9 +67,9 @@ test "with reduced motion, the board doesn't move by itself" {
   tab = open_blank_tab()
   tab.set_reduced_motion(true)
   tab.visit("/")
-  expect remarks(tab).all(remark => remark == "ON TIME")
+  expect all_lamp_words(tab).all(words => words == "ON TIME")
   always(() => tab.count(css(".loose .plate")) == 0, () => wait(63s))
-  expect drawn(tab, 0) == "0906VENEZIA      6"
+  expect drawn(tab, 1) == "0906VENEZIA      6"
 }
 
 test "nothing that a visitor clicks or types breaks the page" {
@@ -81,7 +82,7 @@ test "nothing that a visitor clicks or types breaks the page" {
 // Notes each top half that the first row's first letter shows, frame by frame.
 fn watch(tab: BrowserTab, edit seen: List<Text>, time: Duration) {
   for _ in 0..=time.ms() / 16 {
-    top = tab.attribute(css("#drum-0-4 .top .ink"), "d") else panic("it isn't drawn")
+    top = tab.attribute(drum_at(1, 5, inside: ".top .ink"), "d") else panic("it isn't drawn")
     if seen.last() != top { seen.push(top) }
     wait(16ms)
   }
@@ -98,7 +99,7 @@ test "through a spin, a new list and a departure, a drum shows every flap in ord
   watch(tab, edit seen, 4s)
   wait(45s)
   watch(tab, edit seen, 7s)
-  expect drawn(tab, 0) == "0906TOBERMORY    6"
+  expect drawn(tab, 1) == "0906TOBERMORY    6"
 
   // Neighbors such as E and F have the same top half, and so look like one.
   var in_order = List<Text>(), flap = 1
@@ -118,9 +119,9 @@ test "a row that's coasting when the tab is hidden goes on from there when it's 
   wait(10m)
   tab.show()
   wait(200ms)
-  expect remarks(tab)[0] == "COASTING"
+  expect lamp_words(tab, 1) == "COASTING"
   wait(12s)
-  expect drawn(tab, 0).starts_with("091") and remarks(tab).all(remark => remark == "ON TIME")
+  expect drawn(tab, 1).starts_with("091") and all_lamp_words(tab).all(words => words == "ON TIME")
 }
 
 test "with reduced motion, what the visitor starts still takes its time" {
@@ -130,5 +131,5 @@ test "with reduced motion, what the visitor starts still takes its time" {
 
   // By now the clock has been looked at again, and the drum still has some way to go round.
   wait(2300ms)
-  expect remarks(tab)[0].ends_with("TO GO")
+  expect lamp_words(tab, 1).ends_with("TO GO")
 }

@@ -1,7 +1,8 @@
 import test_tabs { BrowserTab, css, open_blank_tab, wait }
 import ./flaps
 import ./helpers {
-  Silence, all_drawn, drawn, halves, open_board, open_phone, post_timetable, read_out, remarks,
+  Silence, all_drawn, all_lamp_words, all_read_out, drawn, drum_at, every_row, halves, lamp_words,
+  open_board, open_phone, post_timetable, row_part,
 }
 import ./lettering
 import ./routes
@@ -12,104 +13,108 @@ with test_tabs, Speaker = Silence {}
 
 const picture = css("#board")
 
-fn point_at(tab: BrowserTab, row: RowNumber, column: departure.Column, below: F64 = 0.0) {
-  middle = layout.Layout.wide.drum(Cell { row, column }).at
+fn middle_of(row: Int, drum: Int) -> Point {
+  layout.Layout.wide.drum(Cell { row: row - 1, column: drum - 1 }).at
+}
+
+fn point_at(tab: BrowserTab, row: Int, drum: Int, below: F64 = 0.0) {
+  middle = middle_of(row, drum)
   tab.point_at(picture, middle.x, middle.y + below)
 }
 
 test "a tapped letter moves on one flap, and then goes round to where it was" {
   set_time_limit(120s)
   tab = open_board()
-  tab.click(css("#drum-1-4"))
+  tab.click(drum_at(2, 5))
   wait(550ms)
-  expect tab.attribute(css("#drum-1-4 .top .ink"), "d") == lettering.top_halves[23]  // W
-  expect remarks(tab) == ["ON TIME", "COASTING", "ON TIME", "ON TIME", "ON TIME"]
+  expect tab.attribute(drum_at(2, 5, inside: ".top .ink"), "d") == lettering.top_halves[23]  // W
+  expect all_lamp_words(tab) == ["ON TIME", "COASTING", "ON TIME", "ON TIME", "ON TIME"]
   wait(100ms)
-  expect remarks(tab)[1] == "39 TO GO"
+  expect lamp_words(tab, 2) == "39 TO GO"
   wait(4s)
-  expect drawn(tab, 1) == "0906VENEZIA      6"
+  expect drawn(tab, 2) == "0906VENEZIA      6"
 }
 
 test "a lifted flap shows the letter before, and drops back when it's let go" {
   set_time_limit(120s)
   tab = open_board()
-  point_at(tab, 1, 4, below: 35.0)
+  point_at(tab, 2, 5, below: 35.0)
   tab.pointer_down()
-  point_at(tab, 1, 4, below: -40.0)
+  point_at(tab, 2, 5, below: -40.0)
   wait(2s)
-  expect tab.attribute(css("#drum-1-4 .loose .ink"), "d") == lettering.top_halves[21]  // U
-  expect tab.attribute(css("#drum-1-4 .bottom .ink"), "d") == lettering.bottom_halves[21]
-  expect remarks(tab)[1] == "HELD"
+  expect tab.attribute(drum_at(2, 5, inside: ".loose .ink"), "d") == lettering.top_halves[21]  // U
+  expect tab.attribute(drum_at(2, 5, inside: ".bottom .ink"), "d") == lettering.bottom_halves[21]
+  expect lamp_words(tab, 2) == "HELD"
 
   tab.pointer_up()
   wait(1s)
-  expect halves(tab, 1, 4) == "V" and remarks(tab)[1] == "ON TIME"
+  expect halves(tab, 2, 5) == "V" and lamp_words(tab, 2) == "ON TIME"
 }
 
 test "a sweep disturbs just its own row, which hunts its way back to a destination" {
   set_time_limit(120s)
   tab = open_board()
-  point_at(tab, 2, 0)
+  point_at(tab, 3, 1)
   tab.pointer_down()
-  point_at(tab, 2, 17)
+  point_at(tab, 3, 18)
   tab.pointer_up()
   wait(300ms)
-  expect remarks(tab) == ["ON TIME", "ON TIME", "COASTING", "ON TIME", "ON TIME"]
+  expect all_lamp_words(tab) == ["ON TIME", "ON TIME", "COASTING", "ON TIME", "ON TIME"]
   wait(6s)
-  expect routes.trains.map(train => "0910{flaps.text(train.letters)}11").has(drawn(tab, 2))
+  expect routes.trains.map(train => "0910{flaps.text(train.letters)}11").has(drawn(tab, 3))
 }
 
 test "a swipe down spins a drum, which is still coasting after the finger has gone" {
   set_time_limit(120s)
   tab = open_board()
-  point_at(tab, 0, 4)
+  point_at(tab, 1, 5)
   tab.pointer_down()
   for below in [25.0, 50.0, 75.0] {
     wait(16ms)
-    point_at(tab, 0, 4, below: below)
+    point_at(tab, 1, 5, below: below)
   }
 
   tab.pointer_up()
   wait(1s)
-  expect remarks(tab) == ["COASTING", "ON TIME", "ON TIME", "ON TIME", "ON TIME"]
+  expect all_lamp_words(tab) == ["COASTING", "ON TIME", "ON TIME", "ON TIME", "ON TIME"]
   expect tab.texts(css(".cutaway p"))[0].starts_with("It's turning at")
 }
 
 test "two fingers hold two rows, and an interruption lets go of both without a flip" {
   set_time_limit(120s)
   tab = open_board()
-  for row in [0, 3] {
-    middle = layout.Layout.wide.drum(Cell { row, column: 5 }).at
-    tab.finger_down(picture, middle.x, middle.y, finger: row + 1)
+  for row in [1, 4] {
+    middle = middle_of(row, 6)
+    tab.finger_down(picture, middle.x, middle.y, finger: row)
   }
 
   wait(1s)
-  expect remarks(tab) == ["HELD", "ON TIME", "ON TIME", "HELD", "ON TIME"]
+  expect all_lamp_words(tab) == ["HELD", "ON TIME", "ON TIME", "HELD", "ON TIME"]
   tab.cancel_touch()
   wait(800ms)
-  expect remarks(tab).all(remark => remark == "ON TIME")
+  expect all_lamp_words(tab).all(words => words == "ON TIME")
 }
 
 test "a passing mouse stirs a flap without turning it, and a right click does nothing" {
   set_time_limit(120s)
   tab = open_board()
-  point_at(tab, 0, 4)
+  point_at(tab, 1, 5)
   wait(100ms)
-  expect tab.count(css("#drum-0-4 .loose .plate")) == 1
+  expect tab.count(drum_at(1, 5, inside: ".loose .plate")) == 1
   tab.right_click(picture)
   wait(100ms)
-  expect remarks(tab).all(remark => remark == "ON TIME")
+  expect all_lamp_words(tab).all(words => words == "ON TIME")
 }
 
 test "on a phone the page fits, and a finger finds the drum that it's on" {
   set_time_limit(120s)
   tab = open_phone(360, 740)
   expect not tab.overflows_horizontally(css("html"))
-  expect tab.bounding_box(css("#drum-0-4")).width > 24.0
+  expect tab.bounding_box(drum_at(1, 5)).width > 24.0
 
-  tab.tap(css("#drum-3-17"))
+  tab.tap(drum_at(4, 18))
   expect tab.texts(css(".cutaway h2")) == ["Inside drum 18 of row 4"]
-  tab.tap(css("#drum-2-9"))
+  tab.tap(drum_at(3, 10))
   expect tab.texts(css(".cutaway h2")) == ["Inside drum 10 of row 3"]
 }
 
@@ -133,50 +138,50 @@ test "the drums stand in reading order, and none covers another" {
 test "turning the device lets go of a flap" {
   set_time_limit(120s)
   tab = open_board()
-  point_at(tab, 0, 4)
+  point_at(tab, 1, 5)
   tab.pointer_down()
-  expect remarks(tab)[0] == "HELD"
+  expect lamp_words(tab, 1) == "HELD"
   tab.resize(400, 800)
   wait(1s)
-  expect remarks(tab)[0] == "ON TIME"
+  expect lamp_words(tab, 1) == "ON TIME"
 }
 
 test "a drum that's let go outside the board is let go" {
   set_time_limit(120s)
   tab = open_board()
-  point_at(tab, 0, 4)
+  point_at(tab, 1, 5)
   tab.pointer_down()
   tab.point_at(picture, 340.0, -60.0)
   wait(1s)
-  expect remarks(tab)[0] == "HELD"
+  expect lamp_words(tab, 1) == "HELD"
   tab.pointer_up()
   wait(2s)
-  expect drawn(tab, 0) == "0900AMSTERDAM    1" and remarks(tab)[0] == "ON TIME"
+  expect drawn(tab, 1) == "0900AMSTERDAM    1" and lamp_words(tab, 1) == "ON TIME"
 }
 
 test "leaving the window lets go of a drum" {
   set_time_limit(120s)
   tab = open_board()
-  point_at(tab, 0, 4)
+  point_at(tab, 1, 5)
   tab.pointer_down()
-  expect remarks(tab)[0] == "HELD"
+  expect lamp_words(tab, 1) == "HELD"
   tab.hide()
   wait(5m)
   tab.show()
   wait(1s)
-  expect remarks(tab)[0] != "HELD"
+  expect lamp_words(tab, 1) != "HELD"
 }
 
 // This is all that Chromium sends when it finds that a button came up without its hearing.
 test "a drum is let go even if the button's release is never reported" {
   set_time_limit(120s)
   tab = open_board()
-  point_at(tab, 0, 4)
+  point_at(tab, 1, 5)
   tab.pointer_down()
-  point_at(tab, 0, 4, below: 2.0)
+  point_at(tab, 1, 5, below: 2.0)
   tab.fire_event(picture, "lostpointercapture")
   wait(1s)
-  expect remarks(tab)[0] == "ON TIME"
+  expect lamp_words(tab, 1) == "ON TIME"
 }
 
 type Ending = released | canceled | lost | pressed_again
@@ -187,10 +192,10 @@ test "whatever a pointer was doing, and however that ends, it leaves no hand on 
   tab = open_board()
 
   // It presses, lifts, winds and sweeps.
-  for (column, below) in [(4, 2.0), (4, -40.0), (4, 40.0), (7, 0.0)] {
-    point_at(tab, 0, 4)
+  for (drum, below) in [(5, 2.0), (5, -40.0), (5, 40.0), (8, 0.0)] {
+    point_at(tab, 1, 5)
     tab.pointer_down()
-    point_at(tab, 0, departure.Column(column), below: below)
+    point_at(tab, 1, drum, below: below)
     match ending {
       :released => tab.pointer_up()
       :canceled => tab.fire_event(picture, "pointercancel")
@@ -201,9 +206,9 @@ test "whatever a pointer was doing, and however that ends, it leaves no hand on 
       }
     }
 
-    expect not remarks(tab).has("HELD")
-    for passed in [4, 9] { point_at(tab, 4, departure.Column(passed)) }
-    expect remarks(tab)[4] == "ON TIME"
+    expect not all_lamp_words(tab).has("HELD")
+    for passed in [5, 10] { point_at(tab, 5, passed) }
+    expect lamp_words(tab, 5) == "ON TIME"
     if ending is :canceled | :lost { tab.pointer_up() }
   }
 }
@@ -211,40 +216,40 @@ test "whatever a pointer was doing, and however that ends, it leaves no hand on 
 test "a finger keeps its flap as it moves, though the flap that it came down on is gone" {
   set_time_limit(120s)
   tab = open_board()
-  middle = layout.Layout.wide.drum(Cell { row: 1, column: 4 }).at
+  middle = middle_of(2, 5)
   tab.press_in(picture, "down")
   tab.press("space")
   wait(300ms)
-  expect tab.count(css("#drum-1-4 .loose .plate")) == 1
+  expect tab.count(drum_at(2, 5, inside: ".loose .plate")) == 1
   tab.finger_down(picture, middle.x, middle.y + 10.0)
   wait(1s)
-  expect tab.count(css("#drum-1-4 .loose .plate")) == 0
+  expect tab.count(drum_at(2, 5, inside: ".loose .plate")) == 0
   tab.finger_move(picture, middle.x, middle.y - 60.0)
   wait(1s)
   expect tab.texts(css(".cutaway p")) == ["Its flap is lifted, but the drum won't turn back."]
   tab.finger_up()
-  expect remarks(tab)[1] == "COASTING"
+  expect lamp_words(tab, 2) == "COASTING"
 }
 
 test "on a small phone that's on its side, the whole board fits the screen" {
   set_time_limit(120s)
   tab = open_phone(667, 375)
   expect tab.bounding_box(css(".cabinet")).height < 375.0
-  expect tab.bounding_box(css("#drum-0-4")).width > 24.0
+  expect tab.bounding_box(drum_at(1, 5)).width > 24.0
 }
 
 fn lamp_classes(tab: BrowserTab) -> List<Text> {
-  [0, 1, 2, 3, 4].filter_map(
-    row => tab.attribute(css("#row-{row} .remark"), "class")?.replace("remark ", "")
+  every_row.filter_map(
+    row => tab.attribute(row_part(row, ".remark"), "class")?.replace("remark ", "")
   )
 }
 
 test "a timetable's lamps each have their words and their color, and are read out" {
   tab = open_board()
   post_timetable(tab, timetable_a)
-  expect remarks(tab) == ["BOARDING", "EXP 09:15", "ON TIME", "CANCELLED", "ON TIME"]
+  expect all_lamp_words(tab) == ["BOARDING", "EXP 09:15", "ON TIME", "CANCELLED", "ON TIME"]
   expect lamp_classes(tab) == ["boarding", "expected", "on-time", "cancelled", "on-time"]
-  expect read_out(tab) == [
+  expect all_read_out(tab) == [
     "09:03 to ZURICH HB, platform 11, boarding",
     "08:50 to OSLO, platform 2B, expected 09:15",
     "09:15 to ROMA, platform 1, on time",
@@ -257,9 +262,9 @@ test "spare rows have dark lamps, and a remark that's added changes just the lam
   tab = open_board()
   post_timetable(tab, timetable_b)
   expect lamp_classes(tab) == ["on-time", "on-time", "on-time", "unlit", "unlit"]
-  expect read_out(tab)[3..] == ["Blank", "Blank"]
+  expect all_read_out(tab)[3..] == ["Blank", "Blank"]
   post_timetable(tab, "{timetable_b}, cancelled")
-  expect remarks(tab) == ["ON TIME", "ON TIME", "CANCELLED", "", ""]
+  expect all_lamp_words(tab) == ["ON TIME", "ON TIME", "CANCELLED", "", ""]
 }
 
 test "a timetable that's left up follows the clock, past midnight" {
@@ -272,15 +277,15 @@ test "a timetable that's left up follows the clock, past midnight" {
   wait(3m + 42s)  // 09:03:50
   expect all_drawn(tab) == rows_of_a
   wait(25s)  // 09:04:15
-  expect all_drawn(tab)[..4] == rows_of_a[1..] and drawn(tab, 4) == lisboa
-  expect remarks(tab)[4] == "EXP 00:10"
+  expect all_drawn(tab)[..4] == rows_of_a[1..] and drawn(tab, 5) == lisboa
+  expect lamp_words(tab, 5) == "EXP 00:10"
   wait(5m + 35s)  // 09:09:50
-  expect remarks(tab)[..2] == ["EXP 09:15", "ON TIME"]
+  expect all_lamp_words(tab)[..2] == ["EXP 09:15", "ON TIME"]
   wait(25s)  // 09:10:15
-  expect remarks(tab)[..2] == ["BOARDING", "BOARDING"]
+  expect all_lamp_words(tab)[..2] == ["BOARDING", "BOARDING"]
   wait(14h + 54m)  // 00:04:15
-  expect drawn(tab, 0) == lisboa and all_drawn(tab)[1..] == rows_of_a[..4]
-  expect remarks(tab) == ["EXP 00:10", "ON TIME", "EXP 09:15", "ON TIME", "CANCELLED"]
+  expect drawn(tab, 1) == lisboa and all_drawn(tab)[1..] == rows_of_a[..4]
+  expect all_lamp_words(tab) == ["EXP 00:10", "ON TIME", "EXP 09:15", "ON TIME", "CANCELLED"]
 }
 
 test "a held flap keeps a departure on the board, but the lamps go on" {
@@ -291,11 +296,12 @@ test "a held flap keeps a departure on the board, but the lamps go on" {
   tab.key_down("l")
   tab.set_frame_rate(2)
   wait(1m)
-  expect remarks(tab)[..2] == ["HELD", "BOARDING"] and drawn(tab, 1).starts_with("0906ROMA")
+  expect all_lamp_words(tab)[..2] == ["HELD", "BOARDING"] and drawn(tab, 2).starts_with("0906ROMA")
   tab.set_frame_rate(10)
   tab.key_up("l")
   wait(7s)
-  expect drawn(tab, 0).starts_with("0906ROMA") and remarks(tab)[..2] == ["BOARDING", "ON TIME"]
+  expect drawn(tab, 1).starts_with("0906ROMA")
+    and all_lamp_words(tab)[..2] == ["BOARDING", "ON TIME"]
 }
 
 test "every lamp's words fit on a phone, whichever way it's held" {

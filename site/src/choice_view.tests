@@ -48,7 +48,7 @@ test "the counts follow the drums, and then stay as they were at the choice" {
   wait(5s)
   expect said(tab)[1] == "It chose AMSTERDAM, 85 flips away."
   expect listed(tab) == counts
-  expect drawn(tab, 1) == "0906AMSTERDAM    6"
+  expect drawn(tab, 2) == "0906AMSTERDAM    6"
 }
 
 test "a timetable's choices have their times and platforms" {

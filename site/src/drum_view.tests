@@ -1,5 +1,5 @@
 import test_tabs { BoundingBox, css, open_blank_tab, wait }
-import ./helpers { Silence, character_in, drawn, open_board }
+import ./helpers { Silence, character_in, drawn, drum_at, drum_selector, open_board }
 import ./ink { free_edge }
 import ./leaf
 import ./speaker { Speaker }
@@ -36,7 +36,7 @@ test "the flap that sticks out furthest is drawn in front" {
 
 test "at rest, each of the 40 characters is drawn whole" with test_tabs {
   tab = open_board("/?to=ABCDEFGHIJKL,MNOPQRSTUVWX,YZ0123456789,.-%20%27")
-  expect [0, 1, 2, 3].map(row => copy drawn(tab, row)[4..16])
+  expect [1, 2, 3, 4].map(row => copy drawn(tab, row)[4..16])
     == ["ABCDEFGHIJKL", "MNOPQRSTUVWX", "YZ0123456789", ".- '        "]
   expect character_in(tab, ".cutaway") == "A"
   expect tab.count(css(".ink[fill-opacity='1']")) == 2 * 91 and tab.count(css(".ink")) == 2 * 91
@@ -49,12 +49,15 @@ test "on the page, a tapped flap leans, falls through level, and lands on its ba
   var has_leaned = false, seen = List<Text?>(), heights = List<F64>()
   for _ in 0..150 {
     wait(4ms)
-    if tab.attribute(css("#drum-0-4 .top .ink"), "transform") != "scale(1 1)" { has_leaned = true }
-    if tab.count(css("#drum-0-4 .loose .ink")) == 0 { continue }
+    if tab.attribute(drum_at(1, 5, inside: ".top .ink"), "transform") != "scale(1 1)" {
+      has_leaned = true
+    }
 
-    half = tab.attribute(css("#drum-0-4 .loose .ink"), "d")
+    if tab.count(drum_at(1, 5, inside: ".loose .ink")) == 0 { continue }
+
+    half = tab.attribute(drum_at(1, 5, inside: ".loose .ink"), "d")
     if seen.last() != some(half) { seen.push(half) }
-    heights.push(free_edge(tab.attribute(css("#drum-0-4 .loose .plate"), "d") else ""))
+    heights.push(free_edge(tab.attribute(drum_at(1, 5, inside: ".loose .plate"), "d") else ""))
   }
 
   expect has_leaned
@@ -98,7 +101,7 @@ test "in a browser, each resting half fills its own side of the hinge" with test
   }
 
   // An H is 26 by 52, and half of the pen's 7.4 goes all round that.
-  for drum in ["#drum-0-4", "#drum-4-15", ".cutaway"] {
+  for drum in [drum_selector(1, 5), drum_selector(5, 16), ".cutaway"] {
     well = tab.bounding_box(css("{drum} .well"))
     top = tab.bounding_box(css("{drum} .top .ink"))
     bottom = tab.bounding_box(css("{drum} .bottom .ink"))
@@ -107,8 +110,8 @@ test "in a browser, each resting half fills its own side of the hinge" with test
   }
 
   // An H would look the same in a mirror, but both halves of an F begin at its stem.
-  well = tab.bounding_box(css("#drum-0-5 .well"))
-  for half in tab.bounding_boxes(css("#drum-0-5 .ink")) {
+  well = tab.bounding_box(drum_at(1, 6, inside: ".well"))
+  for half in tab.bounding_boxes(drum_at(1, 6, inside: ".ink")) {
     expect ((half.x - well.x) * 58.0 / well.width - 29.0).is_near(-14.7, 0.5)
   }
 }

@@ -1,4 +1,6 @@
 // What the page tests share.
+//
+// Rows and drums count from 1 in every page test, as they do on the page. A name begins at drum 5.
 import test_tabs { BrowserTab, becomes_true, css, open_blank_tab, open_tab, wait }
 import ./clatter { Voice }
 import ./departure
@@ -42,6 +44,19 @@ pub fn open_with_reduced_motion(address: Str = "/") -> BrowserTab {
   tab
 }
 
+pub const every_row = [1, 2, 3, 4, 5]
+
+pub fn drum_selector(row: Int, drum: Int) -> Text { "#drum-{row - 1}-{drum - 1}" }
+
+// A drum, or what a selector finds inside it.
+pub fn drum_at(row: Int, drum: Int, inside: Str = "") -> Text {
+  css("{drum_selector(row, drum)} {inside}".trim())
+}
+
+pub fn row_part(row: Int, selector: Str) -> Text { css("#row-{row - 1} {selector}") }
+
+pub fn lamp_at(row: Int) -> Text { row_part(row, ".lamp") }
+
 fn ink_of(tab: BrowserTab, half: Str) -> Ink {
   target = css("{half} .ink")
   Ink(tab.attribute(target, "d") else "", transform: tab.attribute(target, "transform") else "")
@@ -52,24 +67,30 @@ pub fn character_in(tab: BrowserTab, drum: Str) -> Text {
   recognize(picture(ink_of(tab, "{drum} .top"), ink_of(tab, "{drum} .bottom")))
 }
 
-pub fn halves(tab: BrowserTab, row: Int, column: Int) -> Text {
-  character_in(tab, "#drum-{row}-{column}")
+pub fn halves(tab: BrowserTab, row: Int, drum: Int) -> Text {
+  character_in(tab, drum_selector(row, drum))
 }
 
 // What a row's drawing spells, with "?" for a character whose halves don't match.
 pub fn drawn(tab: BrowserTab, row: Int) -> Text {
-  List.filled_by(departure.width, column => halves(tab, row, column)).join("")
+  List.filled_by(departure.width, column => halves(tab, row, column + 1)).join("")
 }
 
-pub fn remarks(tab: BrowserTab) -> List<Text> { tab.texts(css(".remark text")) }
+pub fn all_drawn(tab: BrowserTab) -> List<Text> { every_row.map(row => drawn(tab, row)) }
 
-pub fn all_drawn(tab: BrowserTab) -> List<Text> { [0, 1, 2, 3, 4].map(row => drawn(tab, row)) }
+pub fn name_in(tab: BrowserTab, row: Int) -> Text { drawn(tab, row)[4..16].trim() }
 
-// The name that each row's drawing spells.
-pub fn names(tab: BrowserTab) -> List<Text> { all_drawn(tab).map(line => line[4..16].trim()) }
+pub fn names(tab: BrowserTab) -> List<Text> { every_row.map(row => name_in(tab, row)) }
 
-// What a screen reader is told of each row.
-pub fn read_out(tab: BrowserTab) -> List<Text> { tab.texts(css("[aria-label=Departures] li")) }
+// What a row's lamp says, such as "ON TIME" or "COASTING".
+pub fn lamp_words(tab: BrowserTab, row: Int) -> Text { all_lamp_words(tab)[row - 1] }
+
+pub fn all_lamp_words(tab: BrowserTab) -> List<Text> { tab.texts(css(".remark text")) }
+
+// What a screen reader is told of a row.
+pub fn read_out(tab: BrowserTab, row: Int) -> Text { all_read_out(tab)[row - 1] }
+
+pub fn all_read_out(tab: BrowserTab) -> List<Text> { tab.texts(css("[aria-label=Departures] li")) }
 
 pub const names_field = "Your destinations, one on each line"
 pub const timetable_field = "Your departures, one on each line"
@@ -102,6 +123,11 @@ pub fn is_moving(tab: BrowserTab) -> Bool {
 }
 
 pub fn wait_for_rest(tab: BrowserTab) { expect becomes_true(15s, () => not is_moving(tab)) }
+
+pub fn tap_and_rest(tab: BrowserTab, row: Int, drum: Int) {
+  tab.click(drum_at(row, drum))
+  wait_for_rest(tab)
+}
 
 pub fn press_and_rest(tab: BrowserTab, keys: Str) {
   press_keys(tab, keys)

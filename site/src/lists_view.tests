@@ -1,7 +1,7 @@
 import test_tabs { BrowserTab, css, open_blank_tab, open_tab, wait }
 import ./helpers {
-  Silence, all_drawn, drawn, names, names_field, open_board, post, post_names, post_timetable,
-  read_out, remarks, timetable_field,
+  Silence, all_drawn, all_lamp_words, drawn, drum_at, lamp_words, name_in, names, names_field,
+  open_board, post, post_names, post_timetable, read_out, timetable_field,
 }
 import ./samples { blank, rows_of_a, rows_of_b, timetable_a, timetable_b }
 import ./speaker { Speaker }
@@ -27,7 +27,7 @@ test "a typed list goes up when it's posted, and is still there after a reload" 
   tab.click("Your own")
   tab.type(names_field, "Zürich\nSan Francisco\n東京")
   wait(1s)
-  expect names(tab)[0] == "AMSTERDAM"
+  expect name_in(tab, 1) == "AMSTERDAM"
   expect notes(tab) == [
     "2 names, not on the board yet.",
     "“San Francisco” is cut to SAN FRANCISC, since a row has 12 letters.",
@@ -40,7 +40,7 @@ test "a typed list goes up when it's posted, and is still there after a reload" 
   expect notes(tab)[0] == "The board is choosing from your 2 names."
   tab.reload()
   wait(4s)
-  expect names(tab)[0] == "ZURICH" and tab.value(names_field) == "Zürich\nSan Francisco\n東京"
+  expect name_in(tab, 1) == "ZURICH" and tab.value(names_field) == "Zürich\nSan Francisco\n東京"
 }
 
 test "a list with no names can't be posted" {
@@ -54,7 +54,7 @@ test "a list with no names can't be posted" {
   )
   tab.reload()
   wait(4s)
-  expect names(tab)[0] == "AMSTERDAM"
+  expect name_in(tab, 1) == "AMSTERDAM"
 }
 
 test "on the page, a tie goes to the name that was typed first" {
@@ -67,7 +67,7 @@ test "on the page, a tie goes to the name that was typed first" {
   for key in ["space", "right", "space"] { tab.press(key) }
   wait(5s)
   expect tab.texts(css(".choice li")) == ["{order.0} 40 flips", "{order.1} 40 flips", "AA 78 flips"]
-  expect names(tab)[0] == order.0
+  expect name_in(tab, 1) == order.0
 }
 
 test "a row that's coasting while the list changes chooses from the new one" {
@@ -76,7 +76,7 @@ test "a row that's coasting while the list changes chooses from the new one" {
   tab.type(names_field, "Zzz\nBosteream")
   tab.press_in(css("#board"), "space")
   tab.click(post)
-  expect remarks(tab)[0] == "COASTING"
+  expect lamp_words(tab, 1) == "COASTING"
   wait(5s)
   expect names(tab) == ["BOSTEREAM", "BOSTEREAM", "ZZZ", "BOSTEREAM", "ZZZ"]
 }
@@ -86,7 +86,7 @@ test "what can't be read in storage is ignored" {
   tab.store(:local, "lists", `{"route": 7`)
   tab.visit("/")
   wait(4s)
-  expect names(tab)[0] == "AMSTERDAM"
+  expect name_in(tab, 1) == "AMSTERDAM"
 }
 
 test "a link shows its list, and leaves the visitor's own list saved" {
@@ -102,7 +102,7 @@ test "a link shows its list, and leaves the visitor's own list saved" {
   expect names(tab)[..2] == ["GRANDMA'S", "LA PAZ"]
   tab.visit("/")
   wait(4s)
-  expect names(tab)[0] == "MINE"
+  expect name_in(tab, 1) == "MINE"
 }
 
 test "a list that's picked after following a link outlasts a reload" {
@@ -110,12 +110,12 @@ test "a list that's picked after following a link outlasts a reload" {
   tab.click("Daydreams")
   tab.reload()
   wait(4s)
-  expect names(tab)[0] == "ATLANTIS"
+  expect name_in(tab, 1) == "ATLANTIS"
 }
 
 test "a link with no names in it leaves Trains up" {
   tab = open_board("/?to=,%21")
-  expect names(tab)[0] == "AMSTERDAM" and tab.count(css(".names li")) == 32
+  expect name_in(tab, 1) == "AMSTERDAM" and tab.count(css(".names li")) == 32
 }
 
 test "a link's list can be picked again, and then outlasts a reload" {
@@ -161,7 +161,7 @@ test "a row's choice stands until the list really changes" {
 // Taps the top row's letters on until they spell a name.
 fn steer(tab: BrowserTab, to: Str) {
   order = " ABCDEFGHIJKLMNOPQRSTUVWXYZ0123456789.-'"
-  shown = drawn(tab, 0)
+  shown = drawn(tab, 1)
   tab.focus(css("#board"))
   for i, letter in to.pad_end(12).bytes {
     taps =
@@ -176,7 +176,7 @@ fn steer(tab: BrowserTab, to: Str) {
 test "a row can choose the last name of the list that the page opens with" {
   tab = open_board()
   steer(tab, "PORTO")
-  expect drawn(tab, 0) == "0900PORTO        1"
+  expect drawn(tab, 1) == "0900PORTO        1"
   expect tab.texts(css(".choice p")) == ["It chose PORTO, 0 flips away."]
 }
 
@@ -185,7 +185,7 @@ test "a row can choose the last name of a list that's picked" {
   tab.click("Ferries")
   wait(4s)
   steer(tab, "ITHACA")
-  expect drawn(tab, 0) == "0900ITHACA       1"
+  expect drawn(tab, 1) == "0900ITHACA       1"
 }
 
 test "a row can choose the last of 500 names, whether they're pasted or come by a link" {
@@ -201,7 +201,7 @@ test "a row can choose the last of 500 names, whether they're pasted or come by 
   }
 
   steer(tab, "GAVE 000")
-  expect drawn(tab, 0) == "0900GAVE 000     1"
+  expect drawn(tab, 1) == "0900GAVE 000     1"
 }
 
 test "a link keeps the list's order, which settles ties" {
@@ -217,8 +217,8 @@ test "a disturbed row's place isn't marked, and a row isn't read out until it ha
   wait(100ms)
   expect tab.texts(css(".names .showing")) == ["VENEZIA", "KOBENHAVN", "LISBOA", "ST. PANCRAS"]
   wait(1s)
-  expect remarks(tab)[0].ends_with("TO GO")
-  expect read_out(tab)[0] == "Turning"
+  expect lamp_words(tab, 1).ends_with("TO GO")
+  expect read_out(tab, 1) == "Turning"
 }
 
 test "a list that's typed in one tab isn't lost by typing in another" {
@@ -285,7 +285,7 @@ test "a list of 1,000 long names isn't copied, but still goes on the board" {
   expect tab.copied() is none and tab.is_visible(too_long)
   tab.click(post)
   wait(4s)
-  expect names(tab)[4] == "PLATFORM0004"
+  expect name_in(tab, 5) == "PLATFORM0004"
 }
 
 test "a link of 8,000 characters is copied, and one of 8,001 isn't" {
@@ -324,10 +324,10 @@ test "a timetable goes up when its tab is picked, and a list brings back the mad
   post_timetable(tab, timetable_b)
   tab.click("Trains")
   wait(4s)
-  expect drawn(tab, 4) == "0922ST. PANCRAS  7"
+  expect drawn(tab, 5) == "0922ST. PANCRAS  7"
   tab.reload()
   wait(4s)
-  expect drawn(tab, 4) == "0922ST. PANCRAS  7"
+  expect drawn(tab, 5) == "0922ST. PANCRAS  7"
   tab.click("Timetable")
   wait(4s)
   expect all_drawn(tab) == rows_of_b
@@ -352,7 +352,7 @@ test "each line of a timetable that's left out has a note with its number and th
   ]
   post_timetable(tab, lines.join("\n"))
   expect all_drawn(tab) == ["1000BATH          ", blank, blank, blank, blank]
-  expect remarks(tab)[0] == "ON TIME"
+  expect lamp_words(tab, 1) == "ON TIME"
   expect notes(tab)[1..] == [
     "Line 1: “24:00, Bath” is left out, since its time isn't H:MM or HH:MM, from 0:00 to 23:59.",
     "Line 2: “9:5, Bath” is left out, since its time isn't H:MM or HH:MM, from 0:00 to 23:59.",
@@ -371,7 +371,7 @@ test "a list that the page saved before it had timetables still opens, and leave
   tab.store(:local, "lists", older)
   tab.visit("/")
   wait(4s)
-  expect drawn(tab, 0) == "0900OSLO         1"
+  expect drawn(tab, 1) == "0900OSLO         1"
   post_timetable(tab, timetable_b)
   tab.store(:local, "lists", older.replace("Oslo", "Rome"))
   tab.reload()
@@ -381,8 +381,8 @@ test "a list that the page saved before it had timetables still opens, and leave
 test "a row that's held while the tab changes chooses from what's now on the board" {
   set_time_limit(120s)
   tab = open_board()
-  before = drawn(tab, 1)
-  tab.hover(css("#drum-1-4"))
+  before = drawn(tab, 2)
+  tab.hover(drum_at(2, 5))
   tab.pointer_down()
 
   // The mouse is taken, so the keys work the tabs.
@@ -390,20 +390,20 @@ test "a row that's held while the tab changes chooses from what's now on the boa
   tab.paste(timetable_field, timetable_b)
   tab.press_in(post, "enter")
   wait(4s)
-  expect remarks(tab)[1] == "HELD" and drawn(tab, 0) == rows_of_b[0]
+  expect lamp_words(tab, 2) == "HELD" and drawn(tab, 1) == rows_of_b[0]
   tab.pointer_up()
   wait(5s)
-  expect rows_of_b[..3].has(drawn(tab, 1))
+  expect rows_of_b[..3].has(drawn(tab, 2))
 
-  tab.hover(css("#drum-1-4"))
+  tab.hover(drum_at(2, 5))
   tab.pointer_down()
   tab.press_in("Timetable", "home")
-  expect remarks(tab)[1] == "HELD"
+  expect lamp_words(tab, 2) == "HELD"
   tab.pointer_up()
   wait(5s)
   expect routes.trains
     .map(train => before[..4] + train.name().pad_end(12) + before[16..])
-    .has(drawn(tab, 1))
+    .has(drawn(tab, 2))
 }
 
 test "a timetable's link opens under Shared, and a button adds what the visitor's own lacks" {
@@ -419,7 +419,7 @@ test "a timetable's link opens under Shared, and a button adds what the visitor'
   tab.visit("/?{(sender.copied() else "").cut('?').1 else ""}")
   wait(4s)
   expect all_drawn(tab) == rows_of_a
-  expect remarks(tab) == ["BOARDING", "EXP 09:15", "ON TIME", "CANCELLED", "ON TIME"]
+  expect all_lamp_words(tab) == ["BOARDING", "EXP 09:15", "ON TIME", "CANCELLED", "ON TIME"]
   expect tab.texts(css(".names li:not(.showing)")) == ["23:50, LISBOA, 7, +20"]
 
   tab.click("Your own")
@@ -456,7 +456,7 @@ test "adding a link notes each remark that differs, and leaves the visitor's lin
   tab.click("Add to your timetable")
   wait(4s)
   expect tab.value(timetable_field) == "{mine}\n11:30, YORK, 3\n"
-  expect remarks(tab) == ["ON TIME", "EXP 10:35", "ON TIME", "ON TIME", ""]
+  expect all_lamp_words(tab) == ["ON TIME", "EXP 10:35", "ON TIME", "ON TIME", ""]
   expect notes(tab)[1..] == [
     "The link has 10:00 BATH 1 as cancelled. Your line stays as you typed it.",
     "The link has 10:30 RYE 4 as on time. Your line stays as you typed it.",
@@ -479,7 +479,9 @@ test "a link's departures that are left out have notes, and a plus has to be esc
   tab.visit("/?timetable=09:45,Paris,4,%2B10;10:00,Bath")
   wait(4s)
   expect all_drawn(tab)[..3] == ["0945PARIS        4", "1000BATH          ", blank]
-  expect remarks(tab)[0] == "EXP 09:55" and notes(tab) == [] and not tab.is_visible(nothing_shown)
+  expect lamp_words(tab, 1) == "EXP 09:55"
+    and notes(tab) == []
+    and not tab.is_visible(nothing_shown)
 }
 
 test "a link's name that's cut has a note, and so does a link with no good line" {
@@ -490,12 +492,12 @@ test "a link's name that's cut has a note, and so does a link with no good line"
 
   tab.visit("/?timetable=9.45,Paris")
   wait(30s)
-  expect names(tab)[0] == "AMSTERDAM" and tab.is_visible(nothing_shown)
+  expect name_in(tab, 1) == "AMSTERDAM" and tab.is_visible(nothing_shown)
 }
 
 test "a timetable's link is escaped, and one with no good line leaves Trains up" {
   tab = open_board("/?timetable=24:00,Bath;;")
-  expect names(tab)[0] == "AMSTERDAM" and tab.count(css("[role=tab]")) == 5
+  expect name_in(tab, 1) == "AMSTERDAM" and tab.count(css("[role=tab]")) == 5
   post_timetable(tab, "9:45, King's X, , +5\nnonsense\n0:00, A")
   tab.click("Copy a link")
   expect tab.copied()?.ends_with("/?timetable=09:45,KING%27S%20X,,%2B5;00:00,A") == true
@@ -506,5 +508,5 @@ test "a timetable that's too long to share isn't copied, but still goes on the b
   post_timetable(tab, List.filled_by(1440, time => "{departure.clock(time)}, Bath\n").join(""))
   tab.click("Copy a link")
   expect tab.copied() is none and tab.is_visible(too_long.replace("list", "timetable"))
-  expect drawn(tab, 4) == "0904BATH          "
+  expect drawn(tab, 5) == "0904BATH          "
 }

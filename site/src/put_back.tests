@@ -1,8 +1,9 @@
 // Putting a row back, on the page.
 import test_tabs { BrowserTab, css, open_blank_tab, wait }
 import ./helpers {
-  Silence, all_drawn, drawn, is_moving, open_board, open_phone, open_with_reduced_motion,
-  post_timetable, press_and_rest, press_keys, remarks, timetable_field, wait_for_rest,
+  Silence, all_drawn, all_lamp_words, drawn, drum_at, every_row, is_moving, lamp_at, lamp_words,
+  open_board, open_phone, open_with_reduced_motion, post_timetable, press_and_rest, press_keys,
+  row_part, tap_and_rest, timetable_field, wait_for_rest,
 }
 import ./samples { blank, three_names }
 import ./speaker { Speaker }
@@ -12,12 +13,6 @@ import ./board
 with test_tabs, Speaker = Silence {}
 
 const two_baths = "10:00, Bath, 1, +10\n10:01, Bath, 2, cancelled"
-
-// Rows and drums count from 1 here, as they do on the page. A name begins at drum 5.
-fn tap(tab: BrowserTab, row: Int, drum: Int) {
-  tab.click(css("#drum-{row - 1}-{drum - 1}"))
-  wait_for_rest(tab)
-}
 
 fn expect_no_undo(tab: BrowserTab, row: Int) {
   expect tab.is_disabled("Put row {row} back")
@@ -37,17 +32,18 @@ test "the button sends one drum round by 39 flips, and then has nothing more to 
   tab = open_board(three_names)
   before = all_drawn(tab)
   expect_no_undo(tab, 1)
-  tap(tab, 1, 5)
-  expect drawn(tab, 0) == "0900CALI         1"
+  tap_and_rest(tab, 1, 5)
+  expect drawn(tab, 1) == "0900CALI         1"
 
   tab.click("Put row 1 back")
-  expect remarks(tab) == ["39 TO GO", "ON TIME", "ON TIME", "ON TIME", "ON TIME"]
+  expect all_lamp_words(tab) == ["39 TO GO", "ON TIME", "ON TIME", "ON TIME", "ON TIME"]
   always(
-    () => tab.count(css("#board .loose .plate")) == tab.count(css("#drum-0-4 .loose .plate")),
+    () => tab.count(css("#board .loose .plate"))
+      == tab.count(drum_at(1, 5, inside: ".loose .plate")),
     () => wait_for_rest(tab),
   )
 
-  expect all_drawn(tab) == before and before[0] == "0900BALI         1"
+  expect all_drawn(tab) == before and drawn(tab, 1) == "0900BALI         1"
   expect panel(tab) == "It was given BALI. Disturb it, and it picks its own."
   expect_no_undo(tab, 1)
 }
@@ -56,27 +52,27 @@ test "U in either case goes back one step, after any wait" {
   set_time_limit(120s)
   tab = open_board(three_names)
   for _ in 0..2 { press_and_rest(tab, "space") }
-  expect drawn(tab, 0) == "0900DALI         1"
+  expect drawn(tab, 1) == "0900DALI         1"
   wait(30s)
   press_keys(tab, "ctrl+u")
   expect not is_moving(tab)
   press_and_rest(tab, each("u", "shift+u"))
-  expect drawn(tab, 0) == "0900CALI         1"
+  expect drawn(tab, 1) == "0900CALI         1"
   expect_no_undo(tab, 1)
 }
 
 test "each row has its own undo, and the button follows the panel" {
   set_time_limit(120s)
   tab = open_board(three_names)
-  tap(tab, 1, 5)
-  tap(tab, 2, 5)
-  expect drawn(tab, 1) == "0906DALI         6"
+  tap_and_rest(tab, 1, 5)
+  tap_and_rest(tab, 2, 5)
+  expect drawn(tab, 2) == "0906DALI         6"
   expect tab.is_visible("How row 2 chooses")
   tab.click("Put row 2 back")
   wait_for_rest(tab)
-  expect drawn(tab, 0) == "0900CALI         1" and drawn(tab, 1) == "0906CALI         6"
+  expect drawn(tab, 1) == "0900CALI         1" and drawn(tab, 2) == "0906CALI         6"
   press_and_rest(tab, "up u")
-  expect drawn(tab, 0) == "0900BALI         1"
+  expect drawn(tab, 1) == "0900BALI         1"
 }
 
 test "touches with nothing spelled between them count as one, and the same words are no change" {
@@ -84,27 +80,27 @@ test "touches with nothing spelled between them count as one, and the same words
   tab = open_board(three_names)
   press_keys(tab, "down down space")
   wait(1s)
-  expect remarks(tab)[2].ends_with("TO GO")
+  expect lamp_words(tab, 3).ends_with("TO GO")
   press_and_rest(tab, "right space")
-  expect drawn(tab, 2) == "0910BALI        11"
+  expect drawn(tab, 3) == "0910BALI        11"
   press_and_rest(tab, "u")
-  expect drawn(tab, 2) == "0910DALI        11"
+  expect drawn(tab, 3) == "0910DALI        11"
 
   always(() => tab.is_disabled("Put row 3 back"), () => press_and_rest(tab, "space"))
-  expect drawn(tab, 2) == "0910DALI        11"
+  expect drawn(tab, 3) == "0910DALI        11"
   expect_no_undo(tab, 3)
 }
 
 test "a timetable's row gets its time, its platform and its remark back" {
   tab = open_board()
   post_timetable(tab, two_baths)
-  expect drawn(tab, 1) == "1000BATH         1" and remarks(tab)[1] == "EXP 10:10"
+  expect drawn(tab, 2) == "1000BATH         1" and lamp_words(tab, 2) == "EXP 10:10"
   press_and_rest(tab, "down left space")
-  expect drawn(tab, 1) == "1001BATH         2" and remarks(tab)[1] == "CANCELLED"
+  expect drawn(tab, 2) == "1001BATH         2" and lamp_words(tab, 2) == "CANCELLED"
   wait(1s)
   press_keys(tab, "u")
   wait(5s)
-  expect drawn(tab, 1) == "1000BATH         1" and remarks(tab)[1] == "EXP 10:10"
+  expect drawn(tab, 2) == "1000BATH         1" and lamp_words(tab, 2) == "EXP 10:10"
   expect panel(tab) == "It was given 10:00 BATH 1. Disturb it, and it picks its own."
 }
 
@@ -113,17 +109,17 @@ test "a blank row goes back to blank, and has no undo once it has rolled back by
   tab = open_board()
   post_timetable(tab, two_baths)
   press_and_rest(tab, "down down down down space")
-  expect drawn(tab, 4) == "1000BATH         1"
+  expect drawn(tab, 5) == "1000BATH         1"
   wait(1s)
   press_keys(tab, "u")
   wait(5s)
-  expect drawn(tab, 4) == blank and tab.count(css("#row-4 .remark.unlit")) == 1
+  expect drawn(tab, 5) == blank and tab.count(row_part(5, ".remark.unlit")) == 1
   expect panel(tab) == "It's blank. Disturb it, and it picks a departure."
 
   press_and_rest(tab, "space")
   expect not tab.is_disabled("Put row 5 back")
   wait(15s)
-  expect drawn(tab, 4) == blank
+  expect drawn(tab, 5) == blank
   expect_no_undo(tab, 5)
 }
 
@@ -145,27 +141,25 @@ test "after they're all riffled, each row can be put back" {
   ]
 }
 
-fn lamp(row: Int) -> Text { css("#row-{row - 1} .lamp") }
-
 test "on a phone, each riffled row can be picked by its lamp and put back" {
   set_time_limit(120s)
   tab = open_phone(390, 844)
-  before = all_drawn(tab)
+  before = Map.of(every_row, row => (row, drawn(tab, row)))
   tab.tap("Riffle them all")
   wait(1s)
   wait_for_rest(tab)
-  expect drawn(tab, 1) != before[1]
+  expect drawn(tab, 2) != before.get(2)
 
-  for row in 1..=5 {
-    tab.tap(lamp(row))
+  for row, words in before {
+    tab.tap(lamp_at(row))
     expect tab.is_visible("How row {row} chooses") and not is_moving(tab)
 
     // A row may have come round to the name that it had.
-    if drawn(tab, row - 1) != before[row - 1] { tab.tap("Put row {row} back") }
+    if drawn(tab, row) != words { tab.tap("Put row {row} back") }
     wait_for_rest(tab)
   }
 
-  expect all_drawn(tab) == before and before[1] == "0906VENEZIA      6"
+  expect all_drawn(tab) == before.values() and drawn(tab, 2) == "0906VENEZIA      6"
 }
 
 test "on a phone, the page tells of the lamps, and a finger can be well off one" {
@@ -187,12 +181,12 @@ test "on a phone, the page tells of the lamps, and a finger can be well off one"
 test "a click on a lamp picks its row, even a blank one, and turns no drum" {
   set_time_limit(120s)
   tab = open_board(three_names)
-  tap(tab, 1, 5)
-  tap(tab, 2, 5)
+  tap_and_rest(tab, 1, 5)
+  tap_and_rest(tab, 2, 5)
   always(
     () => not is_moving(tab),
     () => {
-      tab.click(lamp(1))
+      tab.click(lamp_at(1))
       wait(1s)
     },
   )
@@ -200,23 +194,23 @@ test "a click on a lamp picks its row, even a blank one, and turns no drum" {
   expect tab.is_visible("How row 1 chooses")
   tab.click("Put row 1 back")
   wait_for_rest(tab)
-  expect drawn(tab, 0) == "0900BALI         1" and drawn(tab, 1) == "0906DALI         6"
+  expect drawn(tab, 1) == "0900BALI         1" and drawn(tab, 2) == "0906DALI         6"
 
   post_timetable(tab, "10:00, Bath, 1")
-  tab.click(lamp(5))
+  tab.click(lamp_at(5))
   expect_no_undo(tab, 5)
-  expect drawn(tab, 4) == blank
+  expect drawn(tab, 5) == blank
 }
 
 test "the button is disabled while a row coasts, and works as soon as it has chosen" {
   tab = open_board(three_names)
   press_keys(tab, "down down space u")
-  expect remarks(tab)[2] == "COASTING" and tab.is_disabled("Put row 3 back")
+  expect lamp_words(tab, 3) == "COASTING" and tab.is_disabled("Put row 3 back")
   wait(1s)
   expect panel(tab) == "It chose BALI, 37 flips away."
   tab.click("Put row 3 back")
   wait_for_rest(tab)
-  expect drawn(tab, 2) == "0910DALI        11"
+  expect drawn(tab, 3) == "0910DALI        11"
 }
 
 test "the button is disabled by a list without that name, and once its train has moved up" {
@@ -232,14 +226,14 @@ test "the button is disabled by a list without that name, and once its train has
   press_and_rest(tab, "down space")
   expect not tab.is_disabled("Put row 2 back")
   wait(1m)
-  expect drawn(tab, 0) == "0906DALI         6"
+  expect drawn(tab, 1) == "0906DALI         6"
   expect_no_undo(tab, 2)
 }
 
 // The rows whose undo the button offers, as each is picked by its lamp.
 fn rows_with_undos(tab: BrowserTab) -> List<Int> {
-  [1, 2, 3, 4, 5].filter(row => {
-    tab.click(lamp(row))
+  every_row.filter(row => {
+    tab.click(lamp_at(row))
     not tab.is_disabled("Put row {row} back")
   })
 }
@@ -248,32 +242,32 @@ test "an undo moves up with its train, and the button stays on its row" {
   set_time_limit(120s)
   tab = open_board(three_names)
   wait(49s)  // 09:00:53
-  tab.click(css("#drum-1-4"))
+  tab.click(drum_at(2, 5))
   wait(17s)  // 09:01:10
   before = all_drawn(tab)
-  expect before[0] == "0906DALI         6"
+  expect drawn(tab, 1) == "0906DALI         6"
   expect_no_undo(tab, 2)
 
-  tab.click(lamp(1))
+  tab.click(lamp_at(1))
   expect not tab.is_disabled("Put row 1 back")
   tab.click("Put row 1 back")
-  always(() => remarks(tab)[1..].all(remark => remark == "ON TIME"), () => wait_for_rest(tab))
-  expect drawn(tab, 0) == "0906CALI         6" and all_drawn(tab)[1..] == before[1..]
+  always(() => all_lamp_words(tab)[1..].all(words => words == "ON TIME"), () => wait_for_rest(tab))
+  expect drawn(tab, 1) == "0906CALI         6" and all_drawn(tab)[1..] == before[1..]
   expect_no_undo(tab, 1)
 }
 
 test "an undo outlasts several departures, and a train that leaves takes its own along" {
   set_time_limit(120s)
   tab = open_board(three_names)
-  for row in [1, 5] { tab.click(css("#drum-{row - 1}-4")) }
+  for row in [1, 5] { tab.click(drum_at(row, 5)) }
   wait(66s)  // 09:01:10
   expect rows_with_undos(tab) == [4]
   wait(6m)  // 09:07:10
-  expect rows_with_undos(tab) == [3] and drawn(tab, 2) == "0922DALI         7"
-  tab.click(lamp(3))
+  expect rows_with_undos(tab) == [3] and drawn(tab, 3) == "0922DALI         7"
+  tab.click(lamp_at(3))
   tab.click("Put row 3 back")
   wait_for_rest(tab)
-  expect drawn(tab, 2) == "0922CALI         7"
+  expect drawn(tab, 3) == "0922CALI         7"
 }
 
 test "a timetable's row that's put back out of its turn rolls back ten seconds later" {
@@ -285,9 +279,9 @@ test "a timetable's row that's put back out of its turn rolls back ten seconds l
   wait(8s)
   press_and_rest(tab, "u")
   wait(9s)
-  expect drawn(tab, 0) == "1001BATH         1" and not is_moving(tab)
+  expect drawn(tab, 1) == "1001BATH         1" and not is_moving(tab)
   wait(5s)
-  expect drawn(tab, 0) == "1000BATH         1"
+  expect drawn(tab, 1) == "1000BATH         1"
 }
 
 test "with reduced motion, a row still rolls when it's put back" {
@@ -297,9 +291,9 @@ test "with reduced motion, a row still rolls when it's put back" {
   tab.click("Put row 1 back")
 
   // That's long enough for the clock to be looked at again.
-  always(() => remarks(tab)[0].ends_with("TO GO"), () => wait(2100ms))
+  always(() => lamp_words(tab, 1).ends_with("TO GO"), () => wait(2100ms))
   wait_for_rest(tab)
-  expect drawn(tab, 0) == "0900BALI         1"
+  expect drawn(tab, 1) == "0900BALI         1"
 }
 
 fn all_saved(tab: BrowserTab) -> List<(Text, Text?)> {
@@ -317,7 +311,7 @@ test "putting a row back changes nothing that's typed or saved, and a reload for
 
   press_and_rest(tab, "down left space")
   press_and_rest(tab, "u")
-  expect drawn(tab, 1) == "1000BATH         1" and drawn(tab, 2) == blank
+  expect drawn(tab, 2) == "1000BATH         1" and drawn(tab, 3) == blank
   expect tab.value(timetable_field) == unposted
   expect all_saved(tab) == saved and tab.address() == address
 
@@ -363,7 +357,7 @@ test "however many lines the keys take, they don't cover the last row's drums" {
   press_keys(tab, "down")
   for (width, height) in [(320, 640), (760, 500), (1280, 720)] {
     tab.resize(width, height)
-    drum = tab.bounding_box(css("#drum-4-9 .well"))
+    drum = tab.bounding_box(drum_at(5, 10, inside: ".well"))
     expect tab.bounding_box(css("#keys")).y >= drum.y + drum.height
   }
 

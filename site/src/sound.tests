@@ -1,5 +1,5 @@
 import test_tabs { css, wait }
-import ./helpers { Silence, open_board, remarks }
+import ./helpers { Silence, drum_at, lamp_words, open_board }
 
 test "a flap is heard as it lands and at each bounce" with test_tabs, Speaker = Silence {} {
   tab = open_board()
@@ -28,7 +28,7 @@ test "once the sound is off, it stays off after a reload" with test_tabs, Speake
 test "the browser's own audio plays a flap without an error" with test_tabs {
   set_time_limit(120s)
   tab = open_board()
-  tab.click(css("#drum-0-4"))
+  tab.click(drum_at(1, 5))
   wait(1s)
-  expect remarks(tab)[0].ends_with("TO GO")
+  expect lamp_words(tab, 1).ends_with("TO GO")
 }

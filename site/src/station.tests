@@ -1,7 +1,7 @@
 import test_tabs { BrowserTab, open_blank_tab, open_tab, wait }
 import ./helpers {
-  Silence, all_drawn, drawn, is_moving, open_board, open_with_reduced_motion, post_timetable,
-  press_and_rest, press_keys, read_out, remarks,
+  Silence, all_drawn, all_lamp_words, all_read_out, drawn, is_moving, lamp_words, open_board,
+  open_with_reduced_motion, post_timetable, press_and_rest, press_keys, read_out,
 }
 import ./samples { blank, rows_of_b, three_names, timetable_b }
 import ./speaker { Speaker }
@@ -17,13 +17,13 @@ test "a tapped time chooses the earlier of two nearest departures, for ten secon
   post_timetable(tab, typed)
   press_and_rest(tab, "left space")
   wait(9500ms)
-  expect drawn(tab, 0) == chosen and not is_moving(tab)
+  expect drawn(tab, 1) == chosen and not is_moving(tab)
 
   // Only the row that's wrong is set going.
-  always(() => remarks(tab)[1..] == ["ON TIME", "ON TIME", "", ""], () => wait(1s))
+  always(() => all_lamp_words(tab)[1..] == ["ON TIME", "ON TIME", "", ""], () => wait(1s))
   expect is_moving(tab)
   wait(4s)
-  expect drawn(tab, 0) == "1000BATH         1"
+  expect drawn(tab, 1) == "1000BATH         1"
 }
 
 test "a blank row's choice stands while another row is held, and for ten seconds after" {
@@ -32,16 +32,16 @@ test "a blank row's choice stands while another row is held, and for ten seconds
   post_timetable(tab, timetable_b)
   tab.set_frame_rate(10)
   press_and_rest(tab, "down down down down space")
-  expect drawn(tab, 4) == "1000BATH         1" and remarks(tab)[4] == "ON TIME"
+  expect drawn(tab, 5) == "1000BATH         1" and lamp_words(tab, 5) == "ON TIME"
 
   wait(5s)
   press_keys(tab, "up up up")
   tab.key_down("l")
-  always(() => remarks(tab)[4] == "ON TIME", () => wait(1m))
-  expect remarks(tab)[1] == "HELD"
+  always(() => lamp_words(tab, 5) == "ON TIME", () => wait(1m))
+  expect lamp_words(tab, 2) == "HELD"
   tab.key_up("l")
   wait(10s)
-  expect drawn(tab, 4) == "1000BATH         1"
+  expect drawn(tab, 5) == "1000BATH         1"
   wait(6s)
   expect all_drawn(tab) == rows_of_b
 }
@@ -55,9 +55,9 @@ test "with reduced motion, the board goes back with no rolling" {
   for _ in 0..2 {
     press_and_rest(tab, "down down down down space")
     wait(9s)
-    expect drawn(tab, 4) == "1000BATH         1"
+    expect drawn(tab, 5) == "1000BATH         1"
     always(() => not is_moving(tab), () => wait(2s))
-    expect drawn(tab, 4) == blank
+    expect drawn(tab, 5) == blank
   }
 }
 
@@ -65,7 +65,7 @@ test "a choice among names isn't rolled back" {
   tab = open_board("/?to=A,B")
   press_keys(tab, "space")
   wait(30s)
-  expect drawn(tab, 0) == "0900B            1"
+  expect drawn(tab, 1) == "0900B            1"
 }
 
 const seven_departures = """
@@ -79,14 +79,14 @@ const seven_departures = """
   """
 
 // The time that each row is read out with, or "Turning".
-fn times(tab: BrowserTab) -> List<Text> { read_out(tab).map(words => copy words.cut(' ').0) }
+fn times(tab: BrowserTab) -> List<Text> { all_read_out(tab).map(words => copy words.cut(' ').0) }
 
 test "a tab that's shown after an hour goes straight to what's next" {
   set_time_limit(120s)
   tab = open_board()
   post_timetable(tab, seven_departures)
   always(
-    () => times(tab)[0] != "09:03",
+    () => not read_out(tab, 1).starts_with("09:03 "),
     () => {
       tab.hide()
       wait(59m + 52s)  // 10:00:00
@@ -122,7 +122,9 @@ test "whatever was up, and however long it was hidden, a board sets off at once 
   if hidden == :after_a_choice { press_keys(tab, "left space") }
   wait(6s)
   expect hidden == :never_seen or not is_moving(tab)
-  if (link, hidden) == (timetable_link, Hidden.after_a_choice) { expect times(tab)[0] == "09:01" }
+  if (link, hidden) == (timetable_link, Hidden.after_a_choice) {
+    expect read_out(tab, 1).starts_with("09:01 ")
+  }
 
   // It's shown just after one of the page's regular looks at the clock.
   if hidden != :never_seen { tab.hide() }
