@@ -1,9 +1,6 @@
 import test_tabs { BrowserTab, css, open_blank_tab, wait }
 import ./flaps
-import ./helpers {
-  Silence, all_drawn, all_lamp_words, all_read_out, drawn, drum_at, every_row, halves, lamp_words,
-  open_board, open_phone, post_timetable, row_part,
-}
+import ./helpers { Silence, all_drawn, all_lamp_words, all_read_out, drawn, drum_at, every_row, halves, lamp_words, open_board, open_phone, post_timetable, row_part }
 import ./lettering
 import ./routes
 import ./samples { rows_of_a, timetable_a, timetable_b }

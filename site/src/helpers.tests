@@ -24,6 +24,13 @@ pub fn open_board(address: Str = "/") -> BrowserTab {
   tab
 }
 
+// Opens the page for a test that doesn't look at the drums, and so needs few frames.
+pub fn open_window() -> BrowserTab {
+  tab = open_tab("/")
+  tab.set_frame_rate(1)
+  tab
+}
+
 // Opens the page on a touch screen of this many pixels, and waits for the board to come to rest.
 pub fn open_phone(width: Int, height: Int) -> BrowserTab {
   tab = open_blank_tab()
@@ -132,4 +139,13 @@ pub fn tap_and_rest(tab: BrowserTab, row: Int, drum: Int) {
 pub fn press_and_rest(tab: BrowserTab, keys: Str) {
   press_keys(tab, keys)
   wait_for_rest(tab)
+}
+
+// Every line under the field or the link that's picked, with the one that counts what's typed.
+pub fn notes(tab: BrowserTab) -> List<Text> { tab.texts(css(".notes p")) }
+
+// Opens the link that a tab has just copied.
+pub fn follow_copied_link(tab: BrowserTab, from: BrowserTab) {
+  tab.visit("/?{(from.copied() else panic("nothing was copied")).cut('?').1 else ""}")
+  wait(4s)
 }

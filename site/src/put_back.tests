@@ -1,10 +1,6 @@
 // Putting a row back, on the page.
 import test_tabs { BrowserTab, css, open_blank_tab, wait }
-import ./helpers {
-  Silence, all_drawn, all_lamp_words, drawn, drum_at, every_row, is_moving, lamp_at, lamp_words,
-  open_board, open_phone, open_with_reduced_motion, post_timetable, press_and_rest, press_keys,
-  row_part, tap_and_rest, timetable_field, wait_for_rest,
-}
+import ./helpers { Silence, all_drawn, all_lamp_words, drawn, drum_at, every_row, is_moving, lamp_at, lamp_words, open_board, open_phone, open_with_reduced_motion, post_timetable, press_and_rest, press_keys, row_part, tap_and_rest, timetable_field, wait_for_rest }
 import ./samples { blank, three_names }
 import ./speaker { Speaker }
 import ./layout
