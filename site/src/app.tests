@@ -1,5 +1,8 @@
 import test_tabs { BrowserTab, css, open_blank_tab, open_tab, wait }
-import ./helpers { Silence, all_drawn, all_lamp_words, drawn, drum_at, lamp_words, open_board, open_with_reduced_motion, read_out }
+import ./helpers {
+  Silence, all_drawn, all_lamp_words, drawn, drum_at, lamp_words, open_board,
+  open_with_reduced_motion, read_out,
+}
 import ./lettering
 import ./routes
 

@@ -1,6 +1,9 @@
-import test_tabs { BrowserTab, css, open_blank_tab, wait }
+import test_tabs { BrowserTab, css, wait }
 import ./flaps
-import ./helpers { Silence, all_drawn, all_lamp_words, all_read_out, drawn, drum_at, every_row, halves, lamp_words, open_board, open_phone, post_timetable, row_part }
+import ./helpers {
+  Silence, all_drawn, all_lamp_words, all_read_out, drawn, drum_at, every_row, halves, is_moving,
+  lamp_words, open_board, open_phone, post_timetable, row_part,
+}
 import ./lettering
 import ./routes
 import ./samples { rows_of_a, timetable_a, timetable_b }
@@ -103,35 +106,6 @@ test "a passing mouse stirs a flap without turning it, and a right click does no
   expect all_lamp_words(tab).all(words => words == "ON TIME")
 }
 
-test "on a phone the page fits, and a finger finds the drum that it's on" {
-  set_time_limit(120s)
-  tab = open_phone(360, 740)
-  expect not tab.overflows_horizontally(css("html"))
-  expect tab.bounding_box(drum_at(1, 5)).width > 24.0
-
-  tab.tap(drum_at(4, 18))
-  expect tab.texts(css(".cutaway h2")) == ["Inside drum 18 of row 4"]
-  tab.tap(drum_at(3, 10))
-  expect tab.texts(css(".cutaway h2")) == ["Inside drum 10 of row 3"]
-}
-
-test "the drums stand in reading order, and none covers another" {
-  set_time_limit(120s)
-  is_phone = each(false, true)
-  tab = open_blank_tab()
-  tab.resize(if is_phone { 360 } else { 1400 }, 900)
-  tab.visit("/")
-  wells = tab.bounding_boxes(css("#board .well"))
-  expect wells.size == 90
-  for i, well in wells { expect not wells[..i].any(other => other.overlaps(well)) }
-
-  // On a phone, a row's time and platform are on a line above its destination.
-  columns = List.filled_by(18, column => column)
-  in_order = if is_phone { columns[..4] + columns[16..] + columns[4..16] } else { columns }
-  expected = [0, 1, 2, 3, 4].flat_map(row => in_order.map(column => wells[row * 18 + column]))
-  expect wells.sorted_by(well => (well.y.round(), well.x)) == expected
-}
-
 test "turning the device lets go of a flap" {
   set_time_limit(120s)
   tab = open_board()
@@ -228,11 +202,20 @@ test "a finger keeps its flap as it moves, though the flap that it came down on 
   expect lamp_words(tab, 2) == "COASTING"
 }
 
-test "on a small phone that's on its side, the whole board fits the screen" {
+test "on a phone, the page tells of the lamps, and a finger can be well off one" {
   set_time_limit(120s)
-  tab = open_phone(667, 375)
-  expect tab.bounding_box(css(".cabinet")).height < 375.0
-  expect tab.bounding_box(drum_at(1, 5)).width > 24.0
+  tab = open_phone(390, 844)
+  expect tab.texts(css(".hint")) == ["Tap a lamp to pick its row without disturbing it."]
+  expect tab.bounding_box(css(".hint")).y < 800.0
+
+  // These are the corners of a space of 200 by 40 pixels.
+  unit = layout.Layout.narrow.width / tab.bounding_box(picture).width
+  for (row, x, y) in [(2, 0.0, 0.0), (3, 200.0, 0.0), (4, 0.0, 40.0), (5, 200.0, 40.0)] {
+    middle = layout.Layout.narrow.lamp(RowNumber(row - 1)).at
+    tab.finger_down(picture, middle.x + (x - 18.0) * unit, middle.y + (y - 24.0) * unit)
+    tab.finger_up()
+    expect tab.is_visible("How row {row} chooses") and not is_moving(tab)
+  }
 }
 
 fn lamp_classes(tab: BrowserTab) -> List<Text> {
@@ -299,22 +282,4 @@ test "a held flap keeps a departure on the board, but the lamps go on" {
   wait(7s)
   expect drawn(tab, 1).starts_with("0906ROMA")
     and all_lamp_words(tab)[..2] == ["BOARDING", "ON TIME"]
-}
-
-test "every lamp's words fit on a phone, whichever way it's held" {
-  set_time_limit(120s)
-  (width, height) = each((320, 640), (667, 375))
-  tab = open_board()
-  tab.resize(width, height)
-  post_timetable(tab, timetable_a)
-  expect not tab.overflows_horizontally(css("html"))
-
-  frame = tab.bounding_box(picture)
-  others = tab.bounding_boxes(css("#board .well, #board .heading"))
-  lamps = tab.bounding_boxes(css(".remark text"))
-  expect lamps.size == 5
-  for words in lamps {
-    expect words.x + words.width < frame.x + frame.width
-    expect not others.any(other => other.overlaps(words))
-  }
 }

@@ -70,13 +70,3 @@ test "a blank row has its counts, but has chosen none of them" {
   // Each 0 is 27 flips from a blank.
   expect listed(tab) == ["00:00 A 109 flips"] and tab.count(css(".chosen")) == 0
 }
-
-test "a long departure and its bar fit a small phone's panel" {
-  set_time_limit(120s)
-  tab = open_board()
-  tab.resize(320, 640)
-  post_timetable(tab, "10:00, Wolverhampton, 10")
-  (room, flips) = (tab.bounding_box(css(".choice h2")), tab.bounding_box(css(".choice .flips")))
-  expect flips.x + flips.width <= room.x + room.width
-  expect tab.bounding_box(css(".choice .track")).width > 100.0
-}

@@ -1,5 +1,7 @@
 import test_tabs { css, wait }
-import ./helpers { Silence, all_lamp_words, drum_at, halves, lamp_words, open_board, row_part }
+import ./helpers {
+  Silence, all_lamp_words, drum_at, halves, lamp_words, open_board, press_keys, row_part,
+}
 import ./speaker { Speaker }
 
 with test_tabs, Speaker = Silence {}
@@ -105,4 +107,10 @@ test "each key disturbs just the row that's picked, whether or not a pointer is 
       expect tab.texts(css(".cutaway h2")) == ["Inside drum 2 of row 4"]
     }
   }
+}
+
+test "U is listed with the other keys" {
+  tab = open_board()
+  press_keys(tab, "down")
+  expect tab.texts(css("#keys span")).last() == "U puts the row back."
 }

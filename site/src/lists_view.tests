@@ -1,5 +1,8 @@
 import test_tabs { BrowserTab, css, wait }
-import ./helpers { Silence, all_drawn, drawn, drum_at, follow_copied_link, lamp_words, name_in, names, names_field, notes, open_board, post, post_names, post_timetable, read_out, timetable_field }
+import ./helpers {
+  Silence, all_drawn, drawn, drum_at, follow_copied_link, lamp_words, name_in, names, names_field,
+  notes, open_board, post, post_names, post_timetable, read_out, timetable_field,
+}
 import ./samples { blank, rows_of_a, rows_of_b, timetable_a, timetable_b }
 import ./speaker { Speaker }
 

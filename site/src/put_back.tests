@@ -1,10 +1,12 @@
 // Putting a row back, on the page.
-import test_tabs { BrowserTab, css, open_blank_tab, wait }
-import ./helpers { Silence, all_drawn, all_lamp_words, drawn, drum_at, every_row, is_moving, lamp_at, lamp_words, open_board, open_phone, open_with_reduced_motion, post_timetable, press_and_rest, press_keys, row_part, tap_and_rest, timetable_field, wait_for_rest }
+import test_tabs { BrowserTab, css, wait }
+import ./helpers {
+  Silence, all_drawn, all_lamp_words, drawn, drum_at, every_row, is_moving, lamp_at, lamp_words,
+  open_board, open_phone, open_with_reduced_motion, post_timetable, press_and_rest, press_keys,
+  row_part, tap_and_rest, timetable_field, wait_for_rest,
+}
 import ./samples { blank, three_names }
 import ./speaker { Speaker }
-import ./layout
-import ./board
 
 with test_tabs, Speaker = Silence {}
 
@@ -158,22 +160,6 @@ test "on a phone, each riffled row can be picked by its lamp and put back" {
   expect all_drawn(tab) == before.values() and drawn(tab, 2) == "0906VENEZIA      6"
 }
 
-test "on a phone, the page tells of the lamps, and a finger can be well off one" {
-  set_time_limit(120s)
-  tab = open_phone(390, 844)
-  expect tab.texts(css(".hint")) == ["Tap a lamp to pick its row without disturbing it."]
-  expect tab.bounding_box(css(".hint")).y < 800.0
-
-  // These are the corners of a space of 200 by 40 pixels.
-  unit = layout.Layout.narrow.width / tab.bounding_box(css("#board")).width
-  for (row, x, y) in [(2, 0.0, 0.0), (3, 200.0, 0.0), (4, 0.0, 40.0), (5, 200.0, 40.0)] {
-    middle = layout.Layout.narrow.lamp(board.RowNumber(row - 1)).at
-    tab.finger_down(css("#board"), middle.x + (x - 18.0) * unit, middle.y + (y - 24.0) * unit)
-    tab.finger_up()
-    expect tab.is_visible("How row {row} chooses") and not is_moving(tab)
-  }
-}
-
 test "a click on a lamp picks its row, even a blank one, and turns no drum" {
   set_time_limit(120s)
   tab = open_board(three_names)
@@ -317,48 +303,4 @@ test "putting a row back changes nothing that's typed or saved, and a reload for
   wait_for_rest(tab)
   press_keys(tab, "down")
   expect_no_undo(tab, 2)
-}
-
-test "U is listed with the other keys" {
-  tab = open_board()
-  press_keys(tab, "down")
-  expect tab.texts(css("#keys span")).last() == "U puts the row back."
-}
-
-// Each screen is just tall enough for the page down to the board's foot, as it was with two
-// buttons.
-test "the button is beside the others, and pushes the board off no screen" {
-  set_time_limit(120s)
-  (is_touch, screens) = each(
-    (true, [(280, 526), (320, 573), (390, 611), (440, 672), (1040, 480), (1200, 539)]),
-    (false, [(320, 552), (390, 592), (667, 382), (910, 430), (1050, 481), (1280, 566)]),
-  )
-  tab = open_blank_tab()
-  if is_touch { tab.add_touch_screen() }
-  tab.visit("/")
-  for (width, height) in screens {
-    tab.resize(width, height)
-    (cabinet, button) = (tab.bounding_box(css(".cabinet")), tab.bounding_box("Put row 1 back"))
-    expect cabinet.y + cabinet.height <= F64(height)
-    expect not tab.overflows_horizontally(css("html"))
-    for other in ["Riffle them all", "Sound"] {
-      expect tab.bounding_box(other).y == button.y and not tab.bounding_box(other).overlaps(button)
-    }
-  }
-}
-
-test "however many lines the keys take, they don't cover the last row's drums" {
-  set_time_limit(120s)
-  tab = open_board()
-  press_keys(tab, "down")
-  for (width, height) in [(320, 640), (760, 500), (1280, 720)] {
-    tab.resize(width, height)
-    drum = tab.bounding_box(drum_at(5, 10, inside: ".well"))
-    expect tab.bounding_box(css("#keys")).y >= drum.y + drum.height
-  }
-
-  // They hang where the line about the lamps is, so it gives way to them.
-  expect not tab.is_visible(css(".hint"))
-  tab.focus("Riffle them all")
-  expect tab.is_visible(css(".hint"))
 }

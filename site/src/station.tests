@@ -1,5 +1,8 @@
 import test_tabs { BrowserTab, open_blank_tab, open_tab, wait }
-import ./helpers { Silence, all_drawn, all_lamp_words, all_read_out, drawn, is_moving, lamp_words, open_board, open_with_reduced_motion, post_timetable, press_and_rest, press_keys, read_out }
+import ./helpers {
+  Silence, all_drawn, all_lamp_words, all_read_out, drawn, is_moving, lamp_words, open_board,
+  open_with_reduced_motion, post_timetable, press_and_rest, press_keys, read_out,
+}
 import ./samples { blank, rows_of_b, three_names, timetable_b }
 import ./speaker { Speaker }
 
