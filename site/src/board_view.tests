@@ -2,7 +2,8 @@ import test_tabs { BrowserTab, css, wait }
 import ./flaps
 import ./helpers {
   Silence, all_drawn, all_lamp_words, all_read_out, drawn, drum_at, every_row, halves, is_moving,
-  lamp_words, open_board, open_phone, post_timetable, row_part,
+  lamp_at, lamp_words, open_board, open_phone, post_timetable, press_keys, read_out, row_part,
+  tap_and_rest, wait_for_rest,
 }
 import ./lettering
 import ./routes
@@ -218,6 +219,16 @@ test "on a phone, the page tells of the lamps, and a finger can be well off one"
   }
 }
 
+test "a click on a lamp keeps the drum's number, and the keys then work that row" {
+  set_time_limit(120s)
+  tab = open_board()
+  tap_and_rest(tab, 1, 10)
+  tab.click(lamp_at(3))
+  expect tab.is_visible("How row 3 chooses") and tab.is_visible("Inside drum 10 of row 3")
+  press_keys(tab, "space")
+  expect all_lamp_words(tab) == ["ON TIME", "ON TIME", "COASTING", "ON TIME", "ON TIME"]
+}
+
 fn lamp_classes(tab: BrowserTab) -> List<Text> {
   every_row.filter_map(
     row => tab.attribute(row_part(row, ".remark"), "class")?.replace("remark ", "")
@@ -236,6 +247,16 @@ test "a timetable's lamps each have their words and their color, and are read ou
     "09:30 to WIEN, cancelled",
     "09:45 to PARIS NORD, platform 4, on time",
   ]
+}
+
+test "a made-up train's lamp is ON TIME as it leaves, and it's read out with no status" {
+  tab = open_board("/?timetable=9:05,Bath,1")
+  expect all_read_out(tab)
+    == ["09:05 to BATH, platform 1, boarding", "Blank", "Blank", "Blank", "Blank"]
+  tab.click("Trains")
+  wait_for_rest(tab)
+  expect all_lamp_words(tab) == ["ON TIME", "ON TIME", "ON TIME", "ON TIME", "ON TIME"]
+  expect read_out(tab, 1) == "09:00 to AMSTERDAM, platform 1"
 }
 
 test "spare rows have dark lamps, and a remark that's added changes just the lamp" {

@@ -6,6 +6,7 @@ import ./departure
 import ./helpers {
   Silence, all_drawn, all_lamp_words, drawn, follow_copied_link, lamp_words, name_in, names,
   names_field, notes, open_board, open_window, post, post_names, post_timetable, timetable_field,
+  wait_for_rest,
 }
 import ./samples { blank, rows_of_a, timetable_a, timetable_b }
 import ./speaker { Speaker }
@@ -33,6 +34,19 @@ test "a link keeps the list's order, which settles ties" {
   post_names(tab, "Rome\nBern\nOslo")
   tab.click("Copy a link")
   expect tab.copied()?.ends_with("?to=ROME,BERN,OSLO") == true
+}
+
+test "a link has the names as they're on the board, so a typed comma doesn't split one" {
+  tab = open_board()
+  post_names(tab, "Paris, Rome, Oslo\nSan Francisco\nSan Francisca")
+  expect notes(tab) == [
+    "The board is choosing from your 2 names.",
+    "“Paris, Rome, Oslo” is cut to PARIS ROME O, since a row has 12 letters.",
+    "“San Francisco” is cut to SAN FRANCISC, since a row has 12 letters.",
+    "“San Francisca” is cut to SAN FRANCISC, since a row has 12 letters.",
+  ]
+  tab.click("Copy a link")
+  expect tab.copied()?.ends_with("?to=PARIS%20ROME%20O,SAN%20FRANCISC") == true
 }
 
 test "a timetable's link is escaped, and one with no good line leaves Trains up" {
@@ -124,6 +138,15 @@ test "a link with no names in it leaves Trains up" {
 }
 
 const nothing_shown = "Nothing in the link could be shown."
+
+test "a link with no good line opens the tab that was saved, and says so" {
+  tab = open_board()
+  tab.click("Ferries")
+  tab.visit("/?timetable=9.45,Paris")
+  wait_for_rest(tab)
+  expect drawn(tab, 1) == "0900SANTORINI    1"
+  expect not tab.is_visible("Shared") and tab.is_visible(nothing_shown)
+}
 
 test "a link's departures that are left out have notes, and a plus has to be escaped" {
   tab = open_board("/?timetable=09:45,Paris,4,+10;10:00,Bath;10:30,Rye,4,cance")

@@ -3,12 +3,54 @@ import random
 import test_tabs { BrowserTab, open_blank_tab, wait }
 import ./helpers {
   Silence, drawn, name_in, names, names_field, notes, open_board, open_window, post_names,
-  post_timetable, timetable_field,
+  post_timetable, timetable_field, wait_for_rest,
 }
 import ./samples { timetable_b }
 import ./speaker { Speaker }
 
 with test_tabs, Speaker = Silence {}
+
+fn top_row_at_rest(tab: BrowserTab) -> Text {
+  wait_for_rest(tab)
+  drawn(tab, 1)
+}
+
+fn visit_by_way_of_a_link(tab: BrowserTab) {
+  for address in ["/?to=Oslo", "/"] { tab.visit(address) }
+}
+
+test "the tab that was picked last is saved, and a link doesn't replace it" {
+  set_time_limit(120s)
+  tab = open_board()
+  tab.click("Ferries")
+  post_timetable(tab, "10:00, Bath, 1")
+  tab.click("Daydreams")
+  visit_by_way_of_a_link(tab)
+  expect top_row_at_rest(tab) == "0900ATLANTIS     1"
+  tab.click("Timetable")
+  visit_by_way_of_a_link(tab)
+  expect top_row_at_rest(tab) == "1000BATH         1"
+
+  expect tab.stored(:local, "lists") == `{"route":"daydreams","typed":""}`
+  expect tab.stored(:local, "timetable") == `"10:00, Bath, 1"`
+  expect tab.stored(:local, "is_timetable_picked") == "true"
+}
+
+test "typing in a field saves its tab as the picked one, for every window" {
+  set_time_limit(120s)
+  (first, second) = (open_board(), open_board())
+  first.click("Your own")
+  second.click("Timetable")
+  second.type(timetable_field, "10:00, Bath, 1")
+  first.type(names_field, "Oslo")
+  second.reload()
+  expect top_row_at_rest(second) == "0900OSLO         1"
+
+  second.click("Timetable")
+  second.type(timetable_field, "10:00, Bath, 2")
+  first.reload()
+  expect top_row_at_rest(first) == "1000BATH         2"
+}
 
 type Step = add_name | add_departure | pick | reload | follow_link | add_from_link
 

@@ -2,8 +2,8 @@
 import test_tabs { BrowserTab, css, wait }
 import ./helpers {
   Silence, all_drawn, all_lamp_words, drawn, drum_at, every_row, is_moving, lamp_at, lamp_words,
-  open_board, open_phone, open_with_reduced_motion, post_timetable, press_and_rest, press_keys,
-  row_part, tap_and_rest, timetable_field, wait_for_rest,
+  name_in, open_board, open_phone, open_with_reduced_motion, post_timetable, press_and_rest,
+  press_keys, row_part, tap_and_rest, timetable_field, wait_for_rest,
 }
 import ./samples { blank, three_names }
 import ./speaker { Speaker }
@@ -250,6 +250,32 @@ test "an undo outlasts several departures, and a train that leaves takes its own
   tab.click("Put row 3 back")
   wait_for_rest(tab)
   expect drawn(tab, 3) == "0922CALI         7"
+}
+
+test "an undo catches up with its train when names come back after a timetable" {
+  set_time_limit(120s)
+  nine_o_clock = Clock.now()
+  tab = open_board(three_names)
+  tap_and_rest(tab, 2, 5)
+  expect name_in(tab, 2) == "DALI"
+  post_timetable(tab, "10:00, Bath, 1")
+  expect tab.is_disabled("Put row 2 back")
+
+  wait(nine_o_clock + 70s - Clock.now())
+  tab.click("Shared")
+  wait_for_rest(tab)
+  expect all_drawn(tab) == [
+    "0906BALI         6",
+    "0910CALI        11",
+    "0917DALI         2",
+    "0922BALI         7",
+    "0925CALI        12",
+  ]
+  expect rows_with_undos(tab) == [1]
+  tab.click(lamp_at(1))
+  tab.click("Put row 1 back")
+  wait_for_rest(tab)
+  expect drawn(tab, 1) == "0906CALI         6"
 }
 
 test "a timetable's row that's put back out of its turn rolls back ten seconds later" {

@@ -1,7 +1,8 @@
 import test_tabs { BrowserTab, open_blank_tab, open_tab, wait }
 import ./helpers {
-  Silence, all_drawn, all_lamp_words, all_read_out, drawn, is_moving, lamp_words, open_board,
-  open_with_reduced_motion, post_timetable, press_and_rest, press_keys, read_out,
+  Silence, all_drawn, all_lamp_words, all_read_out, drawn, is_moving, lamp_at, lamp_words,
+  open_board, open_with_reduced_motion, post_timetable, press_and_rest, press_keys, read_out,
+  wait_for_rest,
 }
 import ./samples { blank, rows_of_b, three_names, timetable_b }
 import ./speaker { Speaker }
@@ -24,6 +25,42 @@ test "a tapped time chooses the earlier of two nearest departures, for ten secon
   expect is_moving(tab)
   wait(4s)
   expect drawn(tab, 1) == "1000BATH         1"
+}
+
+// The top row has just come to rest on 10:01 BATH 2, in place of 10:00 BATH 1.
+fn open_with_a_choice() -> BrowserTab {
+  tab = open_board()
+  post_timetable(tab, timetable_b)
+  press_and_rest(tab, "left space")
+  tab
+}
+
+fn expect_rolling_back(tab: BrowserTab) {
+  expect lamp_words(tab, 1).ends_with("TO GO")
+  wait_for_rest(tab)
+  expect drawn(tab, 1) == "1000BATH         1"
+}
+
+test "a click on a lamp doesn't start a choice's ten seconds again" {
+  set_time_limit(120s)
+  tab = open_with_a_choice()
+  wait(5s)
+  tab.click(lamp_at(4))
+  always(() => not is_moving(tab), () => wait(4s))
+  expect drawn(tab, 1) == "1001BATH         2" and tab.is_visible("How row 4 chooses")
+  wait(1500ms)
+  expect_rolling_back(tab)
+}
+
+test "the time that a tab is hidden counts toward a choice's ten seconds" {
+  tab = open_with_a_choice()
+  tab.hide()
+  wait(5s)
+  tab.show()
+  always(() => not is_moving(tab), () => wait(3s))
+  expect drawn(tab, 1) == "1001BATH         2"
+  wait(3s)
+  expect_rolling_back(tab)
 }
 
 test "a blank row's choice stands while another row is held, and for ten seconds after" {
