@@ -57,6 +57,16 @@ test "a timetable's link is escaped, and one with no good line leaves Trains up"
   expect tab.copied()?.ends_with("/?timetable=09:45,KING%27S%20X,,%2B5;00:00,A") == true
 }
 
+test "each kind of link escapes the flaps' three marks in its own way" {
+  tab = open_board()
+  post_names(tab, "St. Ann's-by")
+  tab.click("Copy a link")
+  expect tab.copied()?.ends_with("/?to=ST.%20ANN%27S-BY") == true
+  post_timetable(tab, "9:00, St. Ann's-by")
+  tab.click("Copy a link")
+  expect tab.copied()?.ends_with("/?timetable=09:00,ST%2E%20ANN%27S-BY") == true
+}
+
 const too_long = "Your list is too long to share, so nothing was copied."
 
 fn long_names(count: Int) -> Text {
@@ -112,6 +122,22 @@ test "a link's list can be picked again, and then outlasts a reload" {
   wait(4s)
   expect names(tab)[..2] == ["GRANDMA'S", "LA PAZ"]
   expect tab.texts(css(".names li")) == ["GRANDMA'S", "LA PAZ"]
+}
+
+test "the address has a link's lines just while Shared is picked" {
+  link = "/?to=St.%20Ann%27s,a;b&timetable=9:00,Ely;9.05,Rye-x,,%2B5"
+  tab = open_tab("{link}&from=mail")
+  tab.click("Trains")
+  expect not tab.address().contains("=")
+  tab.click("Shared")
+  expect tab.address() == link
+}
+
+test "picking a tab drops even an empty link, but leaves an address that has no link" {
+  (query, is_kept) = each(("to=", false), ("timetable=", false), ("from=mail", true))
+  tab = open_tab("/?{query}")
+  tab.click("Ferries")
+  expect tab.address().contains(query) == is_kept
 }
 
 test "a list that's picked after following a link outlasts a reload" {
@@ -354,7 +380,7 @@ test "each of a link's departures ends up in the timetable with its remark, or h
   }
 }
 
-type Ending = edited | edited_elsewhere | other_tab | reloaded
+type Ending = edited | retyped | edited_elsewhere | other_tab | reloaded
 
 test "the notes on a link's remarks stay until an edit, another tab or a reload" {
   set_time_limit(120s)
@@ -372,6 +398,7 @@ test "the notes on a link's remarks stay until an edit, another tab or a reload"
 
   match each(Ending.all) {
     :edited => tab.type(timetable_field, "9:00, Oslo ")
+    :retyped => tab.type(timetable_field, "9:00, Oslo")
     :edited_elsewhere => other.type(timetable_field, "9:00, Oslo, , cancelled")
     :other_tab => for label in ["Shared", "Timetable"] { tab.click(label) }
     :reloaded => tab.reload()

@@ -142,6 +142,31 @@ test "a tab that's shown after an hour goes straight to what's next" {
   ]
 }
 
+test "a tab looks at the clock as it's shown, even if it was hidden for only a moment" {
+  tab = open_blank_tab()
+  wait(51500ms)
+  tab.visit("/")
+  wait(8200ms)  // 09:00:59.7, which is 1.8 seconds before the page's next regular look
+  expect not is_moving(tab)
+  tab.hide()
+  wait(500ms)
+  tab.show()
+  wait(100ms)
+  expect is_moving(tab)
+}
+
+test "with reduced motion, a page that opened in a hidden tab is at rest as soon as it's shown" {
+  set_time_limit(120s)
+  tab = open_blank_tab()
+  tab.hide()
+  tab.visit(three_names)
+  tab.set_reduced_motion(true)
+  wait(2m)
+  tab.show()
+  wait(100ms)
+  expect not is_moving(tab) and drawn(tab, 1) == "0906BALI         6"
+}
+
 // How the board was when its tab was hidden. A timetable's choice is waiting to be rolled back.
 type Hidden = at_rest | after_a_choice | never_seen
 
