@@ -1,11 +1,11 @@
 // The whole board: its rows, and the list that they choose from.
-import ./departure { Column, Departure, Destination, Destinations, Service }
+import ./departure { Column, Departure, Destination, Destinations, Slot }
 import ./drum { Drum }
 import ./flaps
 import ./listing { Listing }
 import ./own_timetable
 import ./row { Clack, Row, Spelling, Touch }
-import ./timetable
+import ./made_up_trains
 
 pub const row_count = 5
 
@@ -42,7 +42,7 @@ pub type Board {
   claim every number, each in @rows { belongs(each.departure, @listing, made_up(@minute, number)) }
   // While names are up, only the clock changes a row's time or platform.
   claim every method except [keep_time] {
-    if old @listing is :names(_) and @listing is :names(_) { has_same_services(old @rows, @rows) }
+    if old @listing is :names(_) and @listing is :names(_) { has_same_slots(old @rows, @rows) }
   }
   // What a row remembers from among names is of its own train, and never of another.
   claim if @listing is :names(_) { @trains_minute == @minute }
@@ -52,27 +52,27 @@ pub type Board {
     have_followed_trains(
       old @rows,
       @rows,
-      timetable.next_service(old @trains_minute),
-      timetable.next_service(@trains_minute),
+      made_up_trains.next_train(old @trains_minute),
+      made_up_trains.next_train(@trains_minute),
     )
   }
 
-// A timetable's row is blank, or has the whole of one of its departures. A name has a made-up
-// service.
-spec fn belongs(shown: Departure?, listing: Listing, service: Service) -> Bool {
+// A timetable's row is blank, or has the whole of one of its departures. A name has its made-up
+// train's slot.
+spec fn belongs(shown: Departure?, listing: Listing, slot: Slot) -> Bool {
   match listing {
-    :names(_) => is_train(shown, service)
+    :names(_) => is_train(shown, slot)
     :timetable(departures) => if shown is some(each) { departures.has(each) }
   }
 }
 
-spec fn is_train(shown: Departure?, service: Service) -> Bool {
-  shown is some(each) and each.service == service and each.remark == :on_time
+spec fn is_train(shown: Departure?, slot: Slot) -> Bool {
+  shown is some(each) and each.slot == slot and each.remark == :on_time
 }
 
-spec fn remembers_only(each: Row, service: Service) -> Bool {
-  (if each.undo is some(earlier) and earlier.is_made_up { is_train(earlier.departure, service) })
-    and if each.last_spelled is some(last) and last.is_made_up { is_train(last.departure, service) }
+spec fn remembers_only(each: Row, slot: Slot) -> Bool {
+  (if each.undo is some(earlier) and earlier.is_made_up { is_train(earlier.departure, slot) })
+    and if each.last_spelled is some(last) and last.is_made_up { is_train(last.departure, slot) }
 }
 
 // The name that's remembered of a made-up train, if there is one.
@@ -94,8 +94,8 @@ spec fn have_followed_trains(before: [Row], now: [Row], first: Int, next: Int) -
   }
 }
 
-spec fn made_up(now: Int, row_number: Int) -> Service {
-  timetable.service(timetable.next_service(now) + row_number)
+spec fn made_up(now: Int, row_number: Int) -> Slot {
+  made_up_trains.slot_of(made_up_trains.next_train(now) + row_number)
 }
 
 // If a timetable is up, the rows have its next departures in order, and any that are spare are
@@ -116,10 +116,8 @@ spec fn have_chosen_or_wait(before: [Row], now: [Row]) -> Bool {
   }
 }
 
-spec fn has_same_services(before: [Row], now: [Row]) -> Bool {
-  every row in 0..row_count {
-    now[row].departure?.service == before[row].departure?.service
-  }
+spec fn has_same_slots(before: [Row], now: [Row]) -> Bool {
+  every row in 0..row_count { now[row].departure?.slot == before[row].departure?.slot }
 }
 
 spec fn has_not_gone_back(before: [Row], now: [Row]) -> Bool {
@@ -144,8 +142,8 @@ pub fn Board.new(take listing: Listing, now: Int) -> Board {
 fn lineup(listing: Listing, now: Int) -> List<Departure> {
   match listing {
     :names(names) => List.filled_by(row_count, number => {
-      service = timetable.service(timetable.next_service(now) + number)
-      Departure { service, destination: names[number % names.size] }
+      slot = made_up_trains.slot_of(made_up_trains.next_train(now) + number)
+      Departure { slot, destination: names[number % names.size] }
     })
     :timetable(departures) => own_timetable.next_to_leave(departures, now, row_count)
   }
@@ -244,14 +242,14 @@ pub fn Board.post_list(edit self, take listing: Listing, now: Int) {
   if @listing is :names(_) {
     follow_trains(
       edit @rows,
-      timetable.next_service(@trains_minute),
-      timetable.next_service(@minute),
+      made_up_trains.next_train(@trains_minute),
+      made_up_trains.next_train(@minute),
     )
     @trains_minute = @minute
   }
 }
 
-// When a service has left, the others move up and a new one comes in at the bottom. That waits
+// When a train has left, the others move up and a new one comes in at the bottom. That waits
 // until the board is at rest, so that it never takes a row out of someone's hands.
 pub fn Board.keep_time(edit self, now: Int) {
   claim if not old @is_at_rest() { identical(self, old self) } else { @minute == now }
@@ -263,12 +261,12 @@ pub fn Board.keep_time(edit self, now: Int) {
 
   match @listing {
     :names(names) => {
-      move_up(edit @rows, names, timetable.next_service(@minute), timetable.next_service(now))
+      move_up(edit @rows, names, made_up_trains.next_train(@minute), made_up_trains.next_train(now))
       @trains_minute = now
     }
     :timetable(_) => {
       posted = lineup(@listing, now)
-      if posted != lineup(@listing, @minute) { put_right(edit @rows, posted) }
+      if posted != lineup(@listing, @minute) { post_changes(edit @rows, posted) }
     }
   }
 
@@ -282,12 +280,12 @@ pub fn Board.roll_back(edit self, now: Int) {
 
   if @listing is :timetable(_) and @is_at_rest() {
     @minute = now
-    put_right(edit @rows, lineup(@listing, now))
+    post_changes(edit @rows, lineup(@listing, now))
   }
 }
 
 // A row that's already right is left alone, so that its lamp doesn't blink.
-fn put_right(edit rows: List<Row>, posted: [Departure]) {
+fn post_changes(edit rows: List<Row>, posted: [Departure]) {
   claim every number, each in rows { each.departure == posted.get(number) }
 
   for number, edit each in rows {
@@ -295,7 +293,7 @@ fn put_right(edit rows: List<Row>, posted: [Departure]) {
   }
 }
 
-// The top row goes from the made-up service that has the number `first` to the one that has `next`.
+// The top row goes from the made-up train that has the number `first` to the one that has `next`.
 fn move_up(edit rows: List<Row>, names: Destinations, first: Int, next: Int) {
   require rows.size == row_count
 
@@ -303,8 +301,8 @@ fn move_up(edit rows: List<Row>, names: Destinations, first: Int, next: Int) {
   claim if next != first {
     every number, each in rows {
       each.chosen_from is none
-        and is_train(each.departure, timetable.service(next + number))
-        and remembers_only(each, timetable.service(next + number))
+        and is_train(each.departure, made_up_trains.slot_of(next + number))
+        and remembers_only(each, made_up_trains.slot_of(next + number))
     }
   }
 
@@ -316,7 +314,7 @@ fn move_up(edit rows: List<Row>, names: Destinations, first: Int, next: Int) {
   while shown.size < row_count { shown.push(newcomer(names, shown, next + shown.size)) }
 
   for number, edit each in rows {
-    each.post(Departure { service: timetable.service(next + number), destination: shown[number] })
+    each.post(Departure { slot: made_up_trains.slot_of(next + number), destination: shown[number] })
   }
 
   follow_trains(edit rows, first, next)
@@ -331,18 +329,18 @@ fn follow_trains(edit rows: List<Row>, first: Int, next: Int) {
   require rows.size == row_count
 
   claim have_followed_trains(old rows, rows, first, next)
-  claim every number, each in rows { remembers_only(each, timetable.service(next + number)) }
+  claim every number, each in rows { remembers_only(each, made_up_trains.slot_of(next + number)) }
 
   remembered = rows[rows_gone(first, next)..].map(each => (each.last_spelled, each.undo))
   for number, edit each in rows {
     (last_spelled, undo) = remembered.get(number) else (none, none)
-    each.take_train(last_spelled, undo, timetable.service(next + number))
+    each.take_train(last_spelled, undo, made_up_trains.slot_of(next + number))
   }
 }
 
-// Services take turns through the list, and pass over a place that's on the board if they can.
-fn newcomer(destinations: Destinations, shown: [Destination], service: Int) -> Destination {
-  turn = service.floor_mod(destinations.size)
+// Trains take turns through the list, and pass over a place that's on the board if they can.
+fn newcomer(destinations: Destinations, shown: [Destination], train: Int) -> Destination {
+  turn = train.floor_mod(destinations.size)
   in_turn = destinations[turn..] + destinations[..turn]
   in_turn.first_where(each => not shown.has(each)) else destinations[turn]
 }

@@ -41,7 +41,7 @@ fn reading_at(edit board: Board, now: Int) -> List<Text> {
   reading(board)
 }
 
-test "when a service leaves, the rest move up with their times and platforms" {
+test "when a train leaves, the rest move up with their times and platforms" {
   var board = board_of(seven)
   before = reading(board)
   expect reading_at(edit board, 0) == before
@@ -66,7 +66,7 @@ test "a departure waits for a hand to let go" {
   expect reading_at(edit board, 1)[0] == "0006OSLO         6"
 }
 
-test "a new service passes over the places that are on the board, if there are others" {
+test "a new train passes over the places that are on the board, if there are others" {
   places = ["ROME", "OSLO", "NICE"].map(Destination.named)
   expect newcomer(places, places[1..], 4).name() == "ROME"
   expect newcomer(places, places, 4).name() == "OSLO"
@@ -95,11 +95,11 @@ test "every name in a built-in list can be chosen, and the row keeps its time an
   }
 }
 
-test "in time, the timetable brings every name in the list to the board" {
+test "in time, the made-up trains bring every name in the list to the board" {
   var board = Board(:names(routes.trains), 0), seen = Set<Destination>()
-  for service in 0..2 * routes.trains.size {
+  for train in 0..2 * routes.trains.size {
     _ = board.advance(4.0)
-    board.keep_time(5 * service)
+    board.keep_time(5 * train)
     seen.add(board.rows[0].departure?.destination else panic("it's blank"))
   }
 
@@ -354,7 +354,7 @@ data Train { spelled: Destination? = none, undo: Destination? = none }
 
 // The five trains on the board, once the clock has gone from one minute to another.
 fn remaining(trains: [Train], from: Int, to: Int) -> List<Train> {
-  gone = max(0, timetable.next_service(to) - timetable.next_service(from))
+  gone = max(0, made_up_trains.next_train(to) - made_up_trains.next_train(from))
   List.filled_by(row_count, row => trains.get(row + gone) else Train {})
 }
 

@@ -118,8 +118,8 @@ fn lamp_of(shown: Row) -> Lamp {
 fn spoken(shown: Row) -> Text {
   if shown.phase != :arrived { return "Turning" }
   leaving = shown.departure else return "Blank"
-  platform = leaving.service.platform.name()
-  var words = "{leaving.service.clock()} to {leaving.destination.name()}"
+  platform = leaving.slot.platform.name()
+  var words = "{leaving.slot.clock()} to {leaving.destination.name()}"
   if not platform.is_empty() { words += ", platform {platform}" }
   if not station.is_timetable_up { return words }
 

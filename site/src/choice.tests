@@ -1,9 +1,9 @@
-import ./departure { Destination, Platform, Service }
+import ./departure { Destination, Platform, Slot }
 
-const noon = Service { time: 12 * 60, platform: Platform.numbered(1) }
+const noon = Slot { time: 12 * 60, platform: Platform.numbered(1) }
 
 fn at_noon(name: Str) -> Departure {
-  Departure { service: noon, destination: Destination.named(name) }
+  Departure { slot: noon, destination: Destination.named(name) }
 }
 
 fn showing(name: Str) -> Start { Start { shown: at_noon(name).line() } }
@@ -28,9 +28,9 @@ test "a tie goes to the earlier name in the list" {
 }
 
 test "a wrong time or platform adds its flips to every destination" {
-  service = Service { time: 12 * 60 + 3, platform: Platform.numbered(2) }
-  expect showing("AA").flips_to(Departure { ..at_noon("AA"), service }) == 4
-  expect showing("AA").flips_to(Departure { ..at_noon("AC"), service }) == 6
+  slot = Slot { time: 12 * 60 + 3, platform: Platform.numbered(2) }
+  expect showing("AA").flips_to(Departure { ..at_noon("AA"), slot }) == 4
+  expect showing("AA").flips_to(Departure { ..at_noon("AC"), slot }) == 6
 }
 
 type Letter = a | b | c

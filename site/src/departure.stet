@@ -52,22 +52,23 @@ pub fn Platform.numbered(number: Int) -> Platform {
 
 pub fn Platform.name(self) -> Text { flaps.text([@left, @right]).trim() }
 
-pub data Service { time: MinuteOfDay, platform: Platform }
+// When a departure leaves, and from where.
+pub data Slot { time: MinuteOfDay, platform: Platform }
 
-pub fn Service.clock(self) -> Text { clock(@time) }
+pub fn Slot.clock(self) -> Text { clock(@time) }
 
 // In minutes.
 pub type Delay = Int where 1 <= it <= 180
 
 pub type Remark = on_time | late(Delay) | cancelled
 
-pub data Departure { service: Service, destination: Destination, remark: Remark = :on_time }
+pub data Departure { slot: Slot, destination: Destination, remark: Remark = :on_time }
 
 pub type Departures = List<Departure> where it.size > 0
 
 // Such as "09:45 PARIS NORD 4".
 pub fn Departure.words(self) -> Text {
-  "{@service.clock()} {@destination.name()} {@service.platform.name()}".trim()
+  "{@slot.clock()} {@destination.name()} {@slot.platform.name()}".trim()
 }
 
 // The flaps for 0 to 9 come after the blank and the 26 letters.
@@ -83,11 +84,11 @@ pub fn Departure.line(self) -> List<Flap> {
   claim result[time_width..time_width + name_width] == @destination.letters
 
   // The figures read back as the time and the platform.
-  claim shows_number(result[..2], @service.time / 60)
-  claim shows_number(result[2..time_width], @service.time % 60)
-  claim result[width - 2] == @service.platform.left and result[width - 1] == @service.platform.right
+  claim shows_number(result[..2], @slot.time / 60)
+  claim shows_number(result[2..time_width], @slot.time % 60)
+  claim result[width - 2] == @slot.platform.left and result[width - 1] == @slot.platform.right
 
-  Service { time, platform } = @service
+  Slot { time, platform } = @slot
   figures = [time / 600, time / 60 % 10, time % 60 / 10, time % 10].map(flaps.digit)
   figures + @destination.letters + [platform.left, platform.right]
 }

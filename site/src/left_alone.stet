@@ -18,7 +18,7 @@ pub fn play(edit board: Board, row: RowNumber, frames: [Frame], taps: u8) {
   claim board.rows[row].phase == :arrived
   claim every i, flap in board.rows[row].line() { board.rows[row].drums[i].top() == flap }
   claim if (old board).listing is :names(_) {
-    board.rows[row].departure?.service == (old board).rows[row].departure?.service
+    board.rows[row].departure?.slot == (old board).rows[row].departure?.slot
   }
 
   // If it was disturbed, that's the nearest of the whole list or timetable.

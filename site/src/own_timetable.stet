@@ -10,11 +10,11 @@ fn delay(of: Departure) -> Int {
   if of.remark is :late(minutes) { minutes } else { 0 }
 }
 
-fn leaves_at(leaving: Departure) -> MinuteOfDay { (leaving.service.time + delay(leaving)) % day }
+fn leaves_at(leaving: Departure) -> MinuteOfDay { (leaving.slot.time + delay(leaving)) % day }
 
 // It's 0 all through the minute that the departure leaves, and then counts down to tomorrow's.
 pub fn minutes_until(leaving: Departure, now: Int) -> MinuteOfDay {
-  spec time = leaving.service.time
+  spec time = leaving.slot.time
   claim (now + result).floor_mod(day)
     == if leaving.remark is :late(minutes) { (time + minutes) % day } else { time }
 
@@ -55,7 +55,7 @@ pub fn status(leaving: Departure, now: Int) -> Status {
 
   claim (result == :boarding) == (leaving.remark != :cancelled and minutes_until(leaving, now) <= 5)
   claim if result is :expected(time) {
-    leaving.remark is :late(minutes) and time == (leaving.service.time + minutes) % day
+    leaving.remark is :late(minutes) and time == (leaving.slot.time + minutes) % day
   }
 
   if leaving.remark == :cancelled { return :cancelled }

@@ -30,7 +30,7 @@ test "the next five are those that someone on the platform would see go" (
   for minute in Int(now)..Int(now) + 1440 {
     for each in departures {
       late_by = if each.remark is :late(minutes) { minutes } else { 0 }
-      if (minute - late_by).floor_mod(1440) == each.service.time { seen.push(each) }
+      if (minute - late_by).floor_mod(1440) == each.slot.time { seen.push(each) }
     }
   }
 

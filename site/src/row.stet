@@ -3,7 +3,7 @@
 must only panic explicitly
 
 import ./choice { Start, is_nearest }
-import ./departure { Column, Departure, Service }
+import ./departure { Column, Departure, Slot }
 import ./drum { Drum }
 import ./flaps { Flap }
 import ./listing { Listing }
@@ -180,19 +180,19 @@ pub fn Row.post(edit self, take posted: Departure?) {
 }
 
 // The row takes over what's remembered of the made-up train that's coming into it, which now has
-// this service.
-pub fn Row.take_train(edit self, last_spelled: Spelling?, undo: Spelling?, service: Service) {
+// this slot.
+pub fn Row.take_train(edit self, last_spelled: Spelling?, undo: Spelling?, slot: Slot) {
   require @phase != :arrived
 
-  @last_spelled = handed_over(last_spelled, service) else staying(@last_spelled)
-  @undo = handed_over(undo, service) else staying(@undo)
+  @last_spelled = handed_over(last_spelled, slot) else staying(@last_spelled)
+  @undo = handed_over(undo, slot) else staying(@undo)
 }
 
-fn handed_over(remembered: Spelling?, service: Service) -> Spelling? {
+fn handed_over(remembered: Spelling?, slot: Slot) -> Spelling? {
   spelling = try remembered
   if not spelling.is_made_up { return none }
   destination = try spelling.departure?.destination
-  Spelling { ..spelling, departure: Departure { service, destination } }
+  Spelling { ..spelling, departure: Departure { slot, destination } }
 }
 
 fn staying(remembered: Spelling?) -> Spelling? {
@@ -218,7 +218,7 @@ pub fn Row.tick(edit self, listing: Listing, edit clacks: List<Clack>) {
   require listing is :timetable(_) or @departure is not none
 
   // Whichever name it chooses, it keeps its time and its platform.
-  claim if listing is :names(_) { @departure?.service == (old @departure)?.service }
+  claim if listing is :names(_) { @departure?.slot == (old @departure)?.slot }
 
   // A disturbed row chooses the nearest destination to where its drums are at that moment.
   claim if old @phase == :disturbed and @phase != :disturbed {

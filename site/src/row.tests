@@ -1,13 +1,13 @@
-import ./departure { Destination, Destinations, Platform, Service }
+import ./departure { Destination, Destinations, Platform, Slot }
 
-const noon = Service { time: 12 * 60, platform: Platform.numbered(4) }
+const noon = Slot { time: 12 * 60, platform: Platform.numbered(4) }
 const cities: Destinations = ["ROME", "OSLO", "NICE", "SAN GIOVANNI"].map(Destination.named)
 
 // The column of a destination's first letter.
 const first = 4
 
 fn showing(name: Str) -> Row {
-  posted = Departure { service: noon, destination: Destination.named(name) }
+  posted = Departure { slot: noon, destination: Destination.named(name) }
   var row = Row(posted.line().map(flap => Drum(flap)), posted)
   run(edit row, 0.1)
   row
@@ -41,7 +41,7 @@ test "a row that's pushed toward another destination goes on to it" {
   run(edit row, 0.7)
 
   // From OJDF it's 3 + 5 + 9 + 39 flips to ROME, and 0 + 9 + 8 + 9 to OSLO.
-  expect row.chosen_from?.flips_to(Departure { service: noon, destination: cities[0] }) == 56
+  expect row.chosen_from?.flips_to(Departure { slot: noon, destination: cities[0] }) == 56
   expect row.departure?.destination.name() == "OSLO"
   run(edit row, 3.0)
   expect reading(row) == "1200OSLO         4"
@@ -70,7 +70,7 @@ test "a disturbed row makes its own choice, whatever is posted" {
   var row = showing("ROME")
   row.touch(first, :push)
   row.post(Departure {
-    service: Service { time: 61, platform: Platform.numbered(12) },
+    slot: Slot { time: 61, platform: Platform.numbered(12) },
     destination: cities[3],
   })
 
@@ -146,7 +146,7 @@ test "a row that comes round to the same words has nothing to remember" {
 }
 
 test "a row that's disturbed before its first words has nothing to remember" {
-  posted = Departure { service: noon, destination: cities[3] }
+  posted = Departure { slot: noon, destination: cities[3] }
   var row = Row(List.filled(departure.width, Drum(flaps.blank)), posted)
   run(edit row, 0.5)
   row.touch(first, :push)

@@ -1,6 +1,6 @@
 // Turns a timetable that someone has typed into departures, and departures back into lines.
 import unicode
-import ./departure { Delay, Departure, Destination, MinuteOfDay, Platform, Remark, Service }
+import ./departure { Delay, Departure, Destination, MinuteOfDay, Platform, Remark, Slot }
 import ./flaps
 import ./typed_list
 
@@ -24,7 +24,7 @@ pub data Reading { departures: List<Departure>, notes: List<Note> }
 // The departures keep their order, since that settles ties.
 pub fn read_timetable(typed: Str) -> Reading {
   var departures = List<Departure>(), notes = List<Note>()
-  var numbers = Map<(Service, Destination), Int>()
+  var numbers = Map<(Slot, Destination), Int>()
   for index, line in typed.lines() {
     (number, quoted) = (index + 1, unicode.trim(line))
     if quoted.is_empty() { continue }
@@ -49,7 +49,7 @@ pub fn read_timetable(typed: Str) -> Reading {
 }
 
 // The drums don't show a remark, so that can't tell two departures apart.
-fn on_drums(shown: Departure) -> (Service, Destination) { (shown.service, shown.destination) }
+fn on_drums(shown: Departure) -> (Slot, Destination) { (shown.slot, shown.destination) }
 
 fn read_line(line: Str) -> (Departure, typed_list.Note?) {
   with_commas = line.replace("\t", ",")
@@ -61,7 +61,7 @@ fn read_line(line: Str) -> (Departure, typed_list.Note?) {
   destination = name else fail Misfit.destination
   platform = read_platform(parts.get(2) else "") else fail Misfit.platform
   remark = read_remark(parts.get(3) else "") else fail Misfit.remark
-  (Departure { service: Service { time, platform }, destination, remark }, change)
+  (Departure { slot: Slot { time, platform }, destination, remark }, change)
 }
 
 fn read_time(part: Str) -> MinuteOfDay? {
@@ -93,8 +93,8 @@ fn read_remark(part: Str) -> Remark? {
 
 // A line that reads back as this departure. Empty parts at its end are left off.
 pub fn written(leaving: Departure, comma: Str = ", ") -> Text {
-  Departure { service, destination, remark } = leaving
-  var parts: List<Text> = [service.clock(), destination.name(), service.platform.name()]
+  Departure { slot, destination, remark } = leaving
+  var parts: List<Text> = [slot.clock(), destination.name(), slot.platform.name()]
   match remark {
     :late(minutes) => parts.push("+{minutes}")
     :cancelled => parts.push("cancelled")

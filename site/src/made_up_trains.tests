@@ -1,0 +1,5 @@
+expect [0, 1, 2, 3, 4].map(n => slot_of(n).clock()) == ["00:00", "00:06", "00:10", "00:17", "00:22"]
+expect [0, 1, 6, 7, 10].map(next_train) == [0, 1, 1, 2, 2]
+
+// The day's last train is followed by the next day's first.
+expect [287, 288].map(n => slot_of(n).clock()) == ["23:55", "00:01"]
