@@ -262,7 +262,7 @@ the page's tests of the undo are in put_back.tests.
 
 | Part | Files |
 |-|-|
-| The rules, with no vars or views | `flaps`, `leaf`, `drum`, `departure`, `listing`, `choice`, `row`, `board`, `made_up_trains`, `own_timetable` |
+| The rules, with no vars or views | `flaps`, `leaf`, `drum`, `departure`, `listing`, `choice`, `row`, `board`, `made_up_trains`, `timetable` |
 | Only for proofs | `left_alone`, which claims that a row finds words, and `proofs/drum` |
 | Input, also plain functions | `hand`, `typed_list`, `typed_timetable`, `opened_link` |
 | Shapes and sounds | `outline`, `lettering`, `pose`, `layout`, `clatter` |

@@ -3,9 +3,9 @@ import ./departure { Column, Departure, Destination, Destinations, Slot }
 import ./drum { Drum }
 import ./flaps
 import ./listing { Listing }
-import ./own_timetable
-import ./row { Clack, Row, Spelling, Touch }
 import ./made_up_trains
+import ./row { Clack, Row, Spelling, Touch }
+import ./timetable
 
 pub const row_count = 5
 
@@ -103,7 +103,7 @@ spec fn made_up(now: Int, row_number: Int) -> Slot {
 spec fn has_next_five(rows: [Row], listing: Listing, now: Int) -> Bool {
   if listing is :timetable(departures) {
     every number, each in rows {
-      each.departure == own_timetable.next_to_leave(departures, now, row_count).get(number)
+      each.departure == timetable.next_to_leave(departures, now, row_count).get(number)
     }
   }
 }
@@ -145,7 +145,7 @@ fn lineup(listing: Listing, now: Int) -> List<Departure> {
       slot = made_up_trains.slot_of(made_up_trains.next_train(now) + number)
       Departure { slot, destination: names[number % names.size] }
     })
-    :timetable(departures) => own_timetable.next_to_leave(departures, now, row_count)
+    :timetable(departures) => timetable.next_to_leave(departures, now, row_count)
   }
 }
 

@@ -5,9 +5,9 @@ import ./drum_view { DrumFace }
 import ./keys
 import ./layout { Place }
 import ./outline { Point }
-import ./own_timetable { Status }
 import ./row { Row }
 import ./station
+import ./timetable { Status }
 
 pub view BoardPicture() {
   <div class="cabinet">
@@ -88,11 +88,7 @@ fn moved_to(place: Place) -> Text { "translate({place.at.x} {place.at.y}) scale(
 // A made-up departure is always on time, and a blank row has no status.
 fn status_of(shown: Row) -> Status? {
   leaving = try shown.departure
-  if station.is_timetable_up {
-    own_timetable.status(leaving, station.minute)
-  } else {
-    Status.on_time
-  }
+  if station.is_timetable_up { timetable.status(leaving, station.minute) } else { Status.on_time }
 }
 
 // `kind` is the class that gives it its color.
@@ -123,7 +119,7 @@ fn spoken(shown: Row) -> Text {
   if not platform.is_empty() { words += ", platform {platform}" }
   if not station.is_timetable_up { return words }
 
-  match own_timetable.status(leaving, station.minute) {
+  match timetable.status(leaving, station.minute) {
     :cancelled => "{words}, cancelled"
     :boarding => "{words}, boarding"
     :expected(time) => "{words}, expected {departure.clock(time)}"

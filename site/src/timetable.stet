@@ -1,4 +1,5 @@
-// The visitor's own timetable, which repeats daily. `now` is in minutes since 1970 on their clock.
+// A timetable, which is typed or comes by a link, and repeats daily. `now` is in minutes since 1970
+// on the visitor's clock.
 must only panic explicitly
 
 import ./departure { Departure, MinuteOfDay }
