@@ -1,10 +1,12 @@
 // The whole board: its rows, and the list that they choose from.
-import ./departure { Column, Departure, Destination, Destinations, Slot }
+import ./departure { Column, Departure, Slot }
 import ./drum { Drum }
 import ./flaps
 import ./listing { Listing }
-import ./made_up_trains
-import ./row { Clack, Row, Spelling, Touch }
+import ./made_up_trains {
+  MadeUpTrains, have_followed_trains, is_train, next_train, old_name, remembers_only, slot_of,
+}
+import ./row { Clack, Row, Touch }
 import ./timetable
 
 pub const row_count = 5
@@ -23,8 +25,7 @@ pub type Board {
   pub focus: Cell = Cell { row: 0, column: departure.time_width },
   // The time that the board has moved on to, in minutes since 1970 on the visitor's clock.
   pub readonly minute: Int,
-  // The same for the made-up trains, which stay where they are while a timetable is up.
-  pub readonly trains_minute: Int,
+  pub readonly trains: MadeUpTrains,
   // The time that was too short to make another tick.
   pub readonly spare_seconds: F64 = 0.0,
   // The ticks that have gone by, which only proofs count.
@@ -45,16 +46,11 @@ pub type Board {
     if old @listing is :names(_) and @listing is :names(_) { has_same_slots(old @rows, @rows) }
   }
   // What a row remembers from among names is of its own train, and never of another.
-  claim if @listing is :names(_) { @trains_minute == @minute }
-  claim every number, each in @rows { remembers_only(each, made_up(@trains_minute, number)) }
+  claim if @listing is :names(_) { @trains.first == next_train(@minute) }
+  claim every number, each in @rows { remembers_only(each, slot_of(@trains.first + number)) }
   // Neither the clock nor a new list parts a train from its undo, or gives it another's.
   claim every method except [touch, brush, put_back, advance] {
-    have_followed_trains(
-      old @rows,
-      @rows,
-      made_up_trains.next_train(old @trains_minute),
-      made_up_trains.next_train(@trains_minute),
-    )
+    have_followed_trains(old @rows, @rows, old @trains.first, @trains.first)
   }
 
 // A timetable's row is blank, or has the whole of one of its departures. A name has its made-up
@@ -66,37 +62,7 @@ spec fn belongs(shown: Departure?, listing: Listing, slot: Slot) -> Bool {
   }
 }
 
-spec fn is_train(shown: Departure?, slot: Slot) -> Bool {
-  shown is some(each) and each.slot == slot and each.remark == :on_time
-}
-
-spec fn remembers_only(each: Row, slot: Slot) -> Bool {
-  (if each.undo is some(earlier) and earlier.is_made_up { is_train(earlier.departure, slot) })
-    and if each.last_spelled is some(last) and last.is_made_up { is_train(last.departure, slot) }
-}
-
-// The name that's remembered of a made-up train, if there is one.
-spec fn old_name(remembered: Spelling?) -> Destination? {
-  if remembered is some(each) and each.is_made_up { each.departure?.destination } else { none }
-}
-
-// The top row has gone from the train that has the number `first` to the one that has `next`. Those
-// that are left are remembered as they were, and nothing is remembered of those that came in.
-spec fn have_followed_trains(before: [Row], now: [Row], first: Int, next: Int) -> Bool {
-  gone = max(0, next - first)
-  every row in 0..row_count {
-    if row + gone < row_count {
-      old_name(now[row].undo) == old_name(before[row + gone].undo)
-        and old_name(now[row].last_spelled) == old_name(before[row + gone].last_spelled)
-    } else {
-      old_name(now[row].undo) is none and old_name(now[row].last_spelled) is none
-    }
-  }
-}
-
-spec fn made_up(now: Int, row_number: Int) -> Slot {
-  made_up_trains.slot_of(made_up_trains.next_train(now) + row_number)
-}
+spec fn made_up(now: Int, row_number: Int) -> Slot { slot_of(next_train(now) + row_number) }
 
 // If a timetable is up, the rows have its next departures in order, and any that are spare are
 // blank.
@@ -133,20 +99,25 @@ pub fn Board.new(take listing: Listing, now: Int) -> Board {
   claim result.listing == old listing and result.minute == now
   claim has_next_five(result.rows, result.listing, now)
 
-  posted = lineup(listing, now)
-  rows = List.filled_by(row_count, number => Row(blank_drums(number), posted.get(number)))
-  Board { rows, listing, minute: now, trains_minute: now }
+  var rows = List.filled_by(row_count, number => Row(blank_drums(number), none))
+  var trains = MadeUpTrains(now)
+  post_lineup(edit rows, edit trains, listing, now)
+  Board { rows, listing, minute: now, trains }
 }
 
-// What the rows are given, from the top: the start of a list, or a timetable's next departures.
-fn lineup(listing: Listing, now: Int) -> List<Departure> {
+// Gives the rows the start of a list, or a timetable's next departures.
+fn post_lineup(edit rows: List<Row>, edit trains: MadeUpTrains, listing: Listing, now: Int) {
   match listing {
-    :names(names) => List.filled_by(row_count, number => {
-      slot = made_up_trains.slot_of(made_up_trains.next_train(now) + number)
-      Departure { slot, destination: names[number % names.size] }
-    })
-    :timetable(departures) => timetable.next_to_leave(departures, now, row_count)
+    :names(names) => trains.post_names(edit rows, names, now)
+    :timetable(departures) => {
+      posted = next_five(departures, now)
+      for number, edit each in rows { each.post(posted.get(number)) }
+    }
   }
+}
+
+fn next_five(departures: [Departure], now: Int) -> List<Departure> {
+  timetable.next_to_leave(departures, now, row_count)
 }
 
 fn blank_drums(row_number: Int) -> List<Drum> {
@@ -235,38 +206,26 @@ pub fn Board.post_list(edit self, take listing: Listing, now: Int) {
   keeps_times = @listing is :names(_) and listing is :names(_)
   if not keeps_times { @minute = now }
   @listing = listing
-  posted = lineup(@listing, @minute)
-  for number, edit each in @rows { each.post(posted.get(number)) }
-
-  // Trains may have left while a timetable was up.
-  if @listing is :names(_) {
-    follow_trains(
-      edit @rows,
-      made_up_trains.next_train(@trains_minute),
-      made_up_trains.next_train(@minute),
-    )
-    @trains_minute = @minute
-  }
+  post_lineup(edit @rows, edit @trains, @listing, @minute)
 }
 
-// When a train has left, the others move up and a new one comes in at the bottom. That waits
-// until the board is at rest, so that it never takes a row out of someone's hands.
+// Moves the board on past whatever has left. That waits until the board is at rest, so that it
+// never takes a row out of someone's hands.
 pub fn Board.keep_time(edit self, now: Int) {
   claim if not old @is_at_rest() { identical(self, old self) } else { @minute == now }
-  claim if lineup(@listing, @minute) != lineup(@listing, old @minute) {
-    has_next_five(@rows, @listing, now)
+  claim if @listing is :timetable(departures) {
+    if next_five(departures, @minute) != next_five(departures, old @minute) {
+      has_next_five(@rows, @listing, now)
+    }
   }
 
   if now == @minute or not @is_at_rest() { return }
 
   match @listing {
-    :names(names) => {
-      move_up(edit @rows, names, made_up_trains.next_train(@minute), made_up_trains.next_train(now))
-      @trains_minute = now
-    }
-    :timetable(_) => {
-      posted = lineup(@listing, now)
-      if posted != lineup(@listing, @minute) { post_changes(edit @rows, posted) }
+    :names(names) => @trains.move_up(edit @rows, names, now)
+    :timetable(departures) => {
+      posted = next_five(departures, now)
+      if posted != next_five(departures, @minute) { post_changes(edit @rows, posted) }
     }
   }
 
@@ -278,9 +237,9 @@ pub fn Board.roll_back(edit self, now: Int) {
   claim if not old @is_at_rest() or @listing is :names(_) { identical(self, old self) }
   claim if old @is_at_rest() { has_next_five(@rows, @listing, now) }
 
-  if @listing is :timetable(_) and @is_at_rest() {
+  if @listing is :timetable(departures) and @is_at_rest() {
     @minute = now
-    post_changes(edit @rows, lineup(@listing, now))
+    post_changes(edit @rows, next_five(departures, now))
   }
 }
 
@@ -291,58 +250,6 @@ fn post_changes(edit rows: List<Row>, posted: [Departure]) {
   for number, edit each in rows {
     if each.departure != posted.get(number) { each.post(posted.get(number)) }
   }
-}
-
-// The top row goes from the made-up train that has the number `first` to the one that has `next`.
-fn move_up(edit rows: List<Row>, names: Destinations, first: Int, next: Int) {
-  require rows.size == row_count
-
-  claim if next == first { identical(rows, old rows) }
-  claim if next != first {
-    every number, each in rows {
-      each.chosen_from is none
-        and is_train(each.departure, made_up_trains.slot_of(next + number))
-        and remembers_only(each, made_up_trains.slot_of(next + number))
-    }
-  }
-
-  claim have_followed_trains(old rows, rows, first, next)
-
-  if next == first { return }
-
-  var shown = rows[rows_gone(first, next)..].filter_map(each => each.departure?.destination)
-  while shown.size < row_count { shown.push(newcomer(names, shown, next + shown.size)) }
-
-  for number, edit each in rows {
-    each.post(Departure { slot: made_up_trains.slot_of(next + number), destination: shown[number] })
-  }
-
-  follow_trains(edit rows, first, next)
-}
-
-// If the clock has been put back, no train has left, and only the times change.
-fn rows_gone(first: Int, next: Int) -> Int { (next - first).clamp(0, row_count) }
-
-// Moves each train's undo up with it, and what it last spelled too, since a touch on the way would
-// make that its undo.
-fn follow_trains(edit rows: List<Row>, first: Int, next: Int) {
-  require rows.size == row_count
-
-  claim have_followed_trains(old rows, rows, first, next)
-  claim every number, each in rows { remembers_only(each, made_up_trains.slot_of(next + number)) }
-
-  remembered = rows[rows_gone(first, next)..].map(each => (each.last_spelled, each.undo))
-  for number, edit each in rows {
-    (last_spelled, undo) = remembered.get(number) else (none, none)
-    each.take_train(last_spelled, undo, made_up_trains.slot_of(next + number))
-  }
-}
-
-// Trains take turns through the list, and pass over a place that's on the board if they can.
-fn newcomer(destinations: Destinations, shown: [Destination], train: Int) -> Destination {
-  turn = train.floor_mod(destinations.size)
-  in_turn = destinations[turn..] + destinations[..turn]
-  in_turn.first_where(each => not shown.has(each)) else destinations[turn]
 }
 
 // A passing hand catches some drums better than others, and so scrambles a row.

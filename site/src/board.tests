@@ -66,12 +66,6 @@ test "a departure waits for a hand to let go" {
   expect reading_at(edit board, 1)[0] == "0006OSLO         6"
 }
 
-test "a new train passes over the places that are on the board, if there are others" {
-  places = ["ROME", "OSLO", "NICE"].map(Destination.named)
-  expect newcomer(places, places[1..], 4).name() == "ROME"
-  expect newcomer(places, places, 4).name() == "OSLO"
-}
-
 // Taps a row's drums on until they spell a name.
 fn steer(edit board: Board, row: RowNumber, to: Destination) {
   for i, letter in to.letters {
@@ -354,7 +348,7 @@ data Train { spelled: Destination? = none, undo: Destination? = none }
 
 // The five trains on the board, once the clock has gone from one minute to another.
 fn remaining(trains: [Train], from: Int, to: Int) -> List<Train> {
-  gone = max(0, made_up_trains.next_train(to) - made_up_trains.next_train(from))
+  gone = max(0, next_train(to) - next_train(from))
   List.filled_by(row_count, row => trains.get(row + gone) else Train {})
 }
 

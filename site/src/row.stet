@@ -3,7 +3,7 @@
 must only panic explicitly
 
 import ./choice { Start, is_nearest }
-import ./departure { Column, Departure, Slot }
+import ./departure { Column, Departure }
 import ./drum { Drum }
 import ./flaps { Flap }
 import ./listing { Listing }
@@ -51,9 +51,9 @@ pub type Row {
   claim if @phase == :arrived {
     @last_spelled is some(spelled) and spelled.departure == @departure
   }
-  claim every method except [tick, take_train] { @last_spelled == old @last_spelled }
+  claim every method except [tick, remember] { @last_spelled == old @last_spelled }
   // Neither a new departure nor a draft makes an undo, or takes one away.
-  claim every method except [touch, put_back, tick, take_train] { @undo == old @undo }
+  claim every method except [touch, put_back, tick, remember] { @undo == old @undo }
 
 spec fn has_only_advanced(before: [Drum], now: [Drum]) -> Bool {
   every i in 0..departure.width {
@@ -179,24 +179,13 @@ pub fn Row.post(edit self, take posted: Departure?) {
   if @phase == :arrived { @phase = :hunting }
 }
 
-// The row takes over what's remembered of the made-up train that's coming into it, which now has
-// this slot.
-pub fn Row.take_train(edit self, last_spelled: Spelling?, undo: Spelling?, slot: Slot) {
+// Replaces what the row remembers, as when a made-up train comes into it. A row that has arrived
+// has to remember what it's showing, so it's given its departure first.
+pub fn Row.remember(edit self, take last_spelled: Spelling?, take undo: Spelling?) {
   require @phase != :arrived
 
-  @last_spelled = handed_over(last_spelled, slot) else staying(@last_spelled)
-  @undo = handed_over(undo, slot) else staying(@undo)
-}
-
-fn handed_over(remembered: Spelling?, slot: Slot) -> Spelling? {
-  spelling = try remembered
-  if not spelling.is_made_up { return none }
-  destination = try spelling.departure?.destination
-  Spelling { ..spelling, departure: Departure { slot, destination } }
-}
-
-fn staying(remembered: Spelling?) -> Spelling? {
-  if remembered?.is_made_up == true { none } else { remembered }
+  @last_spelled = last_spelled
+  @undo = undo
 }
 
 // A disturbed row has to make its choice first. And the list may have changed since, so that what
