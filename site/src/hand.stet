@@ -24,69 +24,75 @@ const resting_strain = 0.35
 // `anchor` is the height at which the hand would be neither pulling nor lifting.
 data Hold { cell: Cell, from: Point, anchor: F64, is_tap: Bool = true }
 
+// A hand that's holding a drum or tapping a lamp may turn to sweeping, and then stays so.
+type Gesture = holding(Hold) | tapping_lamp(from: Point) | sweeping
+
 pub type Hand {
   layout: Layout,
   at: Point,
   time: F64,
+  gesture: Gesture,
   // In units a second.
   velocity: Point = Point { x: 0.0, y: 0.0 },
-  // A hand that isn't holding a drum or tapping a lamp is sweeping.
-  hold: Hold? = none,
-  // Where it came down, while it's tapping a lamp.
-  lamp_tap: Point? = none,
 }
 
-// A drum has room for one hand, so a second can only sweep.
 pub fn Hand.put_down(edit board: Board, layout: Layout, at: Point, time: F64) -> Hand {
   // Picking a row by its lamp changes no drum and no undo.
   claim if layout.lamp_at(at) is some(row) {
     board.focus.row == row
       and identical(board.rows, old board.rows)
-      and result.hold is none
-      and identical(result.lamp_tap, some(at))
+      and identical(result.gesture, Gesture.tapping_lamp(at))
   }
 
   if layout.lamp_at(at) is some(row) {
     board.focus.row = row
-    return Hand { layout, at, time, lamp_tap: at }
+    return Hand { layout, at, time, gesture: :tapping_lamp(at) }
   }
 
-  cell = layout.cell_at(at) else return Hand { layout, at, time }
-  if board.drum(cell).grip != :free { return Hand { layout, at, time } }
+  // A drum has room for one hand, so a second can only sweep.
+  if layout.cell_at(at) is some(cell) and board.drum(cell).grip == :free {
+    board.focus = cell
+    board.touch(cell, :press(resting_strain))
+    return Hand { layout, at, time, gesture: :holding(Hold { cell, from: at, anchor: at.y }) }
+  }
 
-  board.focus = cell
-  board.touch(cell, :press(resting_strain))
-  Hand { layout, at, time, hold: Hold { cell, from: at, anchor: at.y } }
+  Hand { layout, at, time, gesture: :sweeping }
 }
 
 pub fn Hand.move(edit self, edit board: Board, to: Point, time: F64) {
   // A finger that wobbles on a lamp does nothing, even if that takes it onto a drum.
-  claim if old @lamp_tap is some(start) and start.distance_to(to) < lamp_wobble {
-    identical(board, old board)
-      and identical(@lamp_tap, old @lamp_tap)
-      and identical(@hold, old @hold)
+  claim if old @gesture is :tapping_lamp(start) and start.distance_to(to) < lamp_wobble {
+    identical(board, old board) and identical(@gesture, old @gesture)
   }
 
-  from = @lamp_tap else @at
+  previous = @at
   @track(to, time)
-  if @lamp_tap is not none and from.distance_to(to) < lamp_wobble { return }
-  @lamp_tap = none
+  match edit @gesture {
+    :holding(hold) => {
+      if not is_sideways(hold.from, to) { return hold.drag(edit board, to) }
 
-  edit hold = @hold else return @sweep(edit board, from, @layout.cell_at(from))
-  if not is_sideways(hold.from, to) { return hold.drag(edit board, to) }
+      // The hand may be over another drum by now, but has touched only the one that it held.
+      held = hold.cell
+      @withdraw(edit board)
+      board.brush(held, @sweep_speed())
+      @sweep(edit board, previous, held)
+    }
+    :tapping_lamp(from) => {
+      if from.distance_to(to) < lamp_wobble { return }
 
-  // The hand may be over another drum by now, but has touched only the one that it held.
-  held = hold.cell
-  @withdraw(edit board)
-  board.brush(held, @sweep_speed())
-  @sweep(edit board, from, held)
+      // The sweep takes in what the hand crossed while it still seemed to be tapping.
+      @sweep(edit board, from, @layout.cell_at(from))
+      @gesture = :sweeping
+    }
+    :sweeping => @sweep(edit board, previous, @layout.cell_at(previous))
+  }
 }
 
 pub fn Hand.lift(edit self, edit board: Board, time: F64) {
-  claim if old @hold is some(held) { board.drum(held.cell).grip == :free }
-  claim if old @hold is none { identical(board, old board) }
+  claim if old @gesture is :holding(held) { board.drum(held.cell).grip == :free }
+  claim if old @gesture is not :holding(_) { identical(board, old board) }
 
-  hold = copy @hold else return
+  :holding(hold) = copy @gesture else return
   @withdraw(edit board)
   if hold.is_tap {
     board.touch(hold.cell, :push)
@@ -97,10 +103,11 @@ pub fn Hand.lift(edit self, edit board: Board, time: F64) {
 
 // Lets go without a tap or a spin, as when the browser interrupts a touch.
 pub fn Hand.withdraw(edit self, edit board: Board) {
-  claim @hold is none
-  claim if old @hold is some(held) { board.drum(held.cell).grip == :free }
+  claim @gesture is :sweeping
+  claim if old @gesture is :holding(held) { board.drum(held.cell).grip == :free }
 
-  if @hold.take() is some(hold) { board.touch(hold.cell, :let_go) }
+  if @gesture is :holding(hold) { board.touch(hold.cell, :let_go) }
+  @gesture = :sweeping
 }
 
 // Pointers report unevenly, so the velocity is smoothed over the last few moves.

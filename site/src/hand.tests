@@ -93,7 +93,7 @@ test "whatever several hands do at once, the board comes to rest when they've go
     }
 
     held = board.rows.sum(row => row.drums.count(drum => drum.grip != :free))
-    expect held == hands.count((_, hand) => hand.hold is not none)
+    expect held == hands.count((_, hand) => hand.gesture is :holding(_))
   }
 
   for _, edit hand in hands { hand.lift(edit board, time) }
