@@ -14,6 +14,10 @@ import ./sound
 // were.
 const riffle_speed = 30.0
 
+// A board that sets off from rest is at rest again within this time. Its slowest drum goes right
+// round in 3 seconds, and the other 2 are ample for the last flaps to stop bouncing.
+const settling_seconds = 5.0
+
 pub var board = calmed(Board(lists.at_opening(), local_minute()))
 pub var arrangement = fitting_layout()
 
@@ -28,45 +32,65 @@ live is_at_rest = @board.is_at_rest()
 pub live is_timetable_up = @board.listing is :timetable(_)
 pub live can_put_back = @board.can_put_back(@board.focus.row)
 
-// The time, as the timetable counts it.
+// The time, in minutes since 1970 on the visitor's clock.
 fn local_minute() -> Int {
   Clock.now().ms().floor_div(60_000) + Window.utc_offset_minutes()
 }
 
-// A hidden tab has no frames, so a board that set off there would be stuck on its way to trains
-// that will have gone. It waits instead, and looks at the clock as soon as it's shown.
+// What the board does by itself. Each of the three tasks below says when one is due, and
+// `move_by_itself` has the rules that they share.
+type Move = start_afresh | keep_time | roll_back
+
+// A page that opens behind another tab hasn't turned a drum yet, so it starts when it's first seen.
+task open_when_shown {
+  if not tab.visible { await move_by_itself(:start_afresh) }
+}
+
+// A tab that's shown again looks at the clock at once.
 task keep_time {
-  run while tab.visible
+  restart on tab.visible
 
   loop {
-    was_at_rest = @is_at_rest
-    @minute = local_minute()
-    @board.keep_time(@minute)
-    if was_at_rest and not @is_at_rest { @board = calmed(@board) }
+    await move_by_itself(:keep_time)
     await sleep(2s)
   }
 }
 
-// The wait starts again whenever anything on the board moves.
+// The wait starts again whenever anything on the board moves, and goes on while the tab is hidden.
 task roll_back {
   run while @is_at_rest
 
   await sleep(10s)
-  await until tab.visible
-  @board.roll_back(local_minute())
-  if not @is_at_rest { @board = calmed(@board) }
+  await move_by_itself(:roll_back)
 }
 
-// A page that opens behind another tab hasn't turned a drum yet, so it starts when it's first seen.
-task open_when_shown {
-  if tab.visible { return }
+fn move_by_itself(move: Move) {
+  // A hidden tab has no frames, so a board that set off there would be stuck on its way to trains
+  // that will have gone.
   await until tab.visible
-  @board = calmed(Board(@board.listing, local_minute()))
+
+  // Only a fresh start interrupts a board that's moving. The others mustn't calm it either, since
+  // the visitor may have set it going.
+  can_set_off = @is_at_rest or move == :start_afresh
+  now = local_minute()
+  match move {
+    :start_afresh => @board = Board(@board.listing, now)
+    :keep_time => {
+      @minute = now
+      @board.keep_time(now)
+    }
+    :roll_back => @board.roll_back(now)
+  }
+
+  if can_set_off and not @is_at_rest { @board = calmed(@board) }
 }
 
 // For a visitor who has asked for less motion, what they didn't start themselves happens at once.
 fn calmed(take moving: Board) -> Board {
-  if Window.matches_media("(prefers-reduced-motion: reduce)") { _ = moving.advance(5.0) }
+  if Window.matches_media("(prefers-reduced-motion: reduce)") {
+    _ = moving.advance(settling_seconds)
+  }
+
   moving
 }
 

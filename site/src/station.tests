@@ -1,4 +1,5 @@
 import test_tabs { BrowserTab, open_blank_tab, open_tab, wait }
+import ./departure { Destination }
 import ./helpers {
   Silence, all_drawn, all_lamp_words, all_read_out, drawn, is_moving, lamp_at, lamp_words,
   open_board, open_with_reduced_motion, post_timetable, press_and_rest, press_keys, read_out,
@@ -96,6 +97,16 @@ test "with reduced motion, the board goes back with no rolling" {
     always(() => not is_moving(tab), () => wait(2s))
     expect drawn(tab, 5) == blank
   }
+}
+
+test "the seconds that reduced motion skips are enough for the drums to go round and settle" {
+  // Every letter's drum has to go from B round to A, which is 39 flips.
+  var moving = Board(:names([Destination.named("B".repeat(12))]), 0)
+  _ = moving.advance(settling_seconds)
+  expect moving.is_at_rest()
+  moving.post_list(:names([Destination.named("A".repeat(12))]), 0)
+  _ = moving.advance(settling_seconds)
+  expect moving.is_at_rest()
 }
 
 test "a choice among names isn't rolled back" {
