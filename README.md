@@ -264,7 +264,7 @@ the page's tests of the undo are in put_back.tests.
 |-|-|
 | The rules, with no vars or views | `flaps`, `leaf`, `drum`, `departure`, `listing`, `choice`, `row`, `board`, `made_up_trains`, `timetable` |
 | Only for proofs | `left_alone`, which claims that a row finds words, and `proofs/drum` |
-| Input, also plain functions | `hand`, `typed_list`, `typed_timetable`, `opened_link` |
+| Input, also plain functions | `hand`, `typed_list`, `typed_timetable`, `links` |
 | Shapes and sounds | `outline`, `lettering`, `pose`, `layout`, `clatter` |
 | State | `station`, `lists`, `routes`, `sound`, `speaker` |
 | Views | `app`, `board_view`, `drum_view`, `keys`, `lists_view`, `choice_view`, `cutaway` |

@@ -2,7 +2,6 @@
 import json
 import random
 import test_tabs { css, open_tab, wait }
-import ./departure
 import ./helpers {
   Silence, all_drawn, all_lamp_words, drawn, follow_copied_link, lamp_words, name_in, names,
   names_field, notes, open_board, open_window, post, post_names, post_timetable, timetable_field,
@@ -201,14 +200,15 @@ test "a link's name that's cut has a note, and so does a link with no good line"
   expect name_in(tab, 1) == "AMSTERDAM" and tab.is_visible(nothing_shown)
 }
 
-// The name of a kind of link, what goes between its lines, and where they'd be typed.
-table Kind  | query: Str  | between: Str | label: Str  | field: Str {
+// The name of a kind of link, what goes between its lines, and where they'd be typed. These aren't
+// taken from the code, since links that have been shared depend on them.
+table Form  | query: Str  | between: Str | label: Str  | field: Str {
   names     | "to"        | ","          | "Your own"  | names_field
   timetable | "timetable" | ";"          | "Timetable" | timetable_field
 }
 
-fn lines_for(kind: Kind) -> List<Text> {
-  match kind {
+fn lines_for(form: Form) -> List<Text> {
+  match form {
     :names => ["Oslo", "oslo", "", " ", "東京", "!", `A\B & C#`, "Llanfairpwllgwyngyll", "1+1=2%"]
     :timetable => [
       "9:00,Oslo", "9:00,oslo,,cancelled", "", " ", "9.45,Paris", "9:45,Paris,4, 10", "9:4",
@@ -219,20 +219,20 @@ fn lines_for(kind: Kind) -> List<Text> {
 
 test "a link gets the notes that its lines would if typed, even when it's picked again and reloaded" {
   set_time_limit(120s)
-  kind = each(Kind.all)
+  form = each(Form.all)
   var dice = random.new(each(1, 2))
   typist = open_window()
-  typist.click(kind.label)
+  typist.click(form.label)
   for round in 0..8 {
-    choices = lines_for(kind)
+    choices = lines_for(form)
     lines = List.filled_by(1 + round % 4, _ => choices[dice.below(choices.size)])
-    typist.type(kind.field, "")
-    typist.paste(kind.field, lines.join("\n"))
+    typist.type(form.field, "")
+    typist.paste(form.field, lines.join("\n"))
     notes = typist.texts(css(".notes .note"))
     has_good_line = not typist.is_disabled("Copy a link")
 
-    query = lines.map(line => line.percent_encode()).join(kind.between)
-    tab = open_tab("/?{kind.query}={query}", browser: "friend")
+    query = lines.map(line => line.percent_encode()).join(form.between)
+    tab = open_tab("/?{form.query}={query}", browser: "friend")
     expect tab.is_visible("Shared") == has_good_line
     expect tab.is_visible(nothing_shown)
       == (not has_good_line and not lines.all(line => line.is_blank()))

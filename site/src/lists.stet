@@ -1,11 +1,9 @@
 // Which list the visitor has picked, and what they've typed. The browser remembers both.
-import browser
 import json { Json }
-import router
 import storage
 import ./departure { Departures, Destinations }
+import ./links { Link }
 import ./listing { Listing }
-import ./opened_link { Link }
 import ./routes { Route }
 import ./typed_list { read_list }
 import ./typed_timetable { read_timetable }
@@ -33,7 +31,7 @@ live is_timetable_picked = storage.slot("is_timetable_picked", false)
 
 const usual_sources: List<Source> = Route.all.map(route => Source.route(route)) + [Source.timetable]
 
-var opened = Link { to: router.query("to") else "", timetable: router.query("timetable") else "" }
+var opened = Link.in_address()
 pub live link_reading = @opened.read()
 live linked = @link_reading.listing.map(listing => Source.shared(listing))
 
@@ -74,11 +72,11 @@ pub fn pick(source: Source) {
   match source {
     :route(route) => @saved.change(it => it.route = route)
     :timetable => {}
-    :shared(_) => return router.replace(opened_query())
+    :shared(_) => return @opened.put_in_address()
   }
 
   @is_timetable_picked.set(source == :timetable)
-  if (router.query("to") else router.query("timetable")) is not none { router.replace("?") }
+  links.remove_from_address()
 }
 
 pub fn set_typed(text: Str) {
@@ -104,34 +102,4 @@ pub fn add_to_own(listing: Listing) {
       @remark_notes = typed_timetable.remark_notes(@timetable_text, departures)
     }
   }
-}
-
-pub fn link(listing: Listing) -> Text {
-  "{window.location.origin}{window.location.pathname}{query_of(listing)}"
-}
-
-const unescaped = ascii_set_where(c => c is 'A'..='Z' | 'a'..='z' | '0'..='9' | '-' | ':' | ',')
-
-// Commas go between names, and semicolons between departures, since no flap has either.
-fn query_of(listing: Listing) -> Href {
-  query = match listing {
-    :names(names) => "to=" + names.map(each => each.name().percent_encode()).join(",")
-    :timetable(departures) => {
-      lines = departures.map(each => typed_timetable.written(each, comma: ","))
-      "timetable=" + lines.map(line => line.percent_encode(keep: unescaped)).join(";")
-    }
-  }
-
-  safe_href("?{query}") else panic("an escaped query is always safe")
-}
-
-// This escapes no more than a copied link does, or the address could outgrow the limit.
-const left_as_opened = ascii_set_where(c => unescaped.has(c) or c is '.' | ';')
-
-// It has every line that the link came with, so that a reload gives the same notes.
-fn opened_query() -> Href {
-  parts = [("to", @opened.to), ("timetable", @opened.timetable)]
-    .filter(((_, lines)) => not lines.is_empty())
-    .map(((name, lines)) => "{name}={lines.percent_encode(keep: left_as_opened)}")
-  safe_href("?{parts.join("&")}") else panic("an escaped query is always safe")
 }

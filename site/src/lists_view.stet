@@ -2,14 +2,12 @@
 import widgets/tabs
 import widgets/toasts
 import ./departure { Departures, Destinations }
+import ./links
 import ./listing { Listing }
 import ./lists
 import ./routes
 import ./station
 import ./typed_timetable
-
-// A host may refuse an address with more characters than this.
-const longest_link = 8000
 
 fn post_picked() {
   if lists.picked is some(listing) { station.post_list(listing) }
@@ -27,10 +25,12 @@ action copy_link() {
 
   listing = lists.picked else return
   noun = if listing is :names(_) { "list" } else { "timetable" }
-  link = lists.link(listing)
-  if link.char_count() > longest_link {
+  address = links.address_of(listing) else {
     toasts.show("Your {noun} is too long to share, so nothing was copied.", kind: :error)
-  } else if await Clipboard.write(link) {
+    return
+  }
+
+  if await Clipboard.write(address) {
     toasts.show("Copied a link that puts your {noun} on a friend's board.", kind: :success)
   } else {
     toasts.show("This browser wouldn't copy the link.", kind: :error)
