@@ -266,7 +266,7 @@ the page's tests of the undo are in put_back.tests.
 | Only for proofs | `left_alone`, which claims that a row finds words, and `proofs/drum` |
 | Input, also plain functions | `hand`, `typed_list`, `typed_timetable`, `links` |
 | Shapes and sounds | `outline`, `lettering`, `pose`, `layout`, `clatter` |
-| State | `station`, `lists`, `routes`, `sound`, `speaker` |
+| State | `station`, `lists`, `saved_lists`, `routes`, `sound`, `speaker` |
 | Views | `app`, `board_view`, `drum_view`, `keys`, `lists_view`, `choice_view`, `cutaway` |
 
 It uses Stet's look, icons, tabs and toasts. These parts were left:

@@ -1,35 +1,25 @@
-// Which list the visitor has picked, and what they've typed. The browser remembers both.
-import json { Json }
-import storage
+// Which list this window has picked, and what that gives the board.
 import ./departure { Departures, Destinations }
 import ./links { Link }
 import ./listing { Listing }
 import ./routes { Route }
+import ./saved_lists { Tab }
 import ./typed_list { read_list }
 import ./typed_timetable { read_timetable }
 
-data Saved { route: Route = :trains, typed: Text = "" }
-Saved is Json
-
 // What came by a link is kept apart from the visitor's own, and is never saved over it.
-pub type Source = route(Route) | timetable | shared(Listing)
+pub type Source = usual(Tab) | shared(Listing)
 
 pub fn Source.label(self) -> Text {
   match self {
-    :route(route) => route.label
-    :timetable => "Timetable"
+    :usual(:route(route)) => route.label
+    :usual(:timetable) => "Timetable"
     :shared(_) => "Shared"
   }
 }
 
-live saved = storage.slot("lists", Saved {})
-
-// These have slots of their own, so that nothing that saves the lists can save over them. That
-// includes a window that has been open since before the page had timetables.
-live saved_timetable = storage.slot("timetable", Text(), on.outside_change: @remark_notes = [])
-live is_timetable_picked = storage.slot("is_timetable_picked", false)
-
-const usual_sources: List<Source> = Route.all.map(route => Source.route(route)) + [Source.timetable]
+const usual_tabs: List<Tab> = Route.all.map(route => Tab.route(route)) + [Tab.timetable]
+const usual_sources: List<Source> = usual_tabs.map(tab => Source.usual(tab))
 
 var opened = Link.in_address()
 pub live link_reading = @opened.read()
@@ -37,29 +27,24 @@ live linked = @link_reading.listing.map(listing => Source.shared(listing))
 
 pub live sources = if @linked is some(shared) { [shared] + usual_sources } else { usual_sources }
 
-// This starts from what was saved, but doesn't follow it, so another tab can't change this one's
+// This starts from what was saved, but doesn't follow it, so another window can't change this one's
 // board.
-pub var source = @linked else saved_source()
+pub var source = @linked else Source.usual(saved_lists.picked_tab())
 
-fn saved_source() -> Source {
-  if @is_timetable_picked.value { :timetable } else { :route(@saved.value.route) }
-}
-
-// These do follow it, or an edit here would undo what has been typed in another tab.
-pub live typed = @saved.value.typed
-pub live timetable_text = @saved_timetable.value
+// These do follow it, or an edit here would undo what has been typed in another window.
+pub live names_reading = read_list(saved_lists.names_text)
+pub live timetable_reading = read_timetable(saved_lists.timetable_text)
 
 // The remarks that the link that was just added has, and the visitor's timetable doesn't.
 pub var remark_notes: List<Text> = []
 
-pub live reading = read_list(@typed)
-pub live timetable_reading = read_timetable(@timetable_text)
-
 // It's none if the visitor's own list or timetable is picked, and has no good line yet.
 pub live picked: Listing? = match @source {
-  :route(:own) => Destinations.of(@reading.destinations).map(names => Listing.names(names))
-  :route(route) => routes.built_in(route).map(names => Listing.names(names))
-  :timetable => Departures.of(@timetable_reading.departures).map(all => Listing.timetable(all))
+  :usual(:route(:own)) =>
+    Destinations.of(@names_reading.destinations).map(all => Listing.names(all))
+  :usual(:route(route)) => routes.built_in(route).map(all => Listing.names(all))
+  :usual(:timetable) =>
+    Departures.of(@timetable_reading.departures).map(all => Listing.timetable(all))
   :shared(listing) => listing
 }
 
@@ -67,39 +52,36 @@ pub fn at_opening() -> Listing { @picked else Listing.names(routes.trains) }
 
 // The address has what a link brought just while that's picked, so that a reload shows the same.
 pub fn pick(source: Source) {
-  if source != @source { @remark_notes = [] }
   @source = source
   match source {
-    :route(route) => @saved.change(it => it.route = route)
-    :timetable => {}
-    :shared(_) => return @opened.put_in_address()
+    :usual(tab) => {
+      saved_lists.pick(tab)
+      links.remove_from_address()
+    }
+    :shared(_) => @opened.put_in_address()
   }
-
-  @is_timetable_picked.set(source == :timetable)
-  links.remove_from_address()
-}
-
-pub fn set_typed(text: Str) {
-  @saved.set(Saved { route: :own, typed: text })
-  @is_timetable_picked.set(false)
-}
-
-pub fn set_timetable(text: Str) {
-  @remark_notes = []
-  @saved_timetable.set(text)
-  @is_timetable_picked.set(true)
 }
 
 pub fn add_to_own(listing: Listing) {
   match listing {
     :names(names) => {
-      @saved.change(it => it.typed = typed_list.extended(it.typed, names))
-      pick(:route(:own))
+      saved_lists.add_names(names)
+      pick(:usual(:route(:own)))
     }
     :timetable(departures) => {
-      @saved_timetable.change(it => it = typed_timetable.extended(it, departures))
-      pick(:timetable)
-      @remark_notes = typed_timetable.remark_notes(@timetable_text, departures)
+      saved_lists.add_departures(departures)
+      pick(:usual(:timetable))
+      show_remark_notes(typed_timetable.remark_notes(saved_lists.timetable_text, departures))
     }
   }
+}
+
+// They stay until the timetable is edited or another tab is picked.
+action show_remark_notes(take notes: List<Text>) {
+  restart if running
+
+  @remark_notes = notes
+  edits = saved_lists.timetable_edits
+  await until saved_lists.timetable_edits != edits or @source != :usual(:timetable)
+  @remark_notes = []
 }

@@ -6,6 +6,7 @@ import ./links
 import ./listing { Listing }
 import ./lists
 import ./routes
+import ./saved_lists
 import ./station
 import ./typed_timetable
 
@@ -55,8 +56,8 @@ pub view Lists() {
     <tabs.Panel id="lists">
       match lists.source {
         :shared(listing) => <Shared listing={listing}/>
-        :timetable => <OwnTimetable/>
-        :route(route) => if routes.built_in(route) is some(destinations) {
+        :usual(:timetable) => <OwnTimetable/>
+        :usual(:route(route)) => if routes.built_in(route) is some(destinations) {
           <Names destinations={destinations}/>
         } else {
           <OwnList/>
@@ -109,8 +110,8 @@ view Lines(departures: Departures) {
 }
 
 view OwnList() {
-  live amount = lists.reading.destinations.size.with_noun("name", "names")
-  live notes = lists.reading.notes.map(note => note.sentence())
+  live amount = lists.names_reading.destinations.size.with_noun("name", "names")
+  live notes = lists.names_reading.notes.map(note => note.sentence())
 
   <TypedForm prompt="Type some places, people or plans." amount={@amount} notes={@notes}>
     <textarea
@@ -118,8 +119,8 @@ view OwnList() {
       placeholder="One on each line, up to 12 letters long"
       rows="4"
       spellcheck="false"
-      value={lists.typed}
-      on.input={lists.set_typed(value)}
+      value={saved_lists.names_text}
+      on.input={saved_lists.set_names(value)}
     ></textarea>
   </TypedForm>
 }
@@ -138,8 +139,8 @@ view OwnTimetable() {
       placeholder="09:45, Paris Nord, 4, +10"
       rows="6"
       spellcheck="false"
-      value={lists.timetable_text}
-      on.input={lists.set_timetable(value)}
+      value={saved_lists.timetable_text}
+      on.input={saved_lists.set_timetable(value)}
     ></textarea>
   </TypedForm>
 }

@@ -52,6 +52,8 @@ test "typing in a field saves its tab as the picked one, for every window" {
   expect top_row_at_rest(first) == "1000BATH         2"
 }
 
+const tab_labels = ["Trains", "Ferries", "Daydreams", "Your own", "Timetable"]
+
 type Step = add_name | add_departure | pick | reload | follow_link | add_from_link
 
 fn own_names(tab: BrowserTab) -> List<Text> {
@@ -88,7 +90,7 @@ test "whatever is done in two tabs, the visitor's two fields have all that they 
         tab.click("Add to your timetable")
         lines += "09:00, L{step}\n"
       }
-      :pick => tab.click(usual_sources[dice.below(usual_sources.size)].label())
+      :pick => tab.click(tab_labels[dice.below(tab_labels.size)])
       :reload => tab.reload()
       :follow_link => tab.visit("/?to=Oslo,Rome")
     }
