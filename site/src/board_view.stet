@@ -85,10 +85,9 @@ view RowOfDrums(number: RowNumber, shown: Row) {
 
 fn moved_to(place: Place) -> Text { "translate({place.at.x} {place.at.y}) scale({place.scale})" }
 
-// A made-up departure is always on time, and a blank row has no status.
-fn status_of(shown: Row) -> Status? {
-  leaving = try shown.departure
-  if station.is_timetable_up { timetable.status(leaving, station.minute) } else { Status.on_time }
+// Only a timetable's departure has a status, and a made-up train has none.
+fn status_of(leaving: Departure) -> Status? {
+  if station.is_timetable_up { timetable.status(leaving, station.minute) } else { none }
 }
 
 // `kind` is the class that gives it its color.
@@ -101,12 +100,14 @@ fn lamp_of(shown: Row) -> Lamp {
       words: if shown.is_held() { "HELD" } else { "COASTING" },
     }
     :hunting => Lamp { kind: "hunting", words: "{shown.flips_to_go()} TO GO" }
-    :arrived => match status_of(shown) {
-      none => Lamp { kind: "unlit", words: "" }
-      some(:cancelled) => Lamp { kind: "cancelled", words: "CANCELLED" }
-      some(:boarding) => Lamp { kind: "boarding", words: "BOARDING" }
-      some(:expected(time)) => Lamp { kind: "expected", words: "EXP {departure.clock(time)}" }
-      some(:on_time) => Lamp { kind: "on-time", words: "ON TIME" }
+    :arrived => {
+      leaving = shown.departure else return Lamp { kind: "unlit", words: "" }
+      match status_of(leaving) {
+        some(:cancelled) => Lamp { kind: "cancelled", words: "CANCELLED" }
+        some(:boarding) => Lamp { kind: "boarding", words: "BOARDING" }
+        some(:expected(time)) => Lamp { kind: "expected", words: "EXP {departure.clock(time)}" }
+        some(:on_time) | none => Lamp { kind: "on-time", words: "ON TIME" }
+      }
     }
   }
 }
@@ -117,12 +118,12 @@ fn spoken(shown: Row) -> Text {
   platform = leaving.slot.platform.name()
   var words = "{leaving.slot.clock()} to {leaving.destination.name()}"
   if not platform.is_empty() { words += ", platform {platform}" }
-  if not station.is_timetable_up { return words }
 
-  match timetable.status(leaving, station.minute) {
-    :cancelled => "{words}, cancelled"
-    :boarding => "{words}, boarding"
-    :expected(time) => "{words}, expected {departure.clock(time)}"
-    :on_time => "{words}, on time"
+  match status_of(leaving) {
+    some(:cancelled) => "{words}, cancelled"
+    some(:boarding) => "{words}, boarding"
+    some(:expected(time)) => "{words}, expected {departure.clock(time)}"
+    some(:on_time) => "{words}, on time"
+    none => words
   }
 }

@@ -67,14 +67,16 @@ pub view Lists() {
   </section>
 }
 
+// The lists mark these. A disturbed row is about to replace its departure, so that doesn't count.
+live on_board =
+  station.board.rows.filter(row => row.phase != :disturbed).filter_map(row => row.departure)
+
 view Names(destinations: Destinations) {
-  live on_board = station.board.rows
-    .filter(row => row.phase != :disturbed)
-    .filter_map(row => row.departure?.destination)
+  live names_on_board = @on_board.map(each => each.destination)
 
   <ol class="names" aria-label="The list, in order">
     for i, destination in destinations key i {
-      <li class.showing={@on_board.has(destination)}>{destination.name()}</li>
+      <li class.showing={@names_on_board.has(destination)}>{destination.name()}</li>
     }
   </ol>
 }
@@ -99,9 +101,6 @@ view Shared(listing: Listing) {
 }
 
 view Lines(departures: Departures) {
-  live on_board =
-    station.board.rows.filter(row => row.phase != :disturbed).filter_map(row => row.departure)
-
   <ol class="names lines" aria-label="The timetable, in typed order">
     for i, each in departures key i {
       <li class.showing={@on_board.has(each)}>{typed_timetable.written(each)}</li>
