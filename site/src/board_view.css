@@ -32,17 +32,17 @@ svg:focus-visible .cursor { visibility: visible }
 .figure { color: var(--amber) }
 .colon { stroke: var(--amber); stroke-width: 7; stroke-linecap: round }
 
-.remark.on-time { color: #62c98b }
-.remark.boarding { color: #6cc4ff }
-.remark.expected { color: #d0a6ff }
-.remark.cancelled { color: #ff4f6d }
-.remark.unlit { color: #2a2d33 }
-.remark.disturbed { color: #ff8a66 }
-.remark.hunting { color: var(--amber) }
-.lamp { fill: currentColor }
+.lamp.on-time { color: #62c98b }
+.lamp.boarding { color: #6cc4ff }
+.lamp.expected { color: #d0a6ff }
+.lamp.cancelled { color: #ff4f6d }
+.lamp.unlit { color: #2a2d33 }
+.lamp.disturbed { color: #ff8a66 }
+.lamp.hunting { color: var(--amber) }
+.bulb { fill: currentColor }
 .glow { fill: currentColor; fill-opacity: 0.16 }
 
-.remark text {
+.lamp text {
   fill: currentColor;
   font-size: 17px;
   font-weight: 700;

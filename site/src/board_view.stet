@@ -75,9 +75,9 @@ view RowOfDrums(number: RowNumber, shown: Row) {
       d="M0 -11v0M0 11v0"
       transform={moved_to(station.arrangement.colon(number))}
     />
-    <g class="remark {@lamp.kind}" transform={moved_to(station.arrangement.lamp(number))}>
+    <g class="lamp {@lamp.kind}" transform={moved_to(station.arrangement.lamp(number))}>
       <circle class="glow" r="13"/>
-      <circle class="lamp" r="7"/>
+      <circle class="bulb" r="7"/>
       <text x="22" y="6">{@lamp.words}</text>
     </g>
   </g>

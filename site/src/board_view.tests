@@ -230,9 +230,7 @@ test "a click on a lamp keeps the drum's number, and the keys then work that row
 }
 
 fn lamp_classes(tab: BrowserTab) -> List<Text> {
-  every_row.filter_map(
-    row => tab.attribute(row_part(row, ".remark"), "class")?.replace("remark ", "")
-  )
+  every_row.filter_map(row => tab.attribute(row_part(row, ".lamp"), "class")?.replace("lamp ", ""))
 }
 
 test "a timetable's lamps each have their words and their color, and are read out" {

@@ -62,7 +62,7 @@ pub fn drum_at(row: Int, drum: Int, inside: Str = "") -> Text {
 
 pub fn row_part(row: Int, selector: Str) -> Text { css("#row-{row - 1} {selector}") }
 
-pub fn lamp_at(row: Int) -> Text { row_part(row, ".lamp") }
+pub fn lamp_at(row: Int) -> Text { row_part(row, ".bulb") }
 
 fn ink_of(tab: BrowserTab, half: Str) -> Ink {
   target = css("{half} .ink")
@@ -92,7 +92,7 @@ pub fn names(tab: BrowserTab) -> List<Text> { every_row.map(row => name_in(tab, 
 // What a row's lamp says, such as "ON TIME" or "COASTING".
 pub fn lamp_words(tab: BrowserTab, row: Int) -> Text { all_lamp_words(tab)[row - 1] }
 
-pub fn all_lamp_words(tab: BrowserTab) -> List<Text> { tab.texts(css(".remark text")) }
+pub fn all_lamp_words(tab: BrowserTab) -> List<Text> { tab.texts(css(".lamp text")) }
 
 // What a screen reader is told of a row.
 pub fn read_out(tab: BrowserTab, row: Int) -> Text { all_read_out(tab)[row - 1] }
@@ -126,7 +126,7 @@ pub fn press_keys(tab: BrowserTab, keys: Str) {
 }
 
 pub fn is_moving(tab: BrowserTab) -> Bool {
-  tab.count(css("#board .loose .plate, .remark.disturbed, .remark.hunting")) > 0
+  tab.count(css("#board .loose .plate, .lamp.disturbed, .lamp.hunting")) > 0
 }
 
 pub fn wait_for_rest(tab: BrowserTab) { expect becomes_true(15s, () => not is_moving(tab)) }

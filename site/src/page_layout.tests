@@ -52,7 +52,7 @@ test "every lamp's words fit on a phone, whichever way it's held" {
 
   frame = tab.bounding_box(css("#board"))
   others = tab.bounding_boxes(css("#board .well, #board .heading"))
-  lamps = tab.bounding_boxes(css(".remark text"))
+  lamps = tab.bounding_boxes(css(".lamp text"))
   expect lamps.size == 5
   for words in lamps {
     expect words.x + words.width < frame.x + frame.width

@@ -111,7 +111,7 @@ test "a blank row goes back to blank, and has no undo once it has rolled back by
   wait(1s)
   press_keys(tab, "u")
   wait(5s)
-  expect drawn(tab, 5) == blank and tab.count(row_part(5, ".remark.unlit")) == 1
+  expect drawn(tab, 5) == blank and tab.count(row_part(5, ".lamp.unlit")) == 1
   expect panel(tab) == "It's blank. Disturb it, and it picks a departure."
 
   press_and_rest(tab, "space")
