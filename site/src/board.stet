@@ -25,6 +25,7 @@ pub type Board {
   pub focus: Cell = Cell { row: 0, column: departure.time_width },
   // The time that the board has moved on to, in minutes since 1970 on the visitor's clock.
   pub readonly minute: Int,
+  // Which made-up trains carry the names.
   pub readonly trains: MadeUpTrains,
   // The time that was too short to make another tick.
   pub readonly spare_seconds: F64 = 0.0,

@@ -87,8 +87,8 @@ fn MadeUpTrains.count_gone(self, next: Int, row_count: Int) -> Int {
   (next - @first).clamp(0, row_count)
 }
 
-// What a row remembers once a train has come into it, from what it had and what that train's last
-// row had.
+// What a row remembers once a train has come into it. `had` is the row's own until now, and
+// `brought` is from the row that the train has come from.
 fn remembered(had: Spelling?, brought: Spelling?, slot: Slot) -> Spelling? {
   // A name comes along with its train, and takes the slot that the train has now.
   if brought is some(spelling) and spelling.is_made_up and spelling.departure is some(earlier) {

@@ -65,8 +65,8 @@ task roll_back {
 }
 
 fn move_by_itself(move: Move) {
-  // A hidden tab has no frames, so a board that set off there would be stuck on its way to trains
-  // that will have gone.
+  // A hidden tab has no frames, so a board that set off there would be stuck on its way to
+  // departures that will have gone.
   await until tab.visible
 
   // Only a fresh start interrupts a board that's moving. The others mustn't calm it either, since

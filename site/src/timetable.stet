@@ -50,7 +50,7 @@ pub fn next_to_leave(departures: [Departure], now: Int, count: Size) -> List<Dep
 pub type Status = cancelled | boarding | expected(MinuteOfDay) | on_time
 
 pub fn status(leaving: Departure, now: Int) -> Status {
-  // Nobody is called to a cancelled train, or told that a late one is on time.
+  // Nobody is called to a cancelled departure, or told that a late one is on time.
   claim (result == :cancelled) == (leaving.remark == :cancelled)
   claim if result == :on_time { leaving.remark == :on_time }
 
