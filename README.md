@@ -207,7 +207,7 @@ These are proved of the code that works the board, for every input.
 
 - **Drums only go forward,** one flap at a time, whatever a touch, a new list or the clock does.
 - **A disturbed row chooses what needs the fewest flips** from where its drums are, out of the whole
-  list or timetable, with ties to the earlier. It does so as soon as it has slowed and been let go, with
+  list or timetable, with ties to the earlier. It does so only once it has slowed and been let go, with
   no tap to catch up with, and it can't stop being disturbed in any other way.
 - **A hunting row makes just the flips that it counted,** until it's touched or given another departure.
 - **A row that's let go and left alone finds its way back to words,** or to its blank, within 12.5
@@ -244,7 +244,7 @@ time, as are a motor's pace (0.5 to 1.5 times the usual) and a frame's length (0
 
 ## What is only tested
 
-Every other rule is only tested. In particular, the proofs don't cover these:
+The proofs don't cover the following, which have tests instead.
 
 - **What's drawn.** Tests read each character from where its ink is, against pictures of all 40 that
   were checked by eye, and measure the layout in Chromium, in just one font. No test looks at pixels,
